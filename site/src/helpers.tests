@@ -1,0 +1,29 @@
+// What the tests of the rules share.
+import ./geometry { Line, Point, Segment, heading, point }
+import ./polygon { Polygon }
+
+pub fn is_close(a: Point, b: Point) -> Bool { a.distance_to(b) < 1e-6 }
+
+pub fn segment(x1: F64, y1: F64, x2: F64, y2: F64) -> Segment {
+  Segment { from: point(x1, y1), to: point(x2, y2) }
+}
+
+// A box whose corners run clockwise.
+pub fn box(left: F64, top: F64, right: F64, bottom: F64) -> Polygon {
+  Polygon {
+    corners: [point(left, top), point(right, top), point(right, bottom), point(left, bottom)],
+  }
+}
+
+pub fn right_of(x: F64) -> Line { Line.facing(point(1, 0), point(x, 0)) }
+pub fn below(y: F64) -> Line { Line.facing(point(0, 1), point(0, y)) }
+
+// A line to generate. Whole numbers often pass exactly through corners and along earlier creases,
+// which is where the geometry is most likely to be wrong.
+pub data AnyLine { degrees: Degrees, offset: Offset }
+pub type Degrees = Int where 0 <= it < 360
+pub type Offset = Int where -100 <= it <= 100
+
+pub fn AnyLine.line(self) -> Line {
+  Line { normal: heading(F64(@degrees)), offset: F64(@offset) }
+}
