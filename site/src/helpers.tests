@@ -1,5 +1,6 @@
 // What the tests of the rules share.
 import ./geometry { Line, Point, Segment, heading, point }
+import ./paper { Paper }
 import ./polygon { Polygon }
 
 pub fn is_close(a: Point, b: Point) -> Bool { a.distance_to(b) < 1e-6 }
@@ -26,4 +27,33 @@ pub type Offset = Int where -100 <= it <= 100
 
 pub fn AnyLine.line(self) -> Line {
   Line { normal: heading(F64(@degrees)), offset: F64(@offset) }
+}
+
+pub type AnyFolds = List<AnyLine> where it.size <= 6
+
+// Makes each of the folds that crosses the paper.
+pub fn fold_all(take paper: Paper, folds: [AnyLine]) -> Paper {
+  var folded = paper
+  for fold in folds {
+    if folded.is_crossed_by(fold.line()) { folded = folded.folded(fold.line()) }
+  }
+
+  folded
+}
+
+// Where the folds take a point of the flat sheet. This is the plain model of folding, which knows
+// nothing of layers.
+pub fn carried(start: Point, folds: [Line]) -> Point {
+  var spot = start
+  for crease in folds {
+    height = crease.normal.x * spot.x + crease.normal.y * spot.y - crease.offset
+    if height > 0.0 { spot = spot - crease.normal * (2.0 * height) }
+  }
+
+  spot
+}
+
+// Points all over the sheet, at odd places so that no crease is likely to pass through one.
+pub fn scattered() -> List<Point> {
+  List.filled_by(144, i => point(F64(i % 12) * 16.713 - 93.371, F64(i / 12) * 16.529 - 91.937))
 }

@@ -1,0 +1,96 @@
+// A square sheet that can be folded, cut and unfolded. Every fold takes all the layers together.
+import ./geometry { Line, Point, Segment, point }
+import ./layer { Layer }
+import ./polygon { Polygon }
+
+// The sheet reaches this far each way from its middle, which is at (0, 0).
+pub const half_sheet = 100.0
+
+pub type Paper {
+  // From the bottom of the pile to the top.
+  pub readonly layers: List<Layer>,
+  // The creases in the order that they were made. What was in front of each was turned over.
+  pub readonly folds: List<Line>,
+}
+  // Every layer remembers what each fold did to it.
+  claim every layer in @layers { layer.turns.size == @folds.size }
+
+pub fn sheet_outline() -> Polygon {
+  corners = [point(-1, -1), point(1, -1), point(1, 1), point(-1, 1)]
+  Polygon { corners: corners.map(corner => corner * half_sheet) }
+}
+
+// A flat sheet with a drawing on it. The drawing's holes run the other way round from its outside.
+pub fn Paper.new(drawing: [Polygon]) -> Paper {
+  claim result.folds.is_empty()
+
+  ink = drawing.flat_map(ring => ring.edges())
+  Paper { layers: [Layer { outline: sheet_outline(), ink, tint: drawing }], folds: [] }
+}
+
+pub fn Paper.ink(self) -> List<Segment> { @layers.flat_map(layer => layer.ink) }
+pub fn Paper.corners(self) -> List<Point> { @layers.flat_map(layer => layer.outline.corners) }
+
+pub fn Paper.is_near(self, spot: Point, margin: F64) -> Bool {
+  @layers.any(layer => layer.outline.is_near(spot, margin))
+}
+
+pub fn Paper.area_in_front_of(self, line: Line) -> F64 {
+  @layers.sum(layer => layer.outline.in_front_of(line).area())
+}
+
+// Whether there's paper on both sides of the line.
+pub fn Paper.is_crossed_by(self, line: Line) -> Bool {
+  not @reaching_past(line).is_empty() and not @reaching_past(line.reversed()).is_empty()
+}
+
+fn Paper.reaching_past(self, line: Line) -> List<Layer> {
+  @layers.filter(layer => layer.reaches_past(line))
+}
+
+// Turns everything in front of the crease over, onto the top of the pile.
+pub fn Paper.folded(self, crease: Line) -> Paper {
+  claim result.folds == @folds + [crease]
+
+  base = @reaching_past(crease.reversed()).map(layer => layer.base(crease))
+  flap = @reaching_past(crease).map(layer => layer.flap(crease))
+  Paper { layers: base + flap.reversed(), folds: @folds + [crease] }
+}
+
+// Divides every layer along the blade. The parts stay in the pile until it's unfolded.
+pub fn Paper.cut(self, blade: Line) -> Paper {
+  claim result.folds == @folds
+
+  front = @reaching_past(blade).map(layer => layer.cut_off(blade))
+  back = @reaching_past(blade.reversed()).map(layer => layer.cut_off(blade.reversed()))
+  Paper { layers: front + back, folds: @folds }
+}
+
+// Opens the latest fold.
+pub fn Paper.opened(self) -> Paper {
+  require not @folds.is_empty()
+
+  claim result.folds == @folds[..@folds.size - 1]
+
+  crease = @folds[@folds.size - 1]
+  base = @layers.filter(layer => not layer.was_just_turned())
+  flap = @layers.filter(layer => layer.was_just_turned())
+  layers = (base + flap.reversed()).map(layer => layer.opened(crease))
+  Paper { layers, folds: @folds[..@folds.size - 1] }
+}
+
+// The paper as it is, and then after each fold is opened, until it's flat.
+pub fn Paper.unfolding(self) -> List<Paper> {
+  claim result.size == @folds.size + 1
+  claim every i in 0..result.size { result[i].folds == @folds[..@folds.size - i] }
+
+  var stages: List<Paper> = [self]
+  for i in 0..@folds.size { stages.push(stages[i].opened()) }
+  stages
+}
+
+pub fn Paper.unfolded(self) -> Paper {
+  claim result.folds.is_empty()
+
+  @unfolding()[@folds.size]
+}
