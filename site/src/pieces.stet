@@ -1,0 +1,57 @@
+// The separate pieces that a sheet falls into, once it has been cut and unfolded.
+import ./geometry { Segment }
+import ./layer { Layer }
+import ./paper { Paper, half_sheet }
+import ./polygon { Polygon }
+
+// Unfolding brings the two sides of a crease back together far more closely than this.
+const seam = 1e-6
+
+pub data Piece { patches: List<Layer> }
+
+pub fn Piece.outlines(self) -> List<Polygon> { @patches.map(patch => patch.outline) }
+pub fn Piece.area(self) -> F64 { @patches.sum(patch => patch.outline.area()) }
+pub fn Piece.tinted_area(self) -> F64 { @patches.sum(patch => patch.tinted_area()) }
+
+// The edges that the scissors made. Running them along the sheet's own edge makes none.
+pub fn Piece.slits(self) -> List<Segment> {
+  @patches.filter_map(patch => patch.slit).filter(slit => not is_rim(slit))
+}
+
+// Whether it has some of the sheet's own edge.
+pub fn Piece.reaches_rim(self) -> Bool { @patches.any(patch => patch.outline.edges().any(is_rim)) }
+
+fn is_rim(edge: Segment) -> Bool {
+  middle = edge.middle()
+  max(middle.x.abs(), middle.y.abs()) > half_sheet - seam
+}
+
+// Unfolds the paper, and gathers the patches that still hang together.
+pub fn pieces_of(paper: Paper) -> List<Piece> {
+  var pieces = List<Piece>()
+  for patch in paper.unfolded().layers {
+    creases = uncut_edges(patch)
+    var joined = Piece { patches: [patch] }, apart = List<Piece>()
+    for piece in take pieces {
+      if piece.hangs_on(creases) { joined.patches.append(piece.patches) } else { apart.push(piece) }
+    }
+
+    apart.push(joined)
+    pieces = apart
+  }
+
+  pieces
+}
+
+fn uncut_edges(patch: Layer) -> List<Segment> {
+  patch.outline.edges().filter(edge => edge != patch.slit and edge.length() > 10.0 * seam)
+}
+
+// A fold or a cut divides the patches on both sides of a crease at the same place. So neighbors
+// share a whole edge, and it's enough to compare the middles.
+fn Piece.hangs_on(self, creases: [Segment]) -> Bool {
+  middles = creases.map(crease => crease.middle())
+  @patches.any(patch => {
+    uncut_edges(patch).any(edge => middles.any(middle => middle.distance_to(edge.middle()) < seam))
+  })
+}

@@ -1,0 +1,78 @@
+// Judges a cut by the unfolded pieces alone. It never looks at how the paper was folded.
+import ./geometry { Segment, total_length, uncovered }
+import ./pieces { Piece }
+import ./polygon { Polygon }
+
+// A cut is on the outline if it's within this many millimeters of it, about the width of the pen.
+pub const tolerance = 0.8
+
+pub data Verdict {
+  // The piece that's most like the drawing.
+  freed: Piece,
+  // Every other piece.
+  offcuts: List<Piece>,
+  // The offcuts that fell out of the middle of the sheet and shouldn't have.
+  holes: List<Piece>,
+  // The stretches of the outline that the scissors missed.
+  uncut: List<Segment>,
+  // The stretches of the cut that are off the outline, each listed once.
+  strays: List<Segment>,
+  edge_count: Int,
+  // How many of the drawing's edges were cut from end to end.
+  edges_cut: Int,
+  // Whether `freed` is the drawing: all of it, and nothing more.
+  is_shape_free: Bool,
+}
+
+pub fn Verdict.is_success(self) -> Bool {
+  claim result == (@is_shape_free and @uncut.is_empty() and @strays.is_empty())
+
+  @is_shape_free and @uncut.is_empty() and @strays.is_empty()
+}
+
+pub fn Verdict.stray_length(self) -> F64 { total_length(@strays) }
+
+pub fn judge(take pieces: List<Piece>, drawing: [Polygon]) -> Verdict {
+  edges = drawing.flat_map(ring => ring.edges())
+  area = drawing.sum(ring => ring.signed_area()).abs()
+  slits = pieces.flat_map(piece => piece.slits())
+
+  var offcuts = pieces
+  offcuts.sort_by(piece => likeness(piece, area))
+  freed = offcuts.pop() else panic("a sheet has at least one piece")
+  Verdict {
+    is_shape_free: likeness(freed, area) > 0.5 and has_outline(freed, edges),
+    holes: offcuts.filter(piece => not piece.reaches_rim() and not covers(edges, piece.slits())),
+    freed,
+    offcuts,
+    uncut: uncovered(edges, slits, tolerance),
+    strays: without_twins(uncovered(slits, edges, tolerance)),
+    edge_count: edges.size,
+    edges_cut: edges.count(edge => covers(slits, [edge])),
+  }
+}
+
+// The area that a piece shares with the drawing, as a part of the area that either has.
+fn likeness(piece: Piece, drawing_area: F64) -> F64 {
+  shared = piece.tinted_area()
+  shared / (piece.area() + drawing_area - shared)
+}
+
+fn has_outline(piece: Piece, edges: [Segment]) -> Bool {
+  slits = piece.slits()
+  not piece.reaches_rim() and covers(slits, edges) and covers(edges, slits)
+}
+
+fn covers(covering: [Segment], segments: [Segment]) -> Bool {
+  uncovered(segments, covering, tolerance).is_empty()
+}
+
+// Every slit has two sides, one on each of the pieces that it parts.
+fn without_twins(slits: [Segment]) -> List<Segment> {
+  var kept = List<Segment>()
+  for slit in slits {
+    if not kept.any(other => other.middle().distance_to(slit.middle()) < 1e-5) { kept.push(slit) }
+  }
+
+  kept
+}

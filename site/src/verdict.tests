@@ -1,0 +1,74 @@
+import ./geometry { Line, heading, point }
+import ./helpers { AnyFolds, AnyLine, below, box, carried, fold_all, right_of }
+import ./paper { Paper }
+import ./pieces { pieces_of }
+
+fn square() -> List<Polygon> { [box(-40, -40, 40, 40)] }
+fn diagonal(degrees: F64) -> Line { Line { normal: heading(degrees), offset: 0.0 } }
+
+// Both diagonals are folded, which leaves the square's four edges along x = -40.
+fn lined_up() -> Paper { Paper(square()).folded(diagonal(45)).folded(diagonal(-45)) }
+
+fn verdict_on(paper: Paper, blade: Line) -> Verdict { judge(pieces_of(paper.cut(blade)), square()) }
+
+test "a cut along the lined-up edges frees the square" {
+  verdict = verdict_on(lined_up(), right_of(-40))
+  expect verdict.is_success() and verdict.edges_cut == 4 and verdict.edge_count == 4
+  expect verdict.freed.area().is_near(6400.0, 1e-6)
+  expect verdict.offcuts.size == 1 and verdict.holes.is_empty()
+}
+
+test "a cut may be off by the width of the pen, and no more" {
+  for x in [-40.7, -39.3] { expect verdict_on(lined_up(), right_of(x)).is_success() }
+  for x in [-40.9, -39.1] { expect not verdict_on(lined_up(), right_of(x)).is_success() }
+}
+
+test "a square of the wrong size is no success" {
+  verdict = verdict_on(lined_up(), right_of(-30))
+  expect not verdict.is_shape_free and verdict.edges_cut == 0
+  expect verdict.stray_length().is_near(240.0, 1e-6)
+  expect total_length(verdict.uncut).is_near(320.0, 1e-6)
+}
+
+test "a cut through the flat sheet gets one edge, and strays at both ends" {
+  verdict = verdict_on(Paper(square()), right_of(40))
+  expect not verdict.is_success() and verdict.edges_cut == 1
+  expect verdict.stray_length().is_near(120.0 - 2.0 * tolerance, 1e-6)
+  expect verdict.holes.is_empty()
+}
+
+test "a freed shape isn't enough if the rest of the sheet is cut too" {
+  verdict = verdict_on(lined_up().folded(right_of(-65).reversed()), right_of(-40))
+  expect verdict.is_shape_free and verdict.uncut.is_empty()
+  expect verdict.holes.size == 1 and verdict.stray_length().is_near(720.0, 1e-6)
+  expect not verdict.is_success()
+}
+
+test "a hole in the shape is a stray hole" {
+  verdict = verdict_on(lined_up().folded(right_of(-25)), right_of(-40))
+  expect verdict.edges_cut == 4 and not verdict.is_shape_free
+  expect verdict.holes.map(hole => hole.area().round()) == [400.0]
+}
+
+test "a hole that's in the drawing isn't a stray one" {
+  frame = [box(-40, -40, 40, 40), box(-10, -10, 10, 10).mirrored(below(0))]
+  paper = Paper(frame).folded(diagonal(45)).folded(diagonal(-45)).folded(right_of(-25))
+  verdict = judge(pieces_of(paper.cut(right_of(-40))), frame)
+  expect verdict.is_success() and verdict.holes.is_empty() and verdict.offcuts.size == 2
+  expect verdict.freed.area().is_near(6000.0, 1e-6)
+}
+
+test "an edge that's called cut was under the blade" (folds: AnyFolds, any_blade: AnyLine) {
+  paper = fold_all(lined_up(), folds)
+  for blade in [any_blade.line(), right_of(-40)] {
+    verdict = verdict_on(paper, blade)
+    for edge in square()[0].edges() {
+      for spot in List.filled_by(21, i => edge.at(F64(i) / 20.0)) {
+        miss = blade.height(carried(spot, paper.folds)).abs()
+        is_called_uncut = verdict.uncut.any(part => part.distance_to(spot) < 1e-6)
+        if miss > 1.5 * tolerance { expect is_called_uncut and not verdict.is_success() }
+        if miss < 1e-9 { expect not is_called_uncut }
+      }
+    }
+  }
+}
