@@ -1,0 +1,72 @@
+// The outline as it's seen through the folded layers.
+import ./geometry { Line, Segment, uncovered }
+import ./paper { Paper }
+import ./verdict { tolerance }
+
+// Ink that's this close together counts as one line. It's well inside what the judge allows.
+pub const blur = tolerance / 2.0
+
+// A line along which some of the outline lies, and the separate stretches of it that have ink.
+pub data Track { line: Line, strokes: List<Segment> }
+
+// The fewer tracks there are, the nearer the paper is to being ready. One cut can follow just one.
+pub fn tracks_of(paper: Paper) -> List<Track> {
+  var tracks = List<Track>()
+
+  // The longest edges go first, since they fix a line's direction best.
+  for edge in paper.ink().sorted_by(edge => -edge.length()) {
+    if tracks.find_where(track => edge.lies_along(track.line, blur)) is some(index) {
+      tracks[index].strokes.push(edge)
+    } else if edge.line() is some(line) {
+      tracks.push(Track { line, strokes: [edge] })
+    }
+  }
+
+  tracks.map(track => Track { line: track.line, strokes: merged(track.strokes, track.line) })
+}
+
+// Joins the edges along a line wherever they overlap or touch.
+fn merged(edges: [Segment], line: Line) -> List<Segment> {
+  (origin, direction) = (line.normal * line.offset, line.direction())
+  ends = edges.map(edge => (direction.dot(edge.from), direction.dot(edge.to)))
+  var spans = List<(F64, F64)>()
+  for (start, end) in ends.map(((a, b)) => (min(a, b), max(a, b))).sorted_by(span => span.0) {
+    if spans.last() is some((first, last)) and start <= last + blur {
+      spans[spans.size - 1] = (first, max(last, end))
+    } else {
+      spans.push((start, end))
+    }
+  }
+
+  spans.map(((start, end)) => Segment {
+    from: origin + direction * start,
+    to: origin + direction * end,
+  })
+}
+
+pub fn strokes_of(paper: Paper) -> List<Segment> {
+  tracks_of(paper).flat_map(track => track.strokes)
+}
+
+// The stretches of outline that have bare paper above or below them. Layers never part again, so
+// a cut along one of these is sure to leave a stray.
+pub fn clashes_of(paper: Paper) -> List<Segment> {
+  strokes = strokes_of(paper)
+  var clashes = List<Segment>()
+  for layer in paper.layers {
+    fences = layer.outline.fences()
+    bare = uncovered(strokes.filter_map(stroke => stroke.inside(fences)), layer.ink, blur)
+    clashes.append(uncovered(bare, clashes, blur))
+  }
+
+  clashes
+}
+
+// Whether the whole outline is on one line, with no bare paper along it.
+pub fn is_lined_up(paper: Paper) -> Bool {
+  [track] = tracks_of(paper) else return false
+  paper.cut(track.line).layers.all(layer => {
+    slit = layer.slit else return true
+    uncovered([slit], layer.ink, blur).is_empty()
+  })
+}
