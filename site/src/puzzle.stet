@@ -1,0 +1,43 @@
+// A shape to cut out, with its limit and a way to do it.
+import ./geometry { Line }
+import ./ink { tracks_of }
+import ./paper { Paper }
+import ./pieces { pieces_of }
+import ./polygon { Polygon }
+import ./solver { solve }
+import ./verdict { judge }
+
+pub data Solution { creases: List<Line>, blade: Line }
+
+pub type Puzzle {
+  // The first ring is the outside, and any others are holes.
+  pub readonly drawing: List<Polygon>,
+  // The most folds that the player may make.
+  pub readonly limit: Size,
+  pub readonly solution: Solution,
+}
+  claim @solution.creases.size <= @limit
+  claim works(@solution, @drawing)
+
+// The search proposes a solution, and the same judge that the player faces decides.
+pub fn Puzzle.of(take drawing: List<Polygon>, limit: Size) -> Puzzle? {
+  creases = try solve(Paper(drawing), limit)
+  track = try tracks_of(folded_along(creases, drawing)).first()
+  solution = Solution { creases, blade: track.line }
+  if solution.creases.size > limit or not works(solution, drawing) { return none }
+  Puzzle { drawing, limit, solution }
+}
+
+// The number of folds to aim for.
+pub fn Puzzle.par(self) -> Size { @solution.creases.size }
+
+fn works(solution: Solution, drawing: [Polygon]) -> Bool {
+  paper = folded_along(solution.creases, drawing).cut(solution.blade)
+  judge(pieces_of(paper), drawing).is_success()
+}
+
+fn folded_along(creases: [Line], drawing: [Polygon]) -> Paper {
+  var paper = Paper(drawing)
+  for crease in creases { paper = copy paper.folded(crease) }
+  paper
+}
