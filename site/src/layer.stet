@@ -50,6 +50,15 @@ pub fn Layer.base(self, crease: Line) -> Layer {
 
 // Puts the patch back where it was before the latest fold, which was along `crease`.
 pub fn Layer.opened(self, crease: Line) -> Layer {
+  require not @turns.is_empty()
+
+  claim result.turns == @turns[..@turns.size - 1]
+  claim if @turns[@turns.size - 1] {
+    identical(result, Layer { ..@mirrored(crease), turns: result.turns })
+  } else {
+    identical(result, Layer { ..self, turns: result.turns })
+  }
+
   var layer = if @was_just_turned() { @mirrored(crease) } else { self }
   _ = layer.turns.pop()
   layer

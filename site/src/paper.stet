@@ -1,5 +1,5 @@
 // A square sheet that can be folded, cut and unfolded. Every fold takes all the layers together.
-import ./geometry { Line, Point, Segment, point }
+import ./geometry { Line, Point, Segment, hair, point }
 import ./layer { Layer }
 import ./polygon { Polygon }
 
@@ -44,13 +44,19 @@ pub fn Paper.is_crossed_by(self, line: Line) -> Bool {
   not @reaching_past(line).is_empty() and not @reaching_past(line.reversed()).is_empty()
 }
 
+// Whether a blade along this line would cut anything, even just the crease at the pile's edge.
+pub fn Paper.is_under(self, blade: Line) -> Bool {
+  @is_crossed_by(blade)
+    or @layers.any(layer => layer.outline.edges().any(edge => edge.lies_along(blade, hair)))
+}
+
 fn Paper.reaching_past(self, line: Line) -> List<Layer> {
   @layers.filter(layer => layer.reaches_past(line))
 }
 
 // Turns everything in front of the crease over, onto the top of the pile.
-pub fn Paper.folded(self, crease: Line) -> Paper {
-  claim result.folds == @folds + [crease]
+pub fn Paper.folded(take self, crease: Line) -> Paper {
+  claim identical(result.folds, @folds + [crease])
 
   base = @reaching_past(crease.reversed()).map(layer => layer.base(crease))
   flap = @reaching_past(crease).map(layer => layer.flap(crease))
@@ -58,8 +64,24 @@ pub fn Paper.folded(self, crease: Line) -> Paper {
 }
 
 // Divides every layer along the blade. The parts stay in the pile until it's unfolded.
-pub fn Paper.cut(self, blade: Line) -> Paper {
-  claim result.folds == @folds
+pub fn Paper.cut(take self, blade: Line) -> Paper {
+  claim identical(result.folds, @folds)
+
+  // No layer escapes, however deep it lies. Each leaves a part on every side that it reaches.
+  claim every layer in @layers {
+    every side in [blade, blade.reversed()] {
+      if layer.reaches_past(side) {
+        any part in result.layers { identical(part, layer.cut_off(side)) }
+      }
+    }
+  }
+
+  // Nothing else is left, so no layer stays whole across the blade.
+  claim every part in result.layers {
+    any layer in @layers {
+      identical(part, layer.cut_off(blade)) or identical(part, layer.cut_off(blade.reversed()))
+    }
+  }
 
   front = @reaching_past(blade).map(layer => layer.cut_off(blade))
   back = @reaching_past(blade.reversed()).map(layer => layer.cut_off(blade.reversed()))
@@ -70,7 +92,11 @@ pub fn Paper.cut(self, blade: Line) -> Paper {
 pub fn Paper.opened(self) -> Paper {
   require not @folds.is_empty()
 
-  claim result.folds == @folds[..@folds.size - 1]
+  claim identical(result.folds, @folds[..@folds.size - 1])
+  claim result.layers.size == @layers.size
+  claim every layer in @layers {
+    any moved in result.layers { identical(moved, layer.opened(@folds[@folds.size - 1])) }
+  }
 
   crease = @folds[@folds.size - 1]
   base = @layers.filter(layer => not layer.was_just_turned())
@@ -82,7 +108,9 @@ pub fn Paper.opened(self) -> Paper {
 // The paper as it is, and then after each fold is opened, until it's flat.
 pub fn Paper.unfolding(self) -> List<Paper> {
   claim result.size == @folds.size + 1
-  claim every i in 0..result.size { result[i].folds == @folds[..@folds.size - i] }
+  claim every i in 0..result.size { identical(result[i].folds, @folds[..@folds.size - i]) }
+  claim identical(result[0], self)
+  claim every i in 0..@folds.size { identical(result[i + 1], result[i].opened()) }
 
   var stages: List<Paper> = [self]
   for i in 0..@folds.size { stages.push(stages[i].opened()) }

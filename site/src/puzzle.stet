@@ -38,6 +38,6 @@ fn works(solution: Solution, drawing: [Polygon]) -> Bool {
 
 fn folded_along(creases: [Line], drawing: [Polygon]) -> Paper {
   var paper = Paper(drawing)
-  for crease in creases { paper = copy paper.folded(crease) }
+  for crease in creases { paper = paper.folded(crease) }
   paper
 }

@@ -21,7 +21,7 @@ fn search(paper: Paper, folds_left: Int) -> List<Line>? {
   // At best, a fold halves the number of tracks.
   if folds_left == 0 or tracks_of(paper).size > 2.pow(folds_left) { return none }
   for guide in guides_of(paper) {
-    folded = paper.folded(guide.crease)
+    folded = (copy paper).folded(guide.crease)
     if not clashes_of(folded).is_empty() { continue }
     if search(folded, folds_left - 1) is some(rest) { return [guide.crease] + rest }
   }

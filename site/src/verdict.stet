@@ -25,14 +25,19 @@ pub data Verdict {
 }
 
 pub fn Verdict.is_success(self) -> Bool {
-  claim result == (@is_shape_free and @uncut.is_empty() and @strays.is_empty())
-
   @is_shape_free and @uncut.is_empty() and @strays.is_empty()
 }
 
 pub fn Verdict.stray_length(self) -> F64 { total_length(@strays) }
 
 pub fn judge(take pieces: List<Piece>, drawing: [Polygon]) -> Verdict {
+  // No piece is lost or made up.
+  claim result.offcuts.size + 1 == pieces.size
+  claim any piece in pieces { identical(piece, result.freed) }
+
+  // Paper that still hangs on the sheet's edge is never passed off as the shape.
+  claim if result.is_success() { not result.freed.reaches_rim() }
+
   edges = drawing.flat_map(ring => ring.edges())
   area = drawing.sum(ring => ring.signed_area()).abs()
   slits = pieces.flat_map(piece => piece.slits())

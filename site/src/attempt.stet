@@ -1,0 +1,66 @@
+// One try at one shape: some folds, and then a single cut.
+import ./geometry { Line }
+import ./paper { Paper }
+import ./pieces { pieces_of }
+import ./shapes { Shape }
+import ./verdict { Verdict, judge }
+
+pub type Attempt {
+  pub readonly shape: Shape,
+  pub readonly paper: Paper,
+  // Where the scissors went, once they've been used.
+  pub readonly blade: Line?,
+}
+  claim @paper.folds.size <= @shape.limit
+
+pub fn Attempt.new(shape: Shape) -> Attempt {
+  claim result.shape == shape and result.paper.folds.is_empty() and result.blade is none
+
+  Attempt { shape, paper: Paper(shape.puzzle().drawing), blade: none }
+}
+
+pub fn Attempt.folds_left(self) -> Int { @shape.limit - @paper.folds.size }
+pub fn Attempt.is_cut(self) -> Bool { @blade is not none }
+
+pub fn Attempt.can_fold(self, crease: Line) -> Bool {
+  claim result
+    == (@blade is none and @paper.folds.size < @shape.limit and @paper.is_crossed_by(crease))
+
+  not @is_cut() and @folds_left() > 0 and @paper.is_crossed_by(crease)
+}
+
+pub fn Attempt.fold(edit self, crease: Line) -> Bool {
+  claim result == old @can_fold(crease)
+  claim if result {
+    identical(self, Attempt { ..old self, paper: (old @paper).folded(crease) })
+  }
+
+  claim if not result { identical(self, old self) }
+
+  if not @can_fold(crease) { return false }
+  @paper = @paper.folded(crease)
+  true
+}
+
+// A cut that misses the paper doesn't use the scissors up.
+pub fn Attempt.cut(edit self, blade: Line) -> Bool {
+  claim result == (old @blade is none and (old @paper).is_under(blade))
+  claim if result {
+    identical(@paper, (old @paper).cut(blade)) and identical(@blade, some(blade))
+  }
+
+  claim if not result { identical(self, old self) }
+  claim @shape == old @shape
+
+  if @is_cut() or not @paper.is_under(blade) { return false }
+  @paper = @paper.cut(blade)
+  @blade = blade
+  true
+}
+
+pub fn Attempt.verdict(self) -> Verdict? {
+  claim (result is none) == (@blade is none)
+
+  if not @is_cut() { return none }
+  judge(pieces_of(@paper), @shape.puzzle().drawing)
+}
