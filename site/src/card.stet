@@ -1,0 +1,39 @@
+// The card beside the mat, which says what to cut and how far the folding has got.
+import ./game
+import ./paths
+
+pub view Card() {
+  live shape = game.attempt.shape
+  live made = game.attempt.paper.folds.size
+
+  <aside>
+    <hgroup>
+      <h2>{@shape.title}</h2>
+      <p>{@shape.advice}</p>
+    </hgroup>
+    <CreaseMap/>
+    <dl>
+      <div>
+        <dt>"Folds"</dt>
+        <dd id="folds">"{@made} of {@shape.limit}"</dd>
+        <dd class="pips" aria-hidden="true">
+          for i in 0..@shape.limit { <span class.used={i < @made}></span> }
+        </dd>
+      </div>
+      <div>
+        <dt>"Lines to cut"</dt>
+        <dd id="lines">"{game.tracks.size}"</dd>
+      </div>
+    </dl>
+  </aside>
+}
+
+// The sheet as it would look if it were opened out now.
+view CreaseMap() {
+  live patches = game.attempt.paper.unfolded().layers.map(layer => layer.outline)
+
+  <svg viewBox="-100 -100 200 200" role="img" aria-label="The flat sheet, with its creases">
+    <path class="drawing" d={paths.of_polygons(game.attempt.shape.puzzle().drawing)}/>
+    <path class="creases" d={paths.of_polygons(@patches)}/>
+  </svg>
+}
