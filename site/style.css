@@ -45,6 +45,18 @@ main {
   color: var(--on-mat);
 }
 
+.coach {
+  display: grid;
+  place-items: center;
+  min-height: 3.6em;
+  margin: 0;
+  padding: 0 16px;
+  font-size: 1.05rem;
+  line-height: 1.3;
+  text-align: center;
+  text-wrap: balance;
+}
+
 .stage {
   position: relative;
   flex: 1;

@@ -2,6 +2,7 @@
 import icons { Icon }
 import widgets/tooltips
 import ./card { Card }
+import ./coach
 import ./game
 import ./mat { Mat }
 import ./shelf { Shelf }
@@ -13,6 +14,7 @@ view Page() {
       <Shelf/>
     </header>
     <main>
+      <p class="coach" role="status">{coach.words}</p>
       <div class="stage"><Mat/></div>
     </main>
     <Card/>

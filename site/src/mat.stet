@@ -1,19 +1,35 @@
 // The cutting mat, with the paper on it.
+import ./aiming { Aiming }
 import ./camera { Camera }
 import ./game
+import ./hand
+import ./ink
+import ./paths
 import ./pile { Pile }
 
 pub view Mat() {
   live camera = Camera.framing(game.attempt.paper.corners())
 
+  // Paper that's being pulled follows the pointer.
+  live is_pulling = hand.drag?.manner == :pull
+  live paper = (if @is_pulling { hand.preview } else { none }) else game.attempt.paper
+  live clashes = ink.clashes_of(hand.preview else game.attempt.paper)
+
   <svg
     class="mat"
+    class.pulling={@is_pulling}
     viewBox={@camera.view_box()}
     role="img"
     aria-label="The paper on the cutting mat"
+    on.pointerdown={hand.press(event, @camera)}
+    on.pointermove={hand.move(event, @camera)}
+    on.pointerup={hand.release(event, @camera)}
+    on.pointercancel={hand.interrupt(event)}
   >
     <Backdrop radius={@camera.radius}/>
-    <Pile layers={game.attempt.paper.layers}/>
+    <g class="paper"><Pile layers={@paper.layers}/></g>
+    <Aiming/>
+    <path class="clash" d={paths.of_segments(@clashes)}/>
   </svg>
 }
 

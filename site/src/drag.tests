@@ -1,0 +1,33 @@
+import ./geometry { point }
+import ./helpers { box, right_of }
+import ./ink { tracks_of }
+import ./snapping { guides_of }
+
+fn aim_of(tool: Tool, x1: F64, y1: F64, x2: F64, y2: F64) -> Aim? {
+  paper = Paper([box(-40, -30, 40, 30)])
+  var drag = Drag.begin(tool, paper, point(x1, y1), 5.0)
+  drag.path.to = point(x2, y2)
+  drag.aim(paper, tracks_of(paper), guides_of(paper))
+}
+
+test "a drag from the paper, or from just beside it, pulls it over" {
+  expect aim_of(:fold, 90, 80, 30, 80) == Aim { line: right_of(60), is_snapped: false }
+  expect aim_of(:fold, 104, 80, 16, 80) == Aim { line: right_of(60), is_snapped: false }
+  expect aim_of(:fold, 90, 80, -86, 83) == Aim { line: right_of(0), is_snapped: true }
+}
+
+test "a drag from the mat draws a crease, and either way the smaller side turns" {
+  expect aim_of(:fold, 60, -110, 60, 0) == Aim { line: right_of(60), is_snapped: false }
+  expect aim_of(:fold, 60, 110, 60, 0) == Aim { line: right_of(60), is_snapped: false }
+}
+
+test "the scissors snap to the outline, and not to a guide" {
+  expect aim_of(:snip, 43, -50, 38, 50)?.line.coincides(right_of(40)) == true
+  expect aim_of(:snip, 1, -50, 1, 50) == Aim { line: right_of(1), is_snapped: false }
+}
+
+test "a drag that's short, or that misses the paper, aims at nothing" {
+  expect aim_of(:fold, 90, 80, 85, 80) is none
+  expect aim_of(:fold, 110, -110, 110, 110) is none
+  expect aim_of(:snip, 110, -110, 110, 110) is none
+}

@@ -1,0 +1,53 @@
+// What the player is in the middle of doing, before it changes the paper.
+import ./camera { Camera }
+import ./drag { Drag }
+import ./game
+import ./geometry { Point, point }
+
+const reach_in_pixels = 14.0
+
+pub var drag: Drag? = none
+
+// Only the pointer that began a drag can move it or end it.
+var pointer_id = 0
+
+pub live aim = @drag?.aim(game.attempt.paper, game.tracks, game.guides)
+
+// The paper as it will be if the fold that's aimed is made.
+pub live preview = @aim.map(aim => (copy game.attempt.paper).folded(aim.line))
+
+pub fn press(event: PointerEvent, camera: Camera) {
+  if @drag is not none or event.button != 0 or game.attempt.folds_left() == 0 { return }
+  reach = reach_in_pixels * camera.pixel(point(event.width, event.height))
+  @drag = Drag.begin(:fold, game.attempt.paper, point_of(event, camera), reach)
+  @pointer_id = event.id
+}
+
+pub fn move(event: PointerEvent, camera: Camera) {
+  if event.id == @pointer_id and edit @drag is some(drag) { drag.path.to = point_of(event, camera) }
+}
+
+pub fn release(event: PointerEvent, camera: Camera) {
+  if @drag is none or event.id != @pointer_id { return }
+  move(event, camera)
+  if @aim is some(aim) { game.fold(aim.line) }
+  let_go()
+}
+
+pub fn interrupt(event: PointerEvent) {
+  if event.id == @pointer_id { let_go() }
+}
+
+pub fn let_go() { @drag = none }
+
+// A button that's released in another window is never reported.
+task let_go_on_leaving {
+  loop {
+    await Window.wait_for(["blur"])
+    let_go()
+  }
+}
+
+fn point_of(event: PointerEvent, camera: Camera) -> Point {
+  camera.point_under(point(event.x, event.y), point(event.width, event.height))
+}

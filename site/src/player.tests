@@ -1,0 +1,35 @@
+// A player's hands and eyes, for the page tests. Places are in the table's millimeters.
+import test_tabs { BrowserTab, css, wait }
+
+pub fn mat() -> Text { css("svg.mat") }
+
+pub fn hold(tab: BrowserTab, from: (F64, F64), to: (F64, F64)) {
+  tab.point_at(mat(), from.0, from.1)
+  tab.pointer_down()
+  tab.point_at(mat(), to.0, to.1)
+}
+
+// Drags, lets go, and waits for the paper to settle.
+pub fn drag(tab: BrowserTab, from: (F64, F64), to: (F64, F64)) {
+  hold(tab, from, to)
+  tab.pointer_up()
+  wait(1500ms)
+}
+
+// Lays the kite's right half on its left.
+pub fn halve_kite(tab: BrowserTab) { drag(tab, (90, 0), (-87, 2)) }
+
+// Then lays its short edge on its long one.
+pub fn line_up_kite(tab: BrowserTab) {
+  halve_kite(tab)
+  drag(tab, (-24, -48), (-33, 7))
+}
+
+// The folds that were made, and the lines to cut.
+pub fn counts(tab: BrowserTab) -> List<Text> { tab.texts(css("#folds, #lines")) }
+
+pub fn coaching(tab: BrowserTab) -> Text { tab.texts(css(".coach")).join("") }
+
+pub fn path(tab: BrowserTab, selector: Str) -> Text {
+  tab.attribute(css(selector), "d") else panic("{selector} is no path")
+}
