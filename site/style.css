@@ -60,6 +60,7 @@ main {
 .stage {
   position: relative;
   flex: 1;
+  container-type: size;
   background: radial-gradient(ellipse at 50% 40%, #256b60, var(--mat) 75%);
 }
 

@@ -1,11 +1,14 @@
 // Shows what a fold would do, before it's made.
 import ./drag { Aim }
+import ./game
 import ./hand
 import ./paths
 
 pub view Aiming() {
-  <g class="aiming">
-    if hand.aim is some(aim) { <Crease aim={aim}/> }
+  <g class="aiming" class.snipping={game.tool == :snip}>
+    if hand.aim is some(aim) {
+      if game.tool == :fold { <Crease aim={aim}/> } else { <Rule aim={aim}/> }
+    }
     if hand.drag is some(drag) and drag.manner != :pull {
       <path class="trail" d={paths.of_segments([drag.path])}/>
     }

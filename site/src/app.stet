@@ -5,7 +5,9 @@ import ./card { Card }
 import ./coach
 import ./game
 import ./mat { Mat }
+import ./outcome { Outcome }
 import ./shelf { Shelf }
+import ./toolbar { Toolbar }
 
 view Page() {
   <div class="app" style.--shape={game.attempt.shape.color}>
@@ -15,7 +17,14 @@ view Page() {
     </header>
     <main>
       <p class="coach" role="status">{coach.words}</p>
-      <div class="stage"><Mat/></div>
+      <div class="stage">
+        if game.verdict is some(verdict) {
+          <Outcome verdict={verdict} drawing={game.attempt.shape.puzzle().drawing}/>
+        } else {
+          <Mat/>
+        }
+      </div>
+      <Toolbar/>
     </main>
     <Card/>
     <tooltips.Tooltips/>

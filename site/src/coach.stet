@@ -4,11 +4,38 @@ import ./game
 import ./hand
 import ./ink
 import ./paper { Paper }
+import ./verdict { Verdict }
 
-pub live words = if hand.aim is some(aim) and hand.preview is some(folded) {
-  about_fold(aim, folded)
-} else {
-  about_paper()
+pub live words = choose_words()
+
+fn choose_words() -> Text {
+  if game.verdict is some(verdict) { return about_verdict(verdict) }
+  aim = hand.aim else return about_paper()
+  if hand.preview is some(folded) { about_fold(aim, folded) } else { about_cut(aim) }
+}
+
+fn about_verdict(verdict: Verdict) -> Text {
+  if verdict.is_success() {
+    "One straight snip, and it's free!"
+  } else if verdict.is_shape_free {
+    "The shape came free, but the scissors strayed into the rest of the sheet."
+  } else if verdict.uncut.is_empty() {
+    "Every edge was cut, but the scissors strayed into the shape."
+  } else if verdict.edges_cut == 0 {
+    "That cut followed none of the edges from end to end."
+  } else {
+    "Not quite. The scissors missed {(verdict.edge_count - verdict.edges_cut).with_noun("edge", "edges")}."
+  }
+}
+
+fn about_cut(aim: Aim) -> Text {
+  if not aim.is_snapped {
+    "This cut is off the outline."
+  } else if game.tracks.size > 1 {
+    "This cut follows only one of the {game.tracks.size} lines."
+  } else {
+    "Right on the line."
+  }
 }
 
 fn about_fold(aim: Aim, folded: Paper) -> Text {
@@ -24,14 +51,20 @@ fn about_fold(aim: Aim, folded: Paper) -> Text {
 fn about_paper() -> Text {
   paper = game.attempt.paper
   lines = game.tracks.size.with_noun("line", "lines")
-  if paper.folds.is_empty() {
-    "Pull the paper over to lay one line on another, or draw a crease in from the mat."
-  } else if ink.is_lined_up(paper) {
-    "Every edge is on one line. Drag the scissors along it!"
+  if ink.is_lined_up(paper) {
+    if game.tool == :snip {
+      "Every edge is on one line. Drag the scissors along it!"
+    } else {
+      "Every edge is on one line. Pick up the scissors!"
+    }
   } else if not ink.clashes_of(paper).is_empty() {
     "The red edges lie against bare paper, so a cut there would stray. You can undo."
   } else if game.attempt.folds_left() == 0 {
     "You're out of folds, with {lines} to cut. Undo, or snip and see."
+  } else if game.tool == :snip {
+    "Drag across the paper to cut it. You only get one snip."
+  } else if paper.folds.is_empty() {
+    "Pull the paper over to lay one line on another, or draw a crease in from the mat."
   } else {
     "There are {lines} to cut. Fold them into one."
   }

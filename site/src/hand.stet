@@ -14,12 +14,16 @@ var pointer_id = 0
 pub live aim = @drag?.aim(game.attempt.paper, game.tracks, game.guides)
 
 // The paper as it will be if the fold that's aimed is made.
-pub live preview = @aim.map(aim => (copy game.attempt.paper).folded(aim.line))
+pub live preview = if game.tool == :fold and @aim is some(aim) {
+  some((copy game.attempt.paper).folded(aim.line))
+} else {
+  none
+}
 
 pub fn press(event: PointerEvent, camera: Camera) {
-  if @drag is not none or event.button != 0 or game.attempt.folds_left() == 0 { return }
+  if @drag is not none or event.button != 0 or game.attempt.is_cut() { return }
   reach = reach_in_pixels * camera.pixel(point(event.width, event.height))
-  @drag = Drag.begin(:fold, game.attempt.paper, point_of(event, camera), reach)
+  @drag = Drag.begin(game.tool, game.attempt.paper, point_of(event, camera), reach)
   @pointer_id = event.id
 }
 
@@ -30,7 +34,7 @@ pub fn move(event: PointerEvent, camera: Camera) {
 pub fn release(event: PointerEvent, camera: Camera) {
   if @drag is none or event.id != @pointer_id { return }
   move(event, camera)
-  if @aim is some(aim) { game.fold(aim.line) }
+  if @aim is some(aim) { game.use_tool(aim.line) }
   let_go()
 }
 

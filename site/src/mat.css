@@ -6,6 +6,7 @@
 
 .mat { cursor: crosshair; }
 .paper { cursor: grab; }
+.snipping .paper { cursor: crosshair; }
 .mat.pulling, .pulling .paper { cursor: grabbing; }
 
 .clash { fill: none; stroke: var(--stray); stroke-width: 3.5; pointer-events: none; }

@@ -17,6 +17,7 @@ pub view Mat() {
 
   <svg
     class="mat"
+    class.snipping={game.tool == :snip}
     class.pulling={@is_pulling}
     viewBox={@camera.view_box()}
     role="img"

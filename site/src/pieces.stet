@@ -21,6 +21,14 @@ pub fn Piece.slits(self) -> List<Segment> {
 // Whether it has some of the sheet's own edge.
 pub fn Piece.reaches_rim(self) -> Bool { @patches.any(patch => patch.outline.edges().any(is_rim)) }
 
+// The parts of the marks that are on any of the pieces, or along their edges.
+pub fn on_pieces(marks: [Segment], pieces: [Piece]) -> List<Segment> {
+  pieces.flat_map(piece => piece.outlines()).flat_map(patch => {
+    fences = patch.fences()
+    marks.filter_map(mark => mark.inside(fences))
+  })
+}
+
 fn is_rim(edge: Segment) -> Bool {
   middle = edge.middle()
   max(middle.x.abs(), middle.y.abs()) > half_sheet - seam

@@ -25,6 +25,15 @@ pub fn line_up_kite(tab: BrowserTab) {
   drag(tab, (-24, -48), (-33, 7))
 }
 
+// Cuts along the kite's long edge, on the left.
+pub fn snip_kite(tab: BrowserTab) {
+  drag(tab, (-50, -20), (-3, 72))
+  wait(5s)
+}
+
+// The uncut edges, stray holes, stray cuts and pieces.
+pub fn tally(tab: BrowserTab) -> List<Text> { tab.texts(css("main dd")) }
+
 // The folds that were made, and the lines to cut.
 pub fn counts(tab: BrowserTab) -> List<Text> { tab.texts(css("#folds, #lines")) }
 

@@ -30,6 +30,11 @@ pub fn Verdict.is_success(self) -> Bool {
 
 pub fn Verdict.stray_length(self) -> F64 { total_length(@strays) }
 
+// Even the smallest stray counts as one, so that a flawed cut never reads as zero.
+pub fn Verdict.stray_millimeters(self) -> Int {
+  if @strays.is_empty() { 0 } else { @stray_length().round().to_int_clamped(1) }
+}
+
 pub fn judge(take pieces: List<Piece>, drawing: [Polygon]) -> Verdict {
   // No piece is lost or made up.
   claim result.offcuts.size + 1 == pieces.size

@@ -1,0 +1,56 @@
+section {
+  position: absolute;
+  inset: 0;
+  display: grid;
+  align-content: safe center;
+  gap: 5cqh;
+  padding: 16px 28px;
+  overflow-y: auto;
+}
+
+.figures {
+  display: grid;
+  grid-template-columns: 1fr 1.45fr 1fr;
+  align-items: center;
+  gap: 24px;
+  width: min(100%, 190cqh);
+  margin: 0 auto;
+}
+
+figure { margin: 0; }
+figcaption { margin-top: 10px; color: inherit; font-size: 0.95rem; text-align: center; opacity: 0.85; }
+svg { display: block; width: 100%; overflow: visible; }
+#freed svg, #rest svg { filter: drop-shadow(0 4px 6px rgb(0 0 0 / 0.35)); }
+
+.drawing { fill: rgb(255 255 255 / 0.1); stroke: var(--on-mat); stroke-width: 2; }
+.scrap { fill: var(--paper); }
+.tint { fill: var(--shape); fill-opacity: 0.85; }
+.creases { fill: none; stroke: rgb(70 45 10 / 0.14); stroke-width: 1; }
+.hole { fill: #6b2630; }
+.stray { stroke: var(--stray); stroke-width: 2.5; }
+.uncut { stroke: var(--uncut); stroke-width: 4; }
+#freed .uncut, #rest .uncut { stroke: var(--ink); stroke-width: 2; stroke-dasharray: 4 5; }
+
+dl { display: flex; justify-content: center; gap: 8px 6cqw; margin: 0; text-align: center; }
+dt { color: inherit; font-size: 0.85rem; opacity: 0.85; }
+dd { margin: 0; font: 600 1.6rem/1.3 var(--font-heading); font-variant-numeric: lining-nums; }
+.missed dd { color: var(--uncut); }
+.strayed dd { color: #ff9aa2; }
+
+@media (prefers-reduced-motion: no-preference) {
+  section { animation: appear 0.5s both; }
+  .success #freed svg { animation: lift 0.9s cubic-bezier(0.3, 1.6, 0.5, 1) both; }
+}
+
+@keyframes appear { from { opacity: 0; } }
+@keyframes lift { from { scale: 0.7; rotate: -8deg; } to { scale: 1.08; } }
+
+@media (max-width: 760px) {
+  section { gap: 12px; padding: 8px 16px; }
+  .figures { grid-template-columns: 1fr 1fr; gap: 8px 16px; width: min(100%, 76cqh); }
+  #rest { grid-column: 1 / -1; width: 42%; margin: 0 auto; }
+  figcaption { margin-top: 2px; font-size: 0.8rem; white-space: nowrap; }
+  dl { gap: 14px; }
+  dt { font-size: 0.75rem; }
+  dd { font-size: 1.1rem; }
+}

@@ -1,0 +1,89 @@
+import test_tabs { css, open_tab, wait }
+import ./player { coaching, counts, drag, halve_kite, hold, line_up_kite, path, snip_kite, tally }
+
+with test_tabs
+
+// The area that a path of polygons covers, worked out from what's drawn.
+fn area_of(outline: Str) -> Int {
+  var twice = 0.0
+  for ring in outline.replace("M", "").split('Z') {
+    if ring.is_empty() { continue }
+    corners =
+      ring.split('L').list().map(pair => pair.split(' ').list().filter_map(n => n.to_float()))
+    for i, corner in corners {
+      next = corners[(i + 1) % corners.size]
+      twice += corner[0] * next[1] - next[0] * corner[1]
+    }
+  }
+
+  (twice.abs() / 20.0).round().to_int_clamped() * 10
+}
+
+test "two folds and a snip free the kite" {
+  tab = open_tab("/")
+  line_up_kite(tab)
+  expect tab.attribute("Snip", "aria-pressed") == "true"
+  snip_kite(tab)
+  expect coaching(tab) == "One straight snip, and it's free!"
+  expect tally(tab) == ["0 of 4", "0", "0 mm", "2"]
+  expect tab.texts(css("figcaption")) == ["The target", "Your shape", "The rest of the sheet"]
+
+  // The kite is 96 mm by 148, and so has half of 14,208 square millimeters.
+  expect path(tab, "#target .drawing") == "M0 -72L48 -24L0 76L-48 -24Z"
+  expect area_of(path(tab, "#freed .scrap")) == 7100
+  expect area_of(path(tab, "#rest .scrap")) == 32900
+  expect path(tab, "#target .uncut") == "" and path(tab, "#rest .stray") == ""
+  tab.click("Next: House")
+  expect tab.texts(css("h2")) == ["House"] and counts(tab) == ["0 of 4", "5"]
+}
+
+test "a snip that comes too soon leaves the short edges uncut" {
+  tab = open_tab("/")
+  halve_kite(tab)
+  tab.click("Snip")
+  hold(tab, (-50, -20), (-3, 72))
+  expect coaching(tab) == "This cut follows only one of the 2 lines."
+  tab.pointer_up()
+  wait(5s)
+  expect coaching(tab) == "Not quite. The scissors missed 2 edges."
+
+  // Each cut runs 84.3 mm on to the top of the sheet, of which 0.8 is forgiven.
+  expect tally(tab) == ["2 of 4", "0", "167 mm", "2"]
+  expect path(tab, "#target .uncut").starts_with("M0 -72L47.")
+  expect path(tab, "#target .uncut").split('M').list().size == 3
+  expect path(tab, "#freed .stray").contains("84.48 -100")
+  expect tab.is_visible("The nearest piece") and not tab.is_visible("Next: House")
+  tab.click("New sheet")
+  expect counts(tab) == ["0 of 3", "4"] and tab.attribute("Fold", "aria-pressed") == "true"
+}
+
+test "a cut across a folded corner makes a stray hole" {
+  tab = open_tab("/")
+  drag(tab, (95, 0), (45, 0))
+  drag(tab, (0, 95), (0, 45))
+  tab.click("Snip")
+  drag(tab, (75, 55), (55, 75))
+  wait(5s)
+  expect coaching(tab) == "That cut followed none of the edges from end to end."
+
+  // The hole is a diamond that reaches 10 mm each way from (70, 70).
+  expect tally(tab) == ["4 of 4", "1", "57 mm", "2"]
+  expect area_of(path(tab, "#rest .hole")) == 200
+}
+
+test "a snip that misses the paper doesn't use the scissors up" {
+  tab = open_tab("/")
+  tab.click("Snip")
+  drag(tab, (115, -100), (115, 100))
+  expect coaching(tab) == "Drag across the paper to cut it. You only get one snip."
+}
+
+test "when the folds run out, only the scissors are left" {
+  tab = open_tab("/")
+  drag(tab, (98, 0), (82, 0))
+  drag(tab, (-98, 0), (-82, 0))
+  expect tab.is_enabled("Fold")
+  drag(tab, (0, 98), (0, 82))
+  expect tab.is_disabled("Fold") and tab.attribute("Snip", "aria-pressed") == "true"
+  expect coaching(tab) == "You're out of folds, with 4 lines to cut. Undo, or snip and see."
+}

@@ -1,0 +1,31 @@
+.toolbar {
+  display: flex;
+  flex-wrap: wrap;
+  align-items: center;
+  justify-content: center;
+  gap: 6px;
+  min-height: 64px;
+  padding: 8px 12px;
+  background: none;
+}
+
+button {
+  min-height: 40px;
+  border: 0;
+  border-radius: 10px;
+  background: none;
+  box-shadow: none;
+  color: var(--on-mat);
+  font-size: 0.95rem;
+}
+
+button:hover:enabled { background: rgb(255 255 255 / 0.12); }
+button:disabled { opacity: 0.4; }
+
+button[aria-pressed="true"], button[aria-pressed="true"]:hover:enabled,
+.bright, .bright:hover:enabled {
+  background: var(--paper);
+  color: var(--ink);
+}
+
+.tools { display: flex; gap: 2px; padding: 3px; border-radius: 13px; background: rgb(0 0 0 / 0.28); }
