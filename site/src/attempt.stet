@@ -58,6 +58,14 @@ pub fn Attempt.cut(edit self, blade: Line) -> Bool {
   true
 }
 
+// A new sheet with the same folds in it, to try another cut on.
+pub fn Attempt.refolded(self) -> Attempt {
+  claim result.shape == @shape and result.blade is none
+  claim identical(result.paper.folds, @paper.folds)
+
+  Attempt { shape: @shape, paper: Paper.along(@paper.folds, @shape.puzzle().drawing), blade: none }
+}
+
 pub fn Attempt.verdict(self) -> Verdict? {
   claim (result is none) == (@blade is none)
 

@@ -28,6 +28,15 @@ pub fn Paper.new(drawing: [Polygon]) -> Paper {
   Paper { layers: [Layer { outline: sheet_outline(), ink, tint: drawing }], folds: [] }
 }
 
+// A new sheet that's folded along each of the creases in turn.
+pub fn Paper.along(creases: [Line], drawing: [Polygon]) -> Paper {
+  claim identical(result.folds[..], creases)
+
+  var paper = Paper(drawing)
+  for crease in creases { paper = paper.folded(crease) }
+  paper
+}
+
 pub fn Paper.ink(self) -> List<Segment> { @layers.flat_map(layer => layer.ink) }
 pub fn Paper.corners(self) -> List<Point> { @layers.flat_map(layer => layer.outline.corners) }
 

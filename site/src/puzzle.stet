@@ -22,7 +22,7 @@ pub type Puzzle {
 // The search proposes a solution, and the same judge that the player faces decides.
 pub fn Puzzle.of(take drawing: List<Polygon>, limit: Size) -> Puzzle? {
   creases = try solve(Paper(drawing), limit)
-  track = try tracks_of(folded_along(creases, drawing)).first()
+  track = try tracks_of(Paper.along(creases, drawing)).first()
   solution = Solution { creases, blade: track.line }
   if solution.creases.size > limit or not works(solution, drawing) { return none }
   Puzzle { drawing, limit, solution }
@@ -32,12 +32,6 @@ pub fn Puzzle.of(take drawing: List<Polygon>, limit: Size) -> Puzzle? {
 pub fn Puzzle.par(self) -> Size { @solution.creases.size }
 
 fn works(solution: Solution, drawing: [Polygon]) -> Bool {
-  paper = folded_along(solution.creases, drawing).cut(solution.blade)
+  paper = Paper.along(solution.creases, drawing).cut(solution.blade)
   judge(pieces_of(paper), drawing).is_success()
-}
-
-fn folded_along(creases: [Line], drawing: [Polygon]) -> Paper {
-  var paper = Paper(drawing)
-  for crease in creases { paper = paper.folded(crease) }
-  paper
 }

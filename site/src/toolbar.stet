@@ -27,9 +27,41 @@ view Tools() {
       "Snip"
     </button>
   </div>
+  <Action
+    label="Undo"
+    icon={icons.undo_2}
+    disabled={not game.can_undo}
+    on.click={game.undo_fold()}
+  />
+  <Action
+    label="Redo"
+    icon={icons.redo_2}
+    disabled={not game.can_redo}
+    on.click={game.redo_fold()}
+  />
+  <Action
+    label="New sheet"
+    icon={icons.file}
+    disabled={game.attempt.paper.folds.is_empty()}
+    on.click={game.start(game.attempt.shape)}
+  />
+}
+
+// On a phone, there's only room for the icon.
+view Action(label: Str, icon: icons.Drawing, ...button) {
+  <button aria-label={label} ...>
+    <Icon name={icon}/>
+    <span class="wide-only">{label}</span>
+  </button>
 }
 
 view Afterward(is_won: Bool) {
+  if not is_won and not game.attempt.paper.folds.is_empty() {
+    <button class="bright" autofocus on.click={game.refold()}>
+      <Icon name={icons.origami}/>
+      "Refold and try again"
+    </button>
+  }
   <button on.click={game.start(game.attempt.shape)}><Icon name={icons.file}/>"New sheet"</button>
   if is_won and game.attempt.shape.next() is some(next) {
     <button class="bright" autofocus on.click={game.start(next)}>
