@@ -20,7 +20,7 @@ view Crease(aim: Aim) {
 
   // A flap that's being pulled is there to see. Otherwise a ghost shows where it will land.
   if hand.drag?.manner != :pull {
-    <path class="ghost" d={paths.of_polygons(@flap.map(layer => layer.outline))}/>
+    <path class="ghost" d={paths.covering(@flap.map(layer => layer.outline))}/>
     <path class="ghost-ink" d={paths.of_segments(@flap.flat_map(layer => layer.ink))}/>
   }
   <Rule aim={aim}/>

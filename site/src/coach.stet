@@ -4,11 +4,13 @@ import ./game
 import ./hand
 import ./ink
 import ./paper { Paper }
+import ./projector
 import ./verdict { Verdict }
 
 pub live words = choose_words()
 
 fn choose_words() -> Text {
+  if projector.caption is some(caption) { return caption }
   if game.verdict is some(verdict) { return about_verdict(verdict) }
   aim = hand.aim else return about_paper()
   if hand.preview is some(folded) { about_fold(aim, folded) } else { about_cut(aim) }

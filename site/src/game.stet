@@ -2,9 +2,11 @@
 import extra/undo { History }
 import ./attempt { Attempt }
 import ./drag { Tool }
+import ./film
 import ./geometry { Line }
 import ./hand
 import ./ink
+import ./projector
 import ./shapes { Shape }
 import ./snapping
 
@@ -16,7 +18,10 @@ var history = History<Attempt>.new()
 
 pub live tracks = ink.tracks_of(@attempt.paper)
 pub live guides = snapping.guides_of(@attempt.paper)
-pub live verdict = @attempt.verdict()
+
+// The verdict is held back until the paper has been unfolded.
+pub live verdict = if projector.shot is none { @attempt.verdict() } else { none }
+
 pub live can_undo = @history.can_undo() and not @attempt.is_cut()
 pub live can_redo = @history.can_redo() and not @attempt.is_cut()
 
@@ -33,14 +38,17 @@ pub fn refold() {
 
 pub fn undo_fold() {
   if not @can_undo { return }
+  shot = film.opening(@attempt.paper)
   @history.undo(edit @attempt)
   settle()
+  projector.flourish([shot])
 }
 
 pub fn redo_fold() {
   if not @can_redo { return }
   @history.redo(edit @attempt)
   settle()
+  projector.flourish([film.closing(@attempt.paper)])
 }
 
 pub fn pick_up(chosen: Tool) {
@@ -49,27 +57,31 @@ pub fn pick_up(chosen: Tool) {
 }
 
 // Folds or cuts along the line, whichever the tool in hand does.
-pub fn use_tool(line: Line) {
+pub fn use_tool(line: Line, is_already_turned: Bool = false) {
   match @tool {
-    :fold => fold(line)
+    :fold => fold(line, is_already_turned)
     :snip => snip(line)
   }
 }
 
-fn fold(crease: Line) {
+fn fold(crease: Line, is_already_turned: Bool) {
   before = copy @attempt
   if not @attempt.fold(crease) { return }
   @history.record(before)
   settle()
+  if not is_already_turned { projector.flourish([film.closing(@attempt.paper)]) }
 }
 
 fn snip(blade: Line) {
+  whole = copy @attempt.paper
   if not @attempt.cut(blade) { return }
   settle()
+  projector.flourish(film.snip_and_unfold(whole, blade))
 }
 
 // The paper has changed, so whatever was aimed at it no longer applies.
 fn settle() {
   hand.let_go()
+  projector.stop()
   @tool = if @attempt.folds_left() == 0 or ink.is_lined_up(@attempt.paper) { :snip } else { :fold }
 }

@@ -1,8 +1,8 @@
 // What the player is in the middle of doing, before it changes the paper.
-import ./camera { Camera }
 import ./drag { Drag }
 import ./game
 import ./geometry { Point, point }
+import ./projector
 
 const reach_in_pixels = 14.0
 
@@ -11,6 +11,7 @@ pub var drag: Drag? = none
 // Only the pointer that began a drag can move it or end it.
 var pointer_id = 0
 
+pub live is_pulling = @drag?.manner == :pull
 pub live aim = @drag?.aim(game.attempt.paper, game.tracks, game.guides)
 
 // The paper as it will be if the fold that's aimed is made.
@@ -20,21 +21,22 @@ pub live preview = if game.tool == :fold and @aim is some(aim) {
   none
 }
 
-pub fn press(event: PointerEvent, camera: Camera) {
+pub fn press(event: PointerEvent) {
   if @drag is not none or event.button != 0 or game.attempt.is_cut() { return }
-  reach = reach_in_pixels * camera.pixel(point(event.width, event.height))
-  @drag = Drag.begin(game.tool, game.attempt.paper, point_of(event, camera), reach)
+  projector.stop()
+  reach = reach_in_pixels * projector.camera.pixel(point(event.width, event.height))
+  @drag = Drag.begin(game.tool, game.attempt.paper, point_of(event), reach)
   @pointer_id = event.id
 }
 
-pub fn move(event: PointerEvent, camera: Camera) {
-  if event.id == @pointer_id and edit @drag is some(drag) { drag.path.to = point_of(event, camera) }
+pub fn move(event: PointerEvent) {
+  if event.id == @pointer_id and edit @drag is some(drag) { drag.path.to = point_of(event) }
 }
 
-pub fn release(event: PointerEvent, camera: Camera) {
+pub fn release(event: PointerEvent) {
   if @drag is none or event.id != @pointer_id { return }
-  move(event, camera)
-  if @aim is some(aim) { game.use_tool(aim.line) }
+  move(event)
+  if @aim is some(aim) { game.use_tool(aim.line, is_already_turned: @is_pulling) }
   let_go()
 }
 
@@ -52,6 +54,6 @@ task let_go_on_leaving {
   }
 }
 
-fn point_of(event: PointerEvent, camera: Camera) -> Point {
-  camera.point_under(point(event.x, event.y), point(event.width, event.height))
+fn point_of(event: PointerEvent) -> Point {
+  projector.camera.point_under(point(event.x, event.y), point(event.width, event.height))
 }

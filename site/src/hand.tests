@@ -1,4 +1,4 @@
-import test_tabs { css, open_tab }
+import test_tabs { css, open_tab, wait }
 import ./player { coaching, counts, drag, halve_kite, hold, line_up_kite, mat, path }
 
 with test_tabs
@@ -21,6 +21,7 @@ test "a crease that's drawn from the mat shows where the flap will land" {
   expect tab.count(css(".layer")) == 1
   expect path(tab, ".ghost-ink").split('M').list().size == 3
   tab.pointer_up()
+  wait(1s)
   expect counts(tab) == ["1 of 3", "2"] and tab.count(css(".layer")) == 2
 }
 

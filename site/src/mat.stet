@@ -1,37 +1,39 @@
 // The cutting mat, with the paper on it.
 import ./aiming { Aiming }
-import ./camera { Camera }
+import ./footage { Footage }
 import ./game
 import ./hand
 import ./ink
 import ./paths
 import ./pile { Pile }
+import ./projector
 
 pub view Mat() {
-  live camera = Camera.framing(game.attempt.paper.corners())
-
-  // Paper that's being pulled follows the pointer.
-  live is_pulling = hand.drag?.manner == :pull
-  live paper = (if @is_pulling { hand.preview } else { none }) else game.attempt.paper
-  live clashes = ink.clashes_of(hand.preview else game.attempt.paper)
-
   <svg
     class="mat"
     class.snipping={game.tool == :snip}
-    class.pulling={@is_pulling}
-    viewBox={@camera.view_box()}
+    class.pulling={hand.is_pulling}
+    viewBox={projector.camera.view_box()}
     role="img"
     aria-label="The paper on the cutting mat"
-    on.pointerdown={hand.press(event, @camera)}
-    on.pointermove={hand.move(event, @camera)}
-    on.pointerup={hand.release(event, @camera)}
+    on.pointerdown={hand.press(event)}
+    on.pointermove={hand.move(event)}
+    on.pointerup={hand.release(event)}
     on.pointercancel={hand.interrupt(event)}
   >
-    <Backdrop radius={@camera.radius}/>
-    <g class="paper"><Pile layers={@paper.layers}/></g>
-    <Aiming/>
-    <path class="clash" d={paths.of_segments(@clashes)}/>
+    <Backdrop radius={projector.camera.radius}/>
+    if projector.shot is some(shot) { <Footage shot={shot}/> } else { <Workpiece/> }
   </svg>
+}
+
+view Workpiece() {
+  // Paper that's being pulled follows the pointer.
+  live paper = (if hand.is_pulling { hand.preview } else { none }) else game.attempt.paper
+  live clashes = ink.clashes_of(hand.preview else game.attempt.paper)
+
+  <g class="paper"><Pile layers={@paper.layers}/></g>
+  <Aiming/>
+  <path class="clash" d={paths.of_segments(@clashes)}/>
 }
 
 // The grid is ruled in centimeters, and so shows how far the view has closed in.

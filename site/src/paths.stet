@@ -6,6 +6,13 @@ pub fn of_polygons(polygons: [Polygon]) -> Text {
   polygons.map(polygon => "M{polygon.corners.map(place).join("L")}Z").join("")
 }
 
+// Everything that any of the polygons covers. Overlaps would cancel if some ran the other way.
+pub fn covering(polygons: [Polygon]) -> Text {
+  of_polygons(polygons.map(polygon => {
+    if polygon.signed_area() < 0.0 { polygon.reversed() } else { polygon }
+  }))
+}
+
 pub fn of_segments(segments: [Segment]) -> Text {
   segments.map(segment => "M{place(segment.from)}L{place(segment.to)}").join("")
 }

@@ -13,3 +13,5 @@
 
 /* Edges that lie on one another add up to a darker line. */
 .ink { fill: none; stroke: var(--ink); stroke-width: 2.5; stroke-opacity: 0.7; }
+
+.slits { stroke: var(--mat); stroke-width: 5; }

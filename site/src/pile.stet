@@ -5,9 +5,11 @@ import ./paths
 // The layers run from the bottom of the pile to the top.
 pub view Pile(layers: [Layer]) {
   <g class="pile">
-    <g class="backing" filter="url(#shadow)">
-      for i, layer in layers key i { <path d={paths.of_polygons([layer.outline])}/> }
-    </g>
+    <path
+      class="backing"
+      filter="url(#shadow)"
+      d={paths.covering(layers.map(layer => layer.outline))}
+    />
     for i, layer in layers key i {
       <path
         class="layer"
@@ -17,5 +19,6 @@ pub view Pile(layers: [Layer]) {
       <path class="tint" d={paths.of_polygons(layer.tint)}/>
     }
     for i, layer in layers key i { <path class="ink" d={paths.of_segments(layer.ink)}/> }
+    <path class="slits" d={paths.of_segments(layers.filter_map(layer => layer.slit))}/>
   </g>
 }

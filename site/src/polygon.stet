@@ -15,6 +15,8 @@ pub fn Polygon.signed_area(self) -> F64 {
 
 pub fn Polygon.area(self) -> F64 { @signed_area().abs() }
 
+pub fn Polygon.reversed(self) -> Polygon { Polygon { corners: @corners.reversed() } }
+
 pub fn Polygon.mirrored(self, line: Line) -> Polygon {
   Polygon { corners: @corners.map(corner => line.mirror(corner)) }
 }

@@ -1,10 +1,13 @@
 // The buttons under the mat.
 import icons { Icon }
 import ./game
+import ./projector
 
 pub view Toolbar() {
   <div class="toolbar dark">
-    if game.verdict is some(verdict) {
+    if projector.caption is not none {
+      <button on.click={projector.stop()}><Icon name={icons.fast_forward}/>"Skip"</button>
+    } else if game.verdict is some(verdict) {
       <Afterward is_won={verdict.is_success()}/>
     } else {
       <Tools/>
