@@ -33,7 +33,7 @@ path { vector-effect: non-scaling-stroke; stroke-linecap: round; stroke-linejoin
 .app > header { grid-column: 1 / -1; display: flex; align-items: center; gap: 0 16px; }
 .app > header > nav { margin-left: auto; }
 
-h1 { display: flex; align-items: center; gap: 10px; font-size: 1.65rem; white-space: nowrap; }
+h1 { display: flex; align-items: center; gap: 10px; margin: 0; font-size: 1.65rem; white-space: nowrap; }
 h1 svg { color: var(--primary-text); }
 
 main {

@@ -1,6 +1,6 @@
 aside { display: flex; flex-direction: column; gap: 20px; overflow-y: auto; padding: 4px 4px 8px; }
 
-h2 { font-size: 2rem; }
+h2 { font: 700 2rem/1.2 var(--font-heading); }
 hgroup p { min-height: 3em; }
 
 svg { flex: none; width: 100%; background: var(--paper); box-shadow: 0 1px 4px rgb(0 0 0 / 0.25); }
@@ -17,12 +17,12 @@ dd { margin: 0; font: 600 1.6rem/1.3 var(--font-heading); font-variant-numeric: 
 .pips span {
   width: 14px;
   height: 14px;
-  background: var(--border);
+  background: light-dark(#d9d0ba, #4a463e);
   clip-path: polygon(0 0, 100% 0, 100% 100%, 0 100%);
   transition: clip-path 0.3s, background 0.3s;
 }
 
-.pips .used { background: var(--shape); clip-path: polygon(0 0, 0 100%, 100% 100%, 0 100%); }
+.pips .used { background: var(--shape); clip-path: polygon(0 0, 50% 50%, 100% 100%, 0 100%); }
 
 @media (max-width: 760px) {
   aside { display: grid; grid-template-columns: 1fr 120px; gap: 8px 16px; }

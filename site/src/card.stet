@@ -30,7 +30,7 @@ pub view Card() {
 
 // The sheet as it would look if it were opened out now.
 view CreaseMap() {
-  live patches = game.attempt.paper.unfolded().layers.map(layer => layer.outline)
+  live patches = game.attempt.refolded().paper.unfolded().layers.map(layer => layer.outline)
 
   <svg viewBox="-100 -100 200 200" role="img" aria-label="The flat sheet, with its creases">
     <path class="drawing" d={paths.of_polygons(game.attempt.shape.puzzle().drawing)}/>

@@ -22,7 +22,7 @@ view Scissors(path: Segment) {
   live degrees = @step.y.atan2(@step.x).to_degrees()
 
   // The blades open and close three times on the way.
-  live spread = 14.0 + 11.0 * (projector.share * 18.0).cos()
+  live spread = 13.0 + 9.0 * (projector.share * 18.0).cos()
 
   <path class="gash" d={paths.of_segments([Segment { from: path.from, to: @tip }])}/>
   <g
@@ -31,8 +31,8 @@ view Scissors(path: Segment) {
   >
     for side in [1.0, -1.0] key side > 0.0 {
       <g transform="translate(-6 0) scale(1 {side}) rotate({@spread})">
-        <path class="blade" d="M-14 0.5L-2 -3.5Q20 -4 34 0.5L0 2L-13 3.5Z"/>
-        <ellipse class="handle" cx="-21" cy="-1" rx="8" ry="5"/>
+        <path class="blade" d="M-15 -4L-1 -2L34 0Q20 6 -2 3L-15 -1Z"/>
+        <ellipse class="handle" cx="-22" cy="-4.5" rx="8" ry="5"/>
       </g>
     }
     <circle class="screw" cx="-6" r="1.4"/>

@@ -10,9 +10,9 @@ section {
 
 .figures {
   display: grid;
-  grid-template-columns: 1fr 1.45fr 1fr;
-  align-items: center;
-  gap: 24px;
+  grid-template-columns: 1fr 1fr 0.62fr;
+  align-items: end;
+  gap: 20px;
   width: min(100%, 190cqh);
   margin: 0 auto;
 }
@@ -43,7 +43,7 @@ dd { margin: 0; font: 600 1.6rem/1.3 var(--font-heading); font-variant-numeric: 
 }
 
 @keyframes appear { from { opacity: 0; } }
-@keyframes lift { from { scale: 0.7; rotate: -8deg; } to { scale: 1.08; } }
+@keyframes lift { from { scale: 0.6; rotate: -10deg; translate: 40% 0; } }
 
 @media (max-width: 760px) {
   section { gap: 12px; padding: 8px 16px; }
