@@ -64,6 +64,19 @@ main {
   background: radial-gradient(ellipse at 50% 40%, #256b60, var(--mat) 75%);
 }
 
+button.confirm {
+  position: absolute;
+  right: 16px;
+  bottom: 16px;
+  min-height: 44px;
+  padding: 0 20px;
+  border: 2px solid white;
+  border-radius: 22px;
+  background: var(--guide);
+  color: white;
+  font-size: 1rem;
+}
+
 @media (max-width: 760px) {
   .app { grid-template: auto max(72dvh, 460px) auto / minmax(0, 1fr); height: auto; padding: 8px; }
   .app > header { flex-wrap: wrap; }

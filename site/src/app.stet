@@ -4,13 +4,15 @@ import widgets/tooltips
 import ./card { Card }
 import ./coach
 import ./game
+import ./hand
+import ./keys
 import ./mat { Mat }
 import ./outcome { Outcome }
 import ./shelf { Shelf }
 import ./toolbar { Toolbar }
 
 view Page() {
-  <div class="app" style.--shape={game.attempt.shape.color}>
+  <div class="app" style.--shape={game.attempt.shape.color} on.keydown={keys.press(event)}>
     <header>
       <h1><Icon name={icons.scissors}/>"One Straight Snip"</h1>
       <Shelf/>
@@ -22,6 +24,11 @@ view Page() {
           <Outcome verdict={verdict} drawing={game.attempt.shape.puzzle().drawing}/>
         } else {
           <Mat/>
+          if hand.chosen is not none {
+            <button id="confirm" class="confirm" autofocus on.click={hand.confirm()}>
+              if game.tool == :fold { "Fold here" } else { "Snip here" }
+            </button>
+          }
         }
       </div>
       <Toolbar/>

@@ -11,6 +11,7 @@ pub live words = choose_words()
 
 fn choose_words() -> Text {
   if projector.caption is some(caption) { return caption }
+  if hand.notice is some(notice) { return notice }
   if game.verdict is some(verdict) { return about_verdict(verdict) }
   aim = hand.aim else return about_paper()
   if hand.preview is some(folded) { about_fold(aim, folded) } else { about_cut(aim) }
@@ -60,7 +61,7 @@ fn about_paper() -> Text {
       "Every edge is on one line. Pick up the scissors!"
     }
   } else if not ink.clashes_of(paper).is_empty() {
-    "The red edges lie against bare paper, so a cut there would stray. You can undo."
+    "The red edges lie against bare paper, so a cut there could stray. You can undo."
   } else if game.attempt.folds_left() == 0 {
     "You're out of folds, with {lines} to cut. Undo, or snip and see."
   } else if game.tool == :snip {

@@ -5,6 +5,7 @@ import ./geometry { Line, Point, Segment }
 import ./layer { Layer }
 import ./paper { Paper }
 import ./polygon { Polygon }
+import ./puzzle { Puzzle }
 
 // Closing and opening move the paper's latest fold.
 pub type Motion = closing | opening | snipping(Segment) | resting
@@ -33,6 +34,24 @@ pub fn snip_and_unfold(paper: Paper, blade: Line) -> List<Shot> {
 
   flat = Shot { paper: stages[count], motion: :resting, milliseconds: 650.0, caption: "Let's see…" }
   [snip] + openings + [flat]
+}
+
+// The whole of a puzzle's solution, slowly enough to follow.
+pub fn demonstration(puzzle: Puzzle) -> List<Shot> {
+  var paper = Paper(puzzle.drawing), shots = List<Shot>()
+  for i, crease in puzzle.solution.creases {
+    caption = "Fold {i + 1} of {puzzle.par()}"
+    shots.push(Shot { paper, motion: :resting, milliseconds: 800.0, caption })
+    paper = paper.folded(crease)
+    shots.push(Shot { paper, motion: :closing, milliseconds: 1000.0, caption })
+  }
+
+  shots.push(Shot { paper, motion: :resting, milliseconds: 1100.0, caption: "All on one line." })
+  shots.append(snip_and_unfold(paper, puzzle.solution.blade))
+  edit last = shots[shots.size - 1]
+  last.milliseconds = 1600.0
+  last.caption = "That's one way. Your turn!"
+  shots
 }
 
 // From one edge of the cut pile to the other.

@@ -1,7 +1,7 @@
 // What the player is in the middle of doing, before it changes the paper.
-import ./drag { Drag }
+import ./drag { Aim, Drag }
 import ./game
-import ./geometry { Point, point }
+import ./geometry { Line, Point, point }
 import ./projector
 
 const reach_in_pixels = 14.0
@@ -11,8 +11,19 @@ pub var drag: Drag? = none
 // Only the pointer that began a drag can move it or end it.
 var pointer_id = 0
 
+// A line that was aimed by a key or a hint, and waits to be confirmed.
+pub var chosen: Line? = none
+
+// Something to tell the player, until they next do anything.
+pub var notice: Text? = none
+
 pub live is_pulling = @drag?.manner == :pull
-pub live aim = @drag?.aim(game.attempt.paper, game.tracks, game.guides)
+
+pub live aim = if @drag is some(drag) {
+  drag.aim(game.attempt.paper, game.tracks, game.guides)
+} else {
+  @chosen.map(line => Aim { line, is_snapped: true })
+}
 
 // The paper as it will be if the fold that's aimed is made.
 pub live preview = if game.tool == :fold and @aim is some(aim) {
@@ -22,7 +33,8 @@ pub live preview = if game.tool == :fold and @aim is some(aim) {
 }
 
 pub fn press(event: PointerEvent) {
-  if @drag is not none or event.button != 0 or game.attempt.is_cut() { return }
+  if @drag is not none or event.button != 0 or is_only_watching() { return }
+  let_go()
   projector.stop()
   reach = reach_in_pixels * projector.camera.pixel(point(event.width, event.height))
   @drag = Drag.begin(game.tool, game.attempt.paper, point_of(event), reach)
@@ -44,13 +56,48 @@ pub fn interrupt(event: PointerEvent) {
   if event.id == @pointer_id { let_go() }
 }
 
-pub fn let_go() { @drag = none }
+pub fn let_go() {
+  @drag = none
+  @chosen = none
+  @notice = none
+}
+
+pub fn remark(words: Str) {
+  let_go()
+  @notice = words
+}
+
+pub fn choose(line: Line) {
+  let_go()
+  projector.stop()
+  @chosen = line
+  Window.focus("confirm")
+}
+
+// Aims at the next or the previous of the lines that a drag would snap to.
+pub fn step(by: Int) {
+  lines = match game.tool {
+    :fold => game.guides.map(guide => guide.crease)
+    :snip => game.tracks.map(track => track.line)
+  }
+
+  if is_only_watching() or lines.is_empty() { return }
+  current = lines.find_where(line => line == @chosen) else if by > 0 { -1 } else { 0 }
+  choose(lines[(current + by).floor_mod(lines.size)])
+}
+
+pub fn confirm() {
+  if @chosen is some(line) { game.use_tool(line) }
+}
+
+// The paper that's on show has been cut, or belongs to a demonstration.
+fn is_only_watching() -> Bool { game.attempt.is_cut() or projector.caption is not none }
 
 // A button that's released in another window is never reported.
 task let_go_on_leaving {
   loop {
     await Window.wait_for(["blur"])
-    let_go()
+    @drag = none
   }
 }
 

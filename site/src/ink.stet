@@ -49,7 +49,7 @@ pub fn strokes_of(paper: Paper) -> List<Segment> {
 }
 
 // The stretches of outline that have bare paper above or below them. Layers never part again, so
-// a cut along one of these is sure to leave a stray.
+// no later fold can mend these.
 pub fn clashes_of(paper: Paper) -> List<Segment> {
   strokes = strokes_of(paper)
   var clashes = List<Segment>()

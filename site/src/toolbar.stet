@@ -1,6 +1,7 @@
 // The buttons under the mat.
 import icons { Icon }
 import ./game
+import ./helper
 import ./projector
 
 pub view Toolbar() {
@@ -48,6 +49,8 @@ view Tools() {
     disabled={game.attempt.paper.folds.is_empty()}
     on.click={game.start(game.attempt.shape)}
   />
+  <Action label="Hint" icon={icons.lightbulb} on.click={helper.hint()}/>
+  <Action label="Show me" icon={icons.play} on.click={helper.demonstrate()}/>
 }
 
 // On a phone, there's only room for the icon.

@@ -1,0 +1,30 @@
+// Help for a player who's stuck.
+import ./film
+import ./game
+import ./hand
+import ./projector
+import ./solver
+
+// Aims the next fold of a way to finish from here, or the cut if the paper is ready for it.
+pub fn hint() {
+  if game.attempt.is_cut() { return }
+  projector.stop()
+  creases = solver.solve(game.attempt.paper, game.attempt.folds_left()) else {
+    hand.remark("No way to finish from here was found. Undo a fold, and ask again.")
+    return
+  }
+
+  if creases.first() is some(crease) {
+    game.pick_up(:fold)
+    hand.choose(crease)
+  } else {
+    game.pick_up(:snip)
+    hand.choose(game.tracks[0].line)
+  }
+}
+
+// Plays the supplied solution on another sheet, which leaves the player's own as it is.
+pub fn demonstrate() {
+  hand.let_go()
+  projector.play(film.demonstration(game.attempt.shape.puzzle()))
+}
