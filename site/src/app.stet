@@ -21,7 +21,11 @@ view Page() {
       <p class="coach" role="status">{coach.words}</p>
       <div class="stage">
         if game.verdict is some(verdict) {
-          <Outcome verdict={verdict} drawing={game.attempt.shape.puzzle().drawing}/>
+          <Outcome
+            verdict={verdict}
+            drawing={game.attempt.shape.puzzle().drawing}
+            medal={game.medal}
+          />
         } else {
           <Mat/>
           if hand.chosen is not none {

@@ -24,8 +24,12 @@ dd { margin: 0; font: 600 1.6rem/1.3 var(--font-heading); font-variant-numeric: 
 
 .pips .used { background: var(--shape); clip-path: polygon(0 0, 50% 50%, 100% 100%, 0 100%); }
 
+footer { margin-top: auto; color: var(--muted-foreground); }
+footer p { margin: 4px 0 0; }
+
 @media (max-width: 760px) {
   aside { display: grid; grid-template-columns: 1fr 120px; gap: 8px 16px; }
   h2 { font-size: 1.4rem; }
+  footer { grid-column: 1 / -1; }
   svg { grid-area: 1 / 2 / 3; }
 }

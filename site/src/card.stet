@@ -1,6 +1,8 @@
 // The card beside the mat, which says what to cut and how far the folding has got.
 import ./game
 import ./paths
+import ./progress
+import ./shapes { Shape }
 
 pub view Card() {
   live shape = game.attempt.shape
@@ -25,7 +27,18 @@ pub view Card() {
         <dd id="lines">"{game.tracks.size}"</dd>
       </div>
     </dl>
+    <Standing/>
   </aside>
+}
+
+view Standing() {
+  live shape = game.attempt.shape
+  live par = @shape.puzzle().par()
+
+  <footer>
+    <p id="goal">"For gold, use {@par} folds and no help."</p>
+    <p id="total">"{progress.earned.count()} of {Shape.all.size} shapes cut out"</p>
+  </footer>
 }
 
 // The sheet as it would look if it were opened out now.

@@ -6,12 +6,19 @@ import ./film
 import ./geometry { Line }
 import ./hand
 import ./ink
+import ./medals { Medal, medal_for }
+import ./progress
 import ./projector
 import ./shapes { Shape }
 import ./snapping
 
-pub var attempt = Attempt(:kite)
+pub var attempt = Attempt(progress.earned.first_to_do())
 pub var tool = Tool.fold
+
+// What the latest cut earned.
+pub var medal: Medal? = none
+
+var was_helped = false
 
 // Only folds are in the history. A cut can't be taken back.
 var history = History<Attempt>.new()
@@ -28,6 +35,7 @@ pub live can_redo = @history.can_redo() and not @attempt.is_cut()
 pub fn start(shape: Shape) {
   @attempt = Attempt(shape)
   @history.clear()
+  @was_helped = false
   settle()
 }
 
@@ -50,6 +58,8 @@ pub fn redo_fold() {
   settle()
   projector.flourish([film.closing(@attempt.paper)])
 }
+
+pub fn note_help() { @was_helped = true }
 
 pub fn pick_up(chosen: Tool) {
   hand.let_go()
@@ -75,6 +85,8 @@ fn fold(crease: Line, is_already_turned: Bool) {
 fn snip(blade: Line) {
   whole = copy @attempt.paper
   if not @attempt.cut(blade) { return }
+  @medal = medal_for(@attempt, @was_helped)
+  if @medal is some(medal) { progress.award(@attempt.shape, medal) }
   settle()
   projector.flourish(film.snip_and_unfold(whole, blade))
 }

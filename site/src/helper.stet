@@ -14,6 +14,7 @@ pub fn hint() {
     return
   }
 
+  game.note_help()
   if creases.first() is some(crease) {
     game.pick_up(:fold)
     hand.choose(crease)
@@ -26,5 +27,6 @@ pub fn hint() {
 // Plays the supplied solution on another sheet, which leaves the player's own as it is.
 pub fn demonstrate() {
   hand.let_go()
+  game.note_help()
   projector.play(film.demonstration(game.attempt.shape.puzzle()))
 }

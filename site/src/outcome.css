@@ -3,7 +3,7 @@ section {
   inset: 0;
   display: grid;
   align-content: safe center;
-  gap: 5cqh;
+  gap: 4cqh;
   padding: 16px 28px;
   overflow-y: auto;
 }
@@ -13,8 +13,17 @@ section {
   grid-template-columns: 1fr 1fr 0.62fr;
   align-items: end;
   gap: 20px;
-  width: min(100%, 190cqh);
+  width: min(100%, 150cqh);
   margin: 0 auto;
+}
+
+.award {
+  display: flex;
+  align-items: center;
+  justify-content: center;
+  gap: 12px;
+  margin: 0;
+  font: 700 1.7rem/1 var(--font-heading);
 }
 
 figure { margin: 0; }
@@ -47,6 +56,7 @@ dd { margin: 0; font: 600 1.6rem/1.3 var(--font-heading); font-variant-numeric: 
 
 @media (max-width: 760px) {
   section { gap: 12px; padding: 8px 16px; }
+  .award { font-size: 1.1rem; }
   .figures { grid-template-columns: 1fr 1fr; gap: 8px 16px; width: min(100%, 76cqh); }
   #rest { grid-column: 1 / -1; width: 42%; margin: 0 auto; }
   figcaption { margin-top: 2px; font-size: 0.8rem; white-space: nowrap; }

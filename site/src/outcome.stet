@@ -1,11 +1,18 @@
 // What came of the cut: the target, the freed piece and the rest of the sheet, side by side.
+import ./medals { Medal }
 import ./paths
 import ./pieces { Piece, on_pieces }
 import ./polygon { Polygon }
+import ./shelf { Badge }
 import ./verdict { Verdict }
 
-pub view Outcome(verdict: Verdict, drawing: [Polygon]) {
+pub view Outcome(verdict: Verdict, drawing: [Polygon], medal: Medal?) {
   <section class.success={verdict.is_success()} aria-label="The unfolded pieces">
+    if medal is some(earned) {
+      <p class="award">
+        <Badge medal={earned}/>if earned == :gold { "Gold" } else { "Silver" }
+      </p>
+    }
     <div class="figures">
       <Figure id="target" caption="The target">
         <path class="drawing" d={paths.of_polygons(drawing)}/>

@@ -12,3 +12,18 @@ button {
 button:hover { background: var(--muted); }
 button[aria-current="true"] { background: var(--mat); }
 button > svg { display: block; width: 100%; height: 100%; }
+button .medal { position: absolute; right: -1px; bottom: -1px; font-size: 11px; }
+
+.medal {
+  display: inline-grid;
+  place-items: center;
+  width: 1.7em;
+  height: 1.7em;
+  border-radius: 50%;
+  box-shadow: 0 1px 2px rgb(0 0 0 / 0.4);
+  color: var(--ink);
+}
+
+.medal :global(svg) { width: 1.05em; height: 1.05em; stroke-width: 3; }
+.silver { background: linear-gradient(135deg, #fff, #b9c2c9); }
+.gold { background: linear-gradient(135deg, #ffe999, #e9a912); }

@@ -1,6 +1,9 @@
 // The row of shapes to choose from.
+import icons { Icon }
 import ./game
+import ./medals { Medal }
 import ./paths
+import ./progress
 import ./shapes { Shape }
 
 pub view Shelf() {
@@ -9,6 +12,8 @@ pub view Shelf() {
       <button
         class="plain"
         aria-label={shape.title}
+        aria-description={progress.earned.of(shape)
+          .map(medal => "Cut out, with a {medal.name} medal")}
         aria-current={if shape == game.attempt.shape { "true" } else { "false" }}
         data-tip={shape.title}
         on.click={if shape != game.attempt.shape { game.start(shape) }}
@@ -16,7 +21,14 @@ pub view Shelf() {
         <svg viewBox="-90 -90 180 180" aria-hidden="true">
           <path fill={shape.color} d={paths.of_polygons(shape.puzzle().drawing)}/>
         </svg>
+        if progress.earned.of(shape) is some(medal) { <Badge medal={medal}/> }
       </button>
     }
   </nav>
+}
+
+pub view Badge(medal: Medal) {
+  <span class="medal {medal.name}">
+    <Icon name={if medal == :gold { icons.star } else { icons.check }}/>
+  </span>
 }

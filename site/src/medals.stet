@@ -1,0 +1,42 @@
+// What the player has earned for each shape.
+import json { Json }
+import ./attempt { Attempt }
+import ./shapes { Shape }
+
+// Gold is for a shape that's cut out in par, with no help.
+pub type Medal = silver | gold
+pub Medal is Json
+
+pub fn medal_for(attempt: Attempt, was_helped: Bool) -> Medal? {
+  claim (result is not none) == (attempt.verdict()?.is_success() == true)
+  claim if result == Medal.gold {
+    not was_helped and attempt.paper.folds.size <= attempt.shape.puzzle().par()
+  }
+
+  verdict = try attempt.verdict()
+  if not verdict.is_success() { return none }
+  if was_helped or attempt.paper.folds.size > attempt.shape.puzzle().par() {
+    :silver
+  } else {
+    :gold
+  }
+}
+
+// Medals are kept by the shape's name, so that shapes can be added or put in another order.
+pub data Medals { by_shape: Map<Text, Medal> = Map() }
+pub Medals is Json
+
+pub fn Medals.of(self, shape: Shape) -> Medal? { @by_shape.get(shape.name) }
+
+pub fn Medals.award(edit self, shape: Shape, medal: Medal) {
+  claim @of(shape) == if old @of(shape) == Medal.gold { Medal.gold } else { medal }
+  claim every name, earned in old @by_shape { name == shape.name or @by_shape.get(name) == earned }
+
+  if @of(shape) != Medal.gold { @by_shape[shape.name] = medal }
+}
+
+pub fn Medals.count(self) -> Int { Shape.all.count(shape => @of(shape) is not none) }
+
+pub fn Medals.first_to_do(self) -> Shape {
+  Shape.all.first_where(shape => @of(shape) is none) else Shape.kite
+}

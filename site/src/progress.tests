@@ -1,0 +1,73 @@
+import test_tabs { BrowserTab, css, open_tab }
+import ./player { drag, halve_kite, line_up_kite, snip_kite }
+
+with test_tabs
+
+fn standing(tab: BrowserTab) -> List<Text> { tab.texts(css(".award, #total")) }
+
+fn follow_hints(tab: BrowserTab, count: Int) {
+  for _ in 0..count {
+    tab.click("Hint")
+    tab.click(css("#confirm"))
+  }
+
+  tab.click("Skip")
+}
+
+test "par with no help earns gold, which a later try can't take away" {
+  tab = open_tab("/")
+  expect tab.texts(css("#goal")) == ["For gold, use 2 folds and no help."]
+  tab.click("Hint")
+  tab.click("Fold here")
+  tab.click("New sheet")
+  line_up_kite(tab)
+  snip_kite(tab)
+  expect standing(tab) == ["Gold", "1 of 12 shapes cut out"]
+  tab.click("New sheet")
+  follow_hints(tab, 3)
+  expect standing(tab) == ["Silver", "1 of 12 shapes cut out"]
+  expect tab.attribute("Kite", "aria-description") == "Cut out, with a gold medal"
+}
+
+test "a spare fold earns silver" {
+  tab = open_tab("/")
+  drag(tab, (0, 98), (0, 82))
+  halve_kite(tab)
+  drag(tab, (-24, -48), (-33, 7))
+  snip_kite(tab)
+  expect standing(tab) == ["Silver", "1 of 12 shapes cut out"]
+}
+
+test "watching the solution earns nothing, and counts as help" {
+  tab = open_tab("/")
+  tab.click("Show me")
+  tab.click("Skip")
+  expect standing(tab) == ["0 of 12 shapes cut out"]
+  line_up_kite(tab)
+  snip_kite(tab)
+  expect standing(tab) == ["Silver", "1 of 12 shapes cut out"]
+}
+
+test "a bad snip earns nothing, even after a good one" {
+  tab = open_tab("/")
+  follow_hints(tab, 3)
+  tab.click("Next: House")
+  for key in ["s", "right", "enter", "escape"] { tab.press(key) }
+  expect standing(tab) == ["1 of 12 shapes cut out"] and tab.count(css("nav .medal")) == 1
+}
+
+test "two tabs add to the same medals, and a reload opens the first shape that's left" {
+  (first, second) = (open_tab("/"), open_tab("/"))
+  second.click("House")
+  follow_hints(first, 3)
+  follow_hints(second, 4)
+  first.reload()
+  expect first.texts(css("h2, #total")) == ["Gem", "2 of 12 shapes cut out"]
+}
+
+test "damaged medals are taken as none" {
+  tab = open_tab("/")
+  tab.store(:local, "one-straight-snip", "not medals")
+  tab.reload()
+  expect tab.texts(css("h2, #total")) == ["Kite", "0 of 12 shapes cut out"]
+}
