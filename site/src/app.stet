@@ -6,6 +6,7 @@ import ./coach
 import ./game
 import ./hand
 import ./keys
+import ./lessons { HowToPlay }
 import ./mat { Mat }
 import ./outcome { Outcome }
 import ./shelf { Shelf }
@@ -16,6 +17,7 @@ view Page() {
     <header>
       <h1><Icon name={icons.scissors}/>"One Straight Snip"</h1>
       <Shelf/>
+      <HowToPlay/>
     </header>
     <main>
       <p class="coach" role="status">{coach.words}</p>

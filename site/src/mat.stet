@@ -4,6 +4,7 @@ import ./footage { Footage }
 import ./game
 import ./hand
 import ./ink
+import ./lessons { Nudge }
 import ./paths
 import ./pile { Pile }
 import ./projector
@@ -33,6 +34,7 @@ view Workpiece() {
 
   <g class="paper"><Pile layers={@paper.layers}/></g>
   <Aiming/>
+  <Nudge/>
   <path class="clash" d={paths.of_segments(@clashes)}/>
 }
 
