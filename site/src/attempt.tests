@@ -1,4 +1,6 @@
+import ./geometry { heading }
 import ./helpers { AnyLine, below, right_of }
+import ./ink { is_lined_up, tracks_of }
 
 test "every shape's solution can be played within its limit, and wins" {
   for shape in Shape.all {
@@ -45,4 +47,30 @@ test "nothing changes after the cut" (moves: List<Move>) {
   }
 
   expect attempt == finished
+}
+
+type Wobble = Int where -40 <= it <= 40
+
+// The coach says that the paper is ready when it's lined up, so that had better be true.
+test "paper that's called lined up wins, though a fold was a little off" (
+  shape: Shape,
+  which: u8,
+  shift: Wobble,
+  twist: Wobble,
+) {
+  var attempt = Attempt(shape)
+  creases = shape.puzzle().solution.creases
+  for i, crease in creases {
+    wobbled = Line {
+      normal: heading(crease.normal.y.atan2(crease.normal.x).to_degrees() + F64(twist) / 200.0),
+      offset: crease.offset + F64(shift) / 100.0,
+    }
+
+    expect attempt.fold(if i == which % creases.size { wobbled } else { crease })
+  }
+
+  if is_lined_up(attempt.paper) {
+    expect attempt.cut(tracks_of(attempt.paper)[0].line)
+    expect attempt.verdict()?.is_success() == true
+  }
 }

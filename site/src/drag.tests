@@ -1,6 +1,8 @@
+import ./camera { Camera }
 import ./geometry { point }
 import ./helpers { box, right_of }
 import ./ink { tracks_of }
+import ./shapes { Shape }
 import ./snapping { guides_of }
 
 fn aim_of(tool: Tool, x1: F64, y1: F64, x2: F64, y2: F64) -> Aim? {
@@ -30,4 +32,34 @@ test "a drag that's short, or that misses the paper, aims at nothing" {
   expect aim_of(:fold, 90, 80, 85, 80) is none
   expect aim_of(:fold, 110, -110, 110, 110) is none
   expect aim_of(:snip, 110, -110, 110, 110) is none
+}
+
+// A hand that's 4 pixels off, on a mat that's as wide as a phone.
+test "every fold of every solution can be dragged, in both manners" {
+  for shape in Shape.all {
+    var paper = Paper(shape.puzzle().drawing)
+    for crease in shape.puzzle().solution.creases {
+      pixel = Camera.framing(paper.corners()).pixel(point(370, 370))
+      slip = point(2.4, -3.2) * pixel
+      grip = paper.corners().max_by(corner => crease.height(corner)) else panic("there's no paper")
+      along = crease.direction() * (150.0 * pixel)
+      foot = crease.nearest(grip)
+      for drag in [
+        Drag {
+          manner: :pull,
+          path: Segment { from: grip, to: crease.mirror(grip) + slip },
+          reach: 14.0 * pixel,
+        },
+        Drag {
+          manner: :crease,
+          path: Segment { from: foot - along - slip, to: foot + along + slip },
+          reach: 14.0 * pixel,
+        },
+      ] {
+        expect drag.aim(paper, tracks_of(paper), guides_of(paper))?.line.coincides(crease) == true
+      }
+
+      paper = paper.folded(crease)
+    }
+  }
 }

@@ -17,12 +17,14 @@ pub data Guide {
 pub fn guides_of(paper: Paper) -> List<Guide> {
   tracks = tracks_of(paper)
   strokes = tracks.flat_map(track => track.strokes)
+  halvings = strokes.filter_map(stroke => Line.between(stroke.from, stroke.to))
   var guides = List<Guide>()
-  for crease in distinct(
-    bisectors(tracks) + strokes.filter_map(stroke => Line.between(stroke.from, stroke.to))
-  ) {
-    guide = weighed(toward_smaller_part(paper, crease), strokes)
-    if guide.laid > 4.0 * blur { guides.push(guide) }
+  for crease in bisectors(tracks) + halvings {
+    if guides.any(guide => guide.crease.coincides(crease)) { continue }
+    guide = weighed(crease, strokes)
+    if guide.laid > 4.0 * blur {
+      guides.push(Guide { ..guide, crease: toward_smaller_part(paper, crease) })
+    }
   }
 
   guides.sorted_by(guide => -guide.laid.round())
@@ -35,15 +37,6 @@ fn bisectors(tracks: [Track]) -> List<Line> {
   }
 
   lines
-}
-
-fn distinct(lines: [Line]) -> List<Line> {
-  var kept = List<Line>()
-  for line in lines {
-    if not kept.any(other => other.coincides(line)) { kept.push(line) }
-  }
-
-  kept
 }
 
 fn weighed(crease: Line, strokes: [Segment]) -> Guide {
