@@ -24,7 +24,7 @@ path { vector-effect: non-scaling-stroke; stroke-linecap: round; stroke-linejoin
   grid-template: auto minmax(0, 1fr) / minmax(0, 1fr) 260px;
   gap: 8px 24px;
   height: 100dvh;
-  min-height: 480px;
+  min-height: 380px;
   max-width: 1600px;
   margin: 0 auto;
   padding: 8px 20px 20px;
@@ -39,19 +39,22 @@ h1 svg { color: var(--primary-text); }
 main {
   display: flex;
   flex-direction: column;
+  container-type: inline-size;
   overflow: hidden;
   border-radius: 18px;
   background: var(--mat-edge);
   color: var(--on-mat);
 }
 
+/* Its height is fixed, or a longer sentence would move the paper during a drag. */
 .coach {
   display: grid;
   place-items: center;
-  min-height: 3.6em;
+  flex: none;
+  height: 60px;
   margin: 0;
   padding: 0 16px;
-  font-size: 1.05rem;
+  font-size: clamp(0.875rem, 3.9cqw, 1.05rem);
   line-height: 1.3;
   text-align: center;
   text-wrap: balance;
@@ -78,7 +81,7 @@ button.confirm {
 }
 
 @media (max-width: 760px) {
-  .app { grid-template: auto max(72dvh, 460px) auto / minmax(0, 1fr); height: auto; padding: 8px; }
+  .app { grid-template: auto max(100dvh - 190px, 420px) auto / minmax(0, 1fr); height: auto; padding: 8px; }
   .app > header { flex-wrap: wrap; }
   .app > header > nav { order: 1; width: 100%; }
   h1 { margin-right: auto; padding-left: 6px; font-size: 1.35rem; }

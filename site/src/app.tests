@@ -17,3 +17,19 @@ test "another shape can be chosen, and edges that are in line count as one" {
   expect tab.attribute("Letter H", "aria-current") == "true"
   expect tab.attribute("Kite", "aria-current") == "false"
 }
+
+test "nothing that's pressed at random breaks the page" {
+  set_time_limit(120s)
+  tab = open_tab("/")
+  tab.set_frame_rate(4)
+  tab.run_random_steps(120)
+}
+
+test "the page fits a phone and a tablet, with the tools in one row" {
+  tab = open_tab("/")
+  for width in [360, 800] {
+    tab.resize(width, 760)
+    expect not tab.overflows_horizontally(css("html"))
+    expect (tab.bounding_box("Fold").y - tab.bounding_box("Show me").y).abs() < 5.0
+  }
+}

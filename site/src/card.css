@@ -28,8 +28,9 @@ footer { margin-top: auto; color: var(--muted-foreground); }
 footer p { margin: 4px 0 0; }
 
 @media (max-width: 760px) {
-  aside { display: grid; grid-template-columns: 1fr 120px; gap: 8px 16px; }
+  aside { display: grid; grid-template-columns: 1fr 100px; gap: 8px 16px; }
   h2 { font-size: 1.4rem; }
+  dl { order: -1; }
   footer { grid-column: 1 / -1; }
   svg { grid-area: 1 / 2 / 3; }
 }

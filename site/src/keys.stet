@@ -10,7 +10,7 @@ pub type Deed = next | previous | fold | snip | undo | redo | hint | cancel
 pub const commands: List<Command<Deed>> = [
   Command { id: Deed.next, label: "Aim along the next line", keys: "right" },
   Command { id: Deed.previous, label: "Aim along the previous line", keys: "left" },
-  Command { id: Deed.fold, label: "Fold", keys: "f" },
+  Command { id: Deed.fold, label: "Go back to folding", keys: "f" },
   Command { id: Deed.snip, label: "Pick up the scissors", keys: "s" },
   Command { id: Deed.undo, label: "Undo a fold", keys: "mod+z" },
   Command { id: Deed.redo, label: "Redo a fold", keys: "mod+shift+z" },

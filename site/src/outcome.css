@@ -10,10 +10,9 @@ section {
 
 .figures {
   display: grid;
-  grid-template-columns: 1fr 1fr 0.62fr;
-  align-items: end;
+  grid-template-columns: repeat(3, 1fr);
   gap: 20px;
-  width: min(100%, 150cqh);
+  width: min(100%, 170cqh);
   margin: 0 auto;
 }
 
@@ -29,6 +28,7 @@ section {
 figure { margin: 0; }
 figcaption { margin-top: 10px; color: inherit; font-size: 0.95rem; text-align: center; opacity: 0.85; }
 svg { display: block; width: 100%; overflow: visible; }
+#rest svg { scale: 0.88; }
 #freed svg, #rest svg { filter: drop-shadow(0 4px 6px rgb(0 0 0 / 0.35)); }
 
 .drawing { fill: rgb(255 255 255 / 0.1); stroke: var(--on-mat); stroke-width: 2; }
@@ -38,6 +38,10 @@ svg { display: block; width: 100%; overflow: visible; }
 .hole { fill: #6b2630; }
 .stray { stroke: var(--stray); stroke-width: 2.5; }
 .uncut { stroke: var(--uncut); stroke-width: 4; }
+
+/* A glow makes even a millimeter that was missed easy to find. */
+.glow { stroke: var(--uncut); stroke-opacity: 0.3; stroke-width: 16; }
+
 #freed .uncut, #rest .uncut { stroke: var(--ink); stroke-width: 2; stroke-dasharray: 4 5; }
 
 dl { display: flex; justify-content: center; gap: 8px 6cqw; margin: 0; text-align: center; }
@@ -48,16 +52,16 @@ dd { margin: 0; font: 600 1.6rem/1.3 var(--font-heading); font-variant-numeric: 
 
 @media (prefers-reduced-motion: no-preference) {
   section { animation: appear 0.5s both; }
-  .success #freed svg { animation: lift 0.9s cubic-bezier(0.3, 1.6, 0.5, 1) both; }
+  .won #freed svg { animation: lift 0.9s cubic-bezier(0.3, 1.6, 0.5, 1) both; }
 }
 
 @keyframes appear { from { opacity: 0; } }
-@keyframes lift { from { scale: 0.6; rotate: -10deg; translate: 40% 0; } }
+@keyframes lift { from { scale: 0.6; rotate: -10deg; translate: 60% 0; } }
 
-@media (max-width: 760px) {
-  section { gap: 12px; padding: 8px 16px; }
+@container (max-aspect-ratio: 6 / 5) {
+  section { gap: 2cqh; padding: 8px; }
   .award { font-size: 1.1rem; }
-  .figures { grid-template-columns: 1fr 1fr; gap: 8px 16px; width: min(100%, 76cqh); }
+  .figures { grid-template-columns: 1fr 1fr; gap: 4px 16px; width: min(100%, 125cqh - 240px); }
   #rest { grid-column: 1 / -1; width: 42%; margin: 0 auto; }
   figcaption { margin-top: 2px; font-size: 0.8rem; white-space: nowrap; }
   dl { gap: 14px; }

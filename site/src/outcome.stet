@@ -1,13 +1,14 @@
 // What came of the cut: the target, the freed piece and the rest of the sheet, side by side.
+import ./geometry { Segment }
 import ./medals { Medal }
 import ./paths
-import ./pieces { Piece, on_pieces }
+import ./pieces { Piece }
 import ./polygon { Polygon }
 import ./shelf { Badge }
 import ./verdict { Verdict }
 
 pub view Outcome(verdict: Verdict, drawing: [Polygon], medal: Medal?) {
-  <section class.success={verdict.is_success()} aria-label="The unfolded pieces">
+  <section class.won={verdict.is_success()} aria-label="The unfolded pieces">
     if medal is some(earned) {
       <p class="award">
         <Badge medal={earned}/>if earned == :gold { "Gold" } else { "Silver" }
@@ -16,20 +17,19 @@ pub view Outcome(verdict: Verdict, drawing: [Polygon], medal: Medal?) {
     <div class="figures">
       <Figure id="target" caption="The target">
         <path class="drawing" d={paths.of_polygons(drawing)}/>
+        <path class="glow" d={paths.of_segments(verdict.uncut)}/>
         <path class="uncut" d={paths.of_segments(verdict.uncut)}/>
       </Figure>
       <Figure
         id="freed"
         caption={if verdict.is_shape_free { "Your shape" } else { "The nearest piece" }}
       >
-        <Scrap piece={verdict.freed}/>
-        <path class="uncut" d={paths.of_segments(on_pieces(verdict.uncut, [verdict.freed]))}/>
-        <path class="stray" d={paths.of_segments(on_pieces(verdict.strays, [verdict.freed]))}/>
+        <Scrap piece={verdict.freed} uncut={verdict.uncut}/>
+        <path class="stray" d={paths.of_segments(verdict.freed.share_of(verdict.strays))}/>
       </Figure>
       <Figure id="rest" caption="The rest of the sheet">
-        for i, piece in verdict.offcuts key i { <Scrap piece={piece}/> }
+        for i, piece in verdict.offcuts key i { <Scrap piece={piece} uncut={verdict.uncut}/> }
         <path class="hole" d={paths.of_polygons(verdict.holes.flat_map(hole => hole.outlines()))}/>
-        <path class="uncut" d={paths.of_segments(on_pieces(verdict.uncut, verdict.offcuts))}/>
         <path class="stray" d={paths.of_segments(verdict.strays)}/>
       </Figure>
     </div>
@@ -44,10 +44,11 @@ view Figure(id: Literal, caption: Str, children: view()) {
   </figure>
 }
 
-view Scrap(piece: Piece) {
+view Scrap(piece: Piece, uncut: [Segment]) {
   <path class="scrap" d={paths.of_polygons(piece.outlines())}/>
   <path class="tint" d={paths.of_polygons(piece.patches.flat_map(patch => patch.tint))}/>
   <path class="creases" d={paths.of_polygons(piece.outlines())}/>
+  <path class="uncut" d={paths.of_segments(piece.share_of(uncut))}/>
 }
 
 view Tally(verdict: Verdict) {

@@ -21,10 +21,10 @@ pub fn Piece.slits(self) -> List<Segment> {
 // Whether it has some of the sheet's own edge.
 pub fn Piece.reaches_rim(self) -> Bool { @patches.any(patch => patch.outline.edges().any(is_rim)) }
 
-// The parts of the marks that are on any of the pieces, or along their edges.
-pub fn on_pieces(marks: [Segment], pieces: [Piece]) -> List<Segment> {
-  pieces.flat_map(piece => piece.outlines()).flat_map(patch => {
-    fences = patch.fences()
+// The parts of the marks that are on this piece, or along its edges.
+pub fn Piece.share_of(self, marks: [Segment]) -> List<Segment> {
+  @patches.flat_map(patch => {
+    fences = patch.outline.fences()
     marks.filter_map(mark => mark.inside(fences))
   })
 }

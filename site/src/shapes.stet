@@ -11,10 +11,10 @@ pub table Shape | title: Str | limit: Size | color: Literal | advice: Str {
   crown         | "Crown"    | 5           | "#c08be0"      | "One crease can halve a corner, and spoil an edge further off."
   fish          | "Fish"     | 5           | "#5fa8f0"      | "Not every shape stands upright."
   letter        | "Letter H" | 6           | "#7fc45c"      | "Parallel edges meet too, across a crease between them."
-  jet           | "Jet"      | 6           | "#8fa3c8"      | "Look for the corner whose flap covers nothing else."
-  bat           | "Bat"      | 6           | "#9a86e8"      | "A narrow corner makes a narrow flap."
+  jet           | "Jet"      | 6           | "#8fa3c8"      | "A fold that turns edges red now may be safe later."
+  bat           | "Bat"      | 6           | "#9a86e8"      | "After the first fold, get rid of one line at a time."
   heart         | "Heart"    | 7           | "#f0678c"      | "Two edges needn't touch to be laid together."
-  fox           | "Fox"      | 7           | "#f08038"      | "Begin with the edges that are furthest apart."
+  fox           | "Fox"      | 7           | "#f08038"      | "Pleat the chin away, and leave the ears for last."
   cottage       | "Cottage"  | 7           | "#4fc0a0"      | "The same snip has to open the window."
 }
 

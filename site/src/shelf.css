@@ -1,18 +1,19 @@
-nav { display: flex; gap: 4px; padding: 6px; overflow-x: auto; scrollbar-width: thin; }
+nav { display: flex; gap: 2px; min-width: 0; padding: 6px 0; }
 
 button {
   position: relative;
-  flex: none;
-  width: 48px;
-  height: 48px;
-  padding: 6px;
-  border-radius: 12px;
+  flex-shrink: 1;
+  width: 50px;
+  min-width: 0;
+  height: clamp(38px, 6vw, 50px);
+  padding: clamp(2px, 0.5vw, 6px);
+  border-radius: 10px;
 }
 
 button:hover { background: var(--muted); }
 button[aria-current="true"] { background: var(--mat); }
 button > svg { display: block; width: 100%; height: 100%; }
-button .medal { position: absolute; right: -1px; bottom: -1px; font-size: 11px; }
+button .medal { position: absolute; right: -1px; bottom: -1px; font-size: clamp(8px, 1vw, 11px); }
 
 .medal {
   display: inline-grid;

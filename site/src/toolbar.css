@@ -29,3 +29,10 @@ button[aria-pressed="true"], button[aria-pressed="true"]:hover:enabled,
 }
 
 .tools { display: flex; gap: 2px; padding: 3px; border-radius: 13px; background: rgb(0 0 0 / 0.28); }
+
+/* Where the mat is narrow, each tool's name goes under its icon. */
+@container (max-width: 720px) {
+  .toolbar { gap: 0; padding: 6px 2px; }
+  .tool { flex-direction: column; gap: 3px; min-width: 42px; padding: 4px; font-size: 0.68rem; }
+  .tool :global(svg) { width: 18px; height: 18px; }
+}

@@ -18,18 +18,19 @@ pub view Toolbar() {
 
 view Tools() {
   <div class="tools" role="group" aria-label="Tool">
-    <button
+    <Action
+      label="Fold"
+      icon={icons.origami}
       aria-pressed={game.tool == :fold}
       disabled={game.attempt.folds_left() == 0}
       on.click={game.pick_up(:fold)}
-    >
-      <Icon name={icons.origami}/>
-      "Fold"
-    </button>
-    <button aria-pressed={game.tool == :snip} on.click={game.pick_up(:snip)}>
-      <Icon name={icons.scissors}/>
-      "Snip"
-    </button>
+    />
+    <Action
+      label="Snip"
+      icon={icons.scissors}
+      aria-pressed={game.tool == :snip}
+      on.click={game.pick_up(:snip)}
+    />
   </div>
   <Action
     label="Undo"
@@ -53,12 +54,8 @@ view Tools() {
   <Action label="Show me" icon={icons.play} on.click={helper.demonstrate()}/>
 }
 
-// On a phone, there's only room for the icon.
 view Action(label: Str, icon: icons.Drawing, ...button) {
-  <button aria-label={label} ...>
-    <Icon name={icon}/>
-    <span class="wide-only">{label}</span>
-  </button>
+  <button class="tool" ...><Icon name={icon}/>{label}</button>
 }
 
 view Afterward(is_won: Bool) {
