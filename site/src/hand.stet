@@ -33,7 +33,8 @@ pub live preview = if game.tool == :fold and @aim is some(aim) {
 }
 
 pub fn press(event: PointerEvent) {
-  if @drag is not none or event.button != 0 or is_only_watching() { return }
+  is_second_pointer = @drag is not none and event.id != @pointer_id
+  if is_second_pointer or event.button != 0 or is_only_watching() { return }
   let_go()
   projector.stop()
   reach = reach_in_pixels * projector.camera.pixel(point(event.width, event.height))

@@ -87,3 +87,24 @@ test "when the folds run out, only the scissors are left" {
   expect tab.is_disabled("Fold") and tab.attribute("Snip", "aria-pressed") == "true"
   expect coaching(tab) == "You're out of folds, with 4 lines to cut. Undo, or snip and see."
 }
+
+test "cutting every edge isn't a win if a spare fold put more paper under the blade" {
+  tab = open_tab("/")
+  for (from, to, words) in [
+    ((-2.0, -12.0), (-50.0, 11.0), "Every edge was cut, but the scissors strayed into the shape."),
+    (
+      (-95.0, 95.0),
+      (-10.0, 10.0),
+      "The shape came free, but the scissors strayed into the rest of the sheet.",
+    ),
+  ] {
+    line_up_kite(tab)
+    tab.click("Fold")
+    drag(tab, from, to)
+    snip_kite(tab)
+    expect coaching(tab) == words and tally(tab)[0] == "0 of 4"
+    expect tab.count(css(".medal")) == 0 and path(tab, "#rest .stray") != ""
+    tab.click("New sheet")
+    wait(1s)
+  }
+}

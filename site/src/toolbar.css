@@ -28,6 +28,9 @@ button[aria-pressed="true"], button[aria-pressed="true"]:hover:enabled,
   color: var(--ink);
 }
 
+/* Skip keeps clear of the buttons that follow it, so a late click doesn't dismiss the verdict. */
+.skip { margin-left: auto; }
+
 .tools { display: flex; gap: 2px; padding: 3px; border-radius: 13px; background: rgb(0 0 0 / 0.28); }
 
 /* Where the mat is narrow, each tool's name goes under its icon. */

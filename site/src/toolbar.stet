@@ -7,7 +7,9 @@ import ./projector
 pub view Toolbar() {
   <div class="toolbar dark">
     if projector.caption is not none {
-      <button on.click={projector.stop()}><Icon name={icons.fast_forward}/>"Skip"</button>
+      <button class="skip" on.click={projector.stop()}>
+        <Icon name={icons.fast_forward}/>"Skip"
+      </button>
     } else if game.verdict is some(verdict) {
       <Afterward is_won={verdict.is_success()}/>
     } else {
