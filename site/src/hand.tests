@@ -18,6 +18,7 @@ test "a pull snaps to the kite's axis, and is only a fold once it's let go" {
 test "a crease that's drawn from the mat shows where the flap will land" {
   tab = open_tab("/")
   hold(tab, (3, -115), (-2, 60))
+  expect path(tab, ".rule") == "M0 1000L0 -1000"
   expect tab.count(css(".layer")) == 1
   expect path(tab, ".ghost-ink").split('M').list().size == 3
   tab.pointer_up()
@@ -25,10 +26,21 @@ test "a crease that's drawn from the mat shows where the flap will land" {
   expect counts(tab) == ["1 of 3", "2"] and tab.count(css(".layer")) == 2
 }
 
+test "the ghost is of the smaller side, turned over" {
+  tab = open_tab("/")
+  hold(tab, (70, -115), (70, 60))
+  corners = path(tab, "path.ghost").replace("M", "").replace("Z", "").split('L').list()
+  expect corners
+      .map(corner => corner.split(' ').list()[0].to_float()?.round())
+      .count(x => x == 40.0)
+    == 2
+}
+
 test "two folds line the kite up" {
   tab = open_tab("/")
   line_up_kite(tab)
   expect counts(tab) == ["2 of 3", "1"] and path(tab, ".clash") == ""
+  expect tab.count(css(".pips span")) == 3 and tab.count(css(".pips .used")) == 2
   expect coaching(tab) == "Every edge is on one line. Drag the scissors along it!"
 }
 

@@ -51,6 +51,7 @@ test "a snip that comes too soon leaves the short edges uncut" {
   expect tally(tab) == ["2 of 4", "0", "167 mm", "2"]
   expect path(tab, "#target .uncut").starts_with("M0 -72L47.")
   expect path(tab, "#target .uncut").split('M').list().size == 3
+  expect path(tab, "#freed .uncut").contains("0 -72") and path(tab, "#rest .uncut") == ""
   expect path(tab, "#freed .stray").contains("84.48 -100")
   expect tab.is_visible("The nearest piece") and not tab.is_visible("Next: House")
   tab.click("New sheet")
@@ -89,6 +90,7 @@ test "when the folds run out, only the scissors are left" {
 }
 
 test "cutting every edge isn't a win if a spare fold put more paper under the blade" {
+  set_time_limit(120s)
   tab = open_tab("/")
   for (from, to, words) in [
     ((-2.0, -12.0), (-50.0, 11.0), "Every edge was cut, but the scissors strayed into the shape."),

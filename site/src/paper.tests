@@ -17,6 +17,11 @@ test "a flap's layers land in the opposite order" {
   expect turns == [[false, false], [true, false], [true, true], [false, true]]
 }
 
+test "opening a fold puts the flap's layers back in their order" {
+  turns = printed().folded(right_of(0)).folded(below(0)).opened().layers.map(layer => layer.turns)
+  expect turns == [[false], [true], [false], [true]]
+}
+
 test "a line along the paper's edge doesn't cross it" {
   expect printed().is_crossed_by(right_of(99))
   expect not printed().is_crossed_by(right_of(100))

@@ -1,5 +1,5 @@
-import test_tabs { css, open_tab, wait }
-import ./player { coaching, counts, drag, halve_kite, hold, line_up_kite, mat }
+import test_tabs { becomes_true, css, open_tab, wait }
+import ./player { coaching, counts, drag, halve_kite, hold, line_up_kite, mat, path }
 
 with test_tabs
 
@@ -22,6 +22,16 @@ test "the folds open last first, and the verdict waits for them" {
     "Let's see…",
     "One straight snip, and it's free!",
   ]
+}
+
+test "the flat sheet shows a slit along each of the kite's edges" {
+  tab = open_tab("/")
+  line_up_kite(tab)
+  hold(tab, (-50, -20), (-3, 72))
+  tab.pointer_up()
+  expect becomes_true(5s, () => coaching(tab) == "Let's see…")
+  ends = path(tab, ".slits").replace("L", "M").split('M').list()
+  expect ["0 -72", "48 -24", "0 76", "-48 -24"].all(corner => ends.count(end => end == corner) == 4)
 }
 
 test "the scissors can't be used again while the paper unfolds, but that can be skipped" {

@@ -51,7 +51,7 @@ pub fn judge(take pieces: List<Piece>, drawing: [Polygon]) -> Verdict {
   offcuts.sort_by(piece => likeness(piece, area))
   freed = offcuts.pop() else panic("a sheet has at least one piece")
   Verdict {
-    is_shape_free: likeness(freed, area) > 0.5 and has_outline(freed, edges),
+    is_shape_free: has_outline(freed, edges),
     holes: offcuts.filter(piece => not piece.reaches_rim() and not covers(edges, piece.slits())),
     freed,
     offcuts,
@@ -68,6 +68,7 @@ fn likeness(piece: Piece, drawing_area: F64) -> F64 {
   shared / (piece.area() + drawing_area - shared)
 }
 
+// Only two pieces could be bounded by the whole outline, and the other is the rest of the sheet.
 fn has_outline(piece: Piece, edges: [Segment]) -> Bool {
   slits = piece.slits()
   not piece.reaches_rim() and covers(slits, edges) and covers(edges, slits)
