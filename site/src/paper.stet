@@ -67,14 +67,69 @@ fn Paper.reaching_past(self, line: Line) -> List<Layer> {
 pub fn Paper.folded(take self, crease: Line) -> Paper {
   claim identical(result.folds, @folds + [crease])
 
+  // Each layer leaves one part for each side that it reaches, and nothing else is left.
+  claim result.layers.size == @parts_along(crease)
+  claim every layer in @layers {
+    if layer.reaches_past(crease) {
+      any part in result.layers { is_turned(part, layer, crease) }
+    }
+  }
+
+  claim every layer in @layers {
+    if layer.reaches_past(crease.reversed()) {
+      any part in result.layers { is_left_lying(part, layer, crease) }
+    }
+  }
+
+  claim every part in result.layers {
+    any layer in @layers {
+      is_turned(part, layer, crease) or is_left_lying(part, layer, crease)
+    }
+  }
+
+  // What's turned lands on top.
+  claim every i in 1..result.layers.size {
+    if result.layers[i - 1].was_just_turned() { result.layers[i].was_just_turned() }
+  }
+
+  // No corner is lost. One in front lands on its mirror image, and one behind stays where it is.
+  claim every layer in @layers {
+    every corner in layer.outline.corners {
+      (if crease.side(corner) > 0.0 { result.has_corner(crease.mirror(corner)) })
+        and (if crease.reversed().side(corner) > 0.0 { result.has_corner(corner) })
+    }
+  }
+
   base = @reaching_past(crease.reversed()).map(layer => layer.base(crease))
   flap = @reaching_past(crease).map(layer => layer.flap(crease))
   Paper { layers: base + flap.reversed(), folds: @folds + [crease] }
 }
 
+// The part is what the layer had in front of the crease, mirrored, and marked as turned.
+spec fn is_turned(part: Layer, layer: Layer, crease: Line) -> Bool {
+  part.turns == layer.turns + [true]
+    and identical(part, Layer { ..layer.in_front_of(crease).mirrored(crease), turns: part.turns })
+}
+
+// The part is what the layer had behind the crease, unmoved, and marked as not turned.
+spec fn is_left_lying(part: Layer, layer: Layer, crease: Line) -> Bool {
+  part.turns == layer.turns + [false]
+    and identical(part, Layer { ..layer.in_front_of(crease.reversed()), turns: part.turns })
+}
+
+spec fn Paper.parts_along(self, line: Line) -> Int {
+  @layers.count(layer => layer.reaches_past(line))
+    + @layers.count(layer => layer.reaches_past(line.reversed()))
+}
+
+spec fn Paper.has_corner(self, spot: Point) -> Bool {
+  any layer in @layers { layer.outline.has_corner(spot) }
+}
+
 // Divides every layer along the blade. The parts stay in the pile until it's unfolded.
 pub fn Paper.cut(take self, blade: Line) -> Paper {
   claim identical(result.folds, @folds)
+  claim result.layers.size == @parts_along(blade)
 
   // No layer escapes, however deep it lies. Each leaves a part on every side that it reaches.
   claim every layer in @layers {

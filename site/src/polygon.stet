@@ -28,6 +28,16 @@ pub fn Polygon.reaches_past(self, line: Line) -> Bool {
 // The part in front of the line. If the polygon isn't convex, that may be several parts joined by
 // edges of no width, which is still right for filling and for areas.
 pub fn Polygon.in_front_of(self, line: Line) -> Polygon {
+  claim every corner in @corners {
+    if line.side(corner) >= 0.0 { result.has_corner(corner) }
+  }
+
+  // Any other corner is where an edge crosses the line, so none that's behind it is kept.
+  claim every corner in result.corners {
+    (@has_corner(corner) and line.side(corner) >= 0.0)
+      or any edge in @edges() { is_crossing(corner, edge, line) }
+  }
+
   var corners = List<Point>()
   for edge in @edges() {
     (first, last) = (line.side(edge.from), line.side(edge.to))
@@ -36,6 +46,15 @@ pub fn Polygon.in_front_of(self, line: Line) -> Polygon {
   }
 
   Polygon { corners }
+}
+
+pub spec fn Polygon.has_corner(self, spot: Point) -> Bool {
+  any corner in @corners { identical(corner, spot) }
+}
+
+spec fn is_crossing(spot: Point, edge: Segment, line: Line) -> Bool {
+  (first, last) = (line.side(edge.from), line.side(edge.to))
+  first * last < 0.0 and identical(spot, edge.at(first / (first - last)))
 }
 
 // The lines of a convex polygon's edges, each facing inward.
