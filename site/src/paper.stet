@@ -23,6 +23,9 @@ pub fn sheet_outline() -> Polygon {
 // A flat sheet with a drawing on it. The drawing's holes run the other way round from its outside.
 pub fn Paper.new(drawing: [Polygon]) -> Paper {
   claim result.folds.is_empty()
+  claim result.layers.size == 1 and result.layers[0].slit is none
+  claim identical(result.layers[0].outline, sheet_outline())
+  claim identical(result.layers[0].ink, drawing.flat_map(ring => ring.edges()))
 
   ink = drawing.flat_map(ring => ring.edges())
   Paper { layers: [Layer { outline: sheet_outline(), ink, tint: drawing }], folds: [] }
@@ -162,6 +165,10 @@ pub fn Paper.opened(self) -> Paper {
     any moved in result.layers { identical(moved, layer.opened(@folds[@folds.size - 1])) }
   }
 
+  claim every moved in result.layers {
+    any layer in @layers { identical(moved, layer.opened(@folds[@folds.size - 1])) }
+  }
+
   crease = @folds[@folds.size - 1]
   base = @layers.filter(layer => not layer.was_just_turned())
   flap = @layers.filter(layer => layer.was_just_turned())
@@ -175,14 +182,82 @@ pub fn Paper.unfolding(self) -> List<Paper> {
   claim every i in 0..result.size { identical(result[i].folds, @folds[..@folds.size - i]) }
   claim identical(result[0], self)
   claim every i in 0..@folds.size { identical(result[i + 1], result[i].opened()) }
+  claim result[@folds.size].is_opened_from(self, @folds.size)
 
   var stages: List<Paper> = [self]
-  for i in 0..@folds.size { stages.push(stages[i].opened()) }
+  for i in 0..@folds.size {
+    invariant stages.size == i + 1 and identical(stages[i].folds, @folds[..@folds.size - i])
+    invariant stages[i].is_opened_from(self, i)
+
+    next = stages[i].opened()
+    prove every layer in @layers {
+      every patch in stages[i].layers {
+        every moved in next.layers {
+          if is_carried_back(patch, layer, @folds, i)
+              and identical(moved, patch.opened(@folds[@folds.size - i - 1])) {
+            is_carried_back(moved, layer, @folds, i + 1)
+          }
+        }
+      }
+    } by {
+      opens_one_more(layer, patch, moved, @folds, i)
+    }
+
+    stages.push(next)
+  }
+
   stages
 }
 
 pub fn Paper.unfolded(self) -> Paper {
   claim result.folds.is_empty()
+  claim result.is_opened_from(self, @folds.size)
 
   @unfolding()[@folds.size]
+}
+
+// It has just the layers of `pile`, each carried back through the last `count` folds.
+spec fn Paper.is_opened_from(self, pile: Paper, count: Int) -> Bool {
+  @layers.size == pile.layers.size
+    and (every layer in pile.layers {
+      any patch in @layers { is_carried_back(patch, layer, pile.folds, count) }
+    })
+    and (every patch in @layers {
+      any layer in pile.layers { is_carried_back(patch, layer, pile.folds, count) }
+    })
+}
+
+spec fn is_carried_back(patch: Layer, layer: Layer, folds: [Line], count: Int) -> Bool {
+  (now, before) = (patch.outline.corners, layer.outline.corners)
+  patch.turns.size + count == layer.turns.size
+    and count >= 0
+    and patch.turns == layer.turns[..patch.turns.size]
+    and now.size == before.size
+    and (every i in 0..now.size {
+      identical(now[i], carried_back(before[i], layer.turns, folds, count))
+    })
+    and match (patch.slit, layer.slit) {
+      (some(slit), some(was)) => identical(
+        slit.from,
+        carried_back(was.from, layer.turns, folds, count),
+      ) and identical(slit.to, carried_back(was.to, layer.turns, folds, count))
+      (none, none) => true
+      else => false
+    }
+}
+
+// Where a point is once the last `count` folds are open. They open last first, and each one that
+// turned the point's layer mirrors it.
+spec fn carried_back(spot: Point, turns: [Bool], folds: [Line], count: Int) -> Point {
+  if count <= 0 or count > folds.size or turns.size != folds.size { return spot }
+  so_far = carried_back(spot, turns, folds, count - 1)
+  if turns[folds.size - count] { folds[folds.size - count].mirror(so_far) } else { so_far }
+}
+
+proof fn opens_one_more(layer: Layer, patch: Layer, moved: Layer, folds: [Line], count: Size) {
+  require count < folds.size and layer.turns.size == folds.size
+  require is_carried_back(patch, layer, folds, count)
+  require identical(moved, patch.opened(folds[folds.size - count - 1]))
+
+  claim is_carried_back(moved, layer, folds, count + 1)
 }

@@ -50,6 +50,18 @@ test "unfolding puts every patch back where it began" (folds: AnyFolds, blade: A
   }
 }
 
+test "each patch is marked with just the folds that moved it" (folds: AnyFolds) {
+  paper = fold_all(printed(), folds)
+  for start in scattered() {
+    turns = List.filled_by(paper.folds.size, i => {
+      carried(start, paper.folds[..i]) != carried(start, paper.folds[..i + 1])
+    })
+
+    marked = paper.layers.filter(layer => layer.turns == turns)
+    expect marked.size == 1 and marked[0].outline.is_near(carried(start, paper.folds), 1e-6)
+  }
+}
+
 test "the cut goes through every layer, and nowhere else" (folds: AnyFolds, any_blade: AnyLine) {
   blade = any_blade.line()
   paper = fold_all(printed(), folds).cut(blade)
