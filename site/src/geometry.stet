@@ -120,13 +120,28 @@ fn Segment.surroundings(self, margin: F64) -> List<Line> {
 
 // What's left of the segments once everything within `margin` of a cover is rubbed out.
 pub fn uncovered(segments: [Segment], covers: [Segment], margin: F64) -> List<Segment> {
+  claim result.is_empty() == are_covered(segments, covers, margin)
+
   var left = segments.map(segment => segment)
-  for cover in covers {
+  for done, cover in covers {
+    invariant are_covered(left, covers[done..], margin) == are_covered(segments, covers, margin)
+
     fences = cover.surroundings(margin)
     left = left.flat_map(segment => outside(segment, fences))
   }
 
   left
+}
+
+// Each segment is rubbed out by the covers, whatever becomes of the others.
+pub spec fn are_covered(segments: [Segment], covers: [Segment], margin: F64) -> Bool {
+  every segment in segments { is_covered(segment, covers, margin) }
+}
+
+pub spec fn is_covered(segment: Segment, covers: [Segment], margin: F64) -> Bool {
+  not covers.is_empty() and every part in outside(segment, covers[0].surroundings(margin)) {
+    is_covered(part, covers[1..], margin)
+  }
 }
 
 fn outside(segment: Segment, fences: [Line]) -> List<Segment> {

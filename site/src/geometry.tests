@@ -37,3 +37,31 @@ test "a cover rubs out what's within its margin, and no more" {
   expect uncovered(long, [segment(5, 1.5, 7, 1.5)], 1.0) == long
   expect uncovered(long, [segment(9, 0, 0, 0), segment(9, 0, 16, 0)], 1.0).is_empty()
 }
+
+type Small = Int where -6 <= it <= 6
+data AnySegment { x1: Small, y1: Small, x2: Small, y2: Small } where x1 != x2 or y1 != y2
+
+fn AnySegment.segment(self) -> Segment { segment(F64(@x1), F64(@y1), F64(@x2), F64(@y2)) }
+
+// How far a point is from a cover, along it or across it, whichever is more.
+fn gap_to(cover: Segment, spot: Point) -> F64 {
+  (step, arm) = (cover.to - cover.from, spot - cover.from)
+  length = step.x.hypot(step.y)
+  along = (arm.x * step.x + arm.y * step.y) / length
+  across = (arm.x * step.y - arm.y * step.x) / length
+  max(across.abs(), max(-along, along - length))
+}
+
+// The judge's claims take this measuring on trust.
+test "a point is left uncovered just when no cover is within the margin" (
+  line: AnySegment,
+  others: List<AnySegment>,
+) {
+  covers = others.map(other => other.segment())
+  left = uncovered([line.segment()], covers, 0.8)
+  for spot in List.filled_by(61, i => line.segment().at(F64(i) / 60.0)) {
+    is_left = left.any(part => part.distance_to(spot) < 1e-9)
+    if covers.all(cover => gap_to(cover, spot) > 0.8001) { expect is_left }
+    if covers.any(cover => gap_to(cover, spot) < 0.7999) { expect not is_left }
+  }
+}

@@ -15,6 +15,16 @@ pub fn Piece.tinted_area(self) -> F64 { @patches.sum(patch => patch.tinted_area(
 
 // The edges that the scissors made. Running them along the sheet's own edge makes none.
 pub fn Piece.slits(self) -> List<Segment> {
+  claim every patch in @patches {
+    if patch.slit is some(slit) {
+      is_rim(slit) or any listed in result { identical(listed, slit) }
+    }
+  }
+
+  claim every listed in result {
+    any patch in @patches { identical(patch.slit, some(listed)) }
+  }
+
   @patches.filter_map(patch => patch.slit).filter(slit => not is_rim(slit))
 }
 
@@ -36,11 +46,24 @@ fn is_rim(edge: Segment) -> Bool {
 
 // Unfolds the paper, and gathers the patches that still hang together.
 pub fn pieces_of(paper: Paper) -> List<Piece> {
+  // Each unfolded patch is in exactly one piece, and the pieces hold nothing else.
+  claim is_permutation(patches_of(result), paper.unfolded().layers)
+  claim every piece in result { not piece.patches.is_empty() }
+
+  patches = paper.unfolded().layers
   var pieces = List<Piece>()
-  for patch in paper.unfolded().layers {
+  for done, patch in patches {
+    invariant is_permutation(patches_of(pieces), patches[..done])
+
     creases = uncut_edges(patch)
     var joined = Piece { patches: [patch] }, apart = List<Piece>()
-    for piece in take pieces {
+    spec earlier = pieces
+    for seen, piece in take pieces {
+      invariant is_permutation(
+        patches_of(apart) + joined.patches,
+        patches_of(earlier[..seen]) + [patch],
+      )
+
       if piece.hangs_on(creases) { joined.patches.append(piece.patches) } else { apart.push(piece) }
     }
 
@@ -50,6 +73,8 @@ pub fn pieces_of(paper: Paper) -> List<Piece> {
 
   pieces
 }
+
+spec fn patches_of(pieces: [Piece]) -> [Layer] { pieces.flat_map(piece => piece.patches) }
 
 fn uncut_edges(patch: Layer) -> List<Segment> {
   patch.outline.edges().filter(edge => edge != patch.slit and edge.length() > 10.0 * seam)

@@ -1,5 +1,5 @@
 // Judges a cut by the unfolded pieces alone. It never looks at how the paper was folded.
-import ./geometry { Segment, total_length, uncovered }
+import ./geometry { Segment, are_covered, total_length, uncovered }
 import ./pieces { Piece }
 import ./polygon { Polygon }
 
@@ -32,24 +32,59 @@ pub fn Verdict.stray_length(self) -> F64 { total_length(@strays) }
 
 // Even the smallest stray counts as one, so that a flawed cut never reads as zero.
 pub fn Verdict.stray_millimeters(self) -> Int {
+  claim (result == 0) == @strays.is_empty()
+
   if @strays.is_empty() { 0 } else { @stray_length().round().to_int_clamped(1) }
 }
 
 pub fn judge(take pieces: List<Piece>, drawing: [Polygon]) -> Verdict {
   // No piece is lost or made up.
+  claim is_permutation(result.offcuts + [result.freed], pieces)
   claim result.offcuts.size + 1 == pieces.size
   claim any piece in pieces { identical(piece, result.freed) }
 
   // Paper that still hangs on the sheet's edge is never passed off as the shape.
   claim if result.is_success() { not result.freed.reaches_rim() }
 
+  // It passes just when the freed piece is loose and has the outline, and nothing else was cut.
+  // The 0.8 mm is written out, so that the claims don't follow a change to `tolerance`.
+  spec outline = drawing.flat_map(ring => ring.edges())
+  spec cuts = (old pieces).flat_map(piece => piece.slits())
+  claim result.is_success()
+    == (result.is_shape_free and result.uncut.is_empty() and result.strays.is_empty())
+  claim result.is_shape_free
+    == (not result.freed.reaches_rim()
+      and are_covered(outline, result.freed.slits(), 0.8)
+      and are_covered(result.freed.slits(), outline, 0.8))
+  claim result.uncut.is_empty() == are_covered(outline, cuts, 0.8)
+  claim result.strays.is_empty() == are_covered(cuts, outline, 0.8)
+
+  // A win never has a stray in any piece, even in the waste, and never shows a stray hole.
+  claim if result.is_success() {
+    every piece in pieces { are_covered(piece.slits(), outline, 0.8) }
+  }
+
+  claim if result.is_success() { result.holes.is_empty() }
+
+  // The tally shows an uncut edge just when there is one.
+  claim result.edge_count == outline.size
+  claim (result.edges_cut == result.edge_count) == result.uncut.is_empty()
+
   edges = drawing.flat_map(ring => ring.edges())
   area = drawing.sum(ring => ring.signed_area()).abs()
   slits = pieces.flat_map(piece => piece.slits())
+  prove if are_covered(slits, edges, tolerance) {
+    every piece in pieces { are_covered(piece.slits(), edges, tolerance) }
+  }
 
+  spec given = pieces
   var offcuts = pieces
   offcuts.sort_by(piece => likeness(piece, area))
   freed = offcuts.pop() else panic("a sheet has at least one piece")
+  prove every offcut in offcuts {
+    any piece in given { identical(piece, offcut) }
+  }
+
   Verdict {
     is_shape_free: has_outline(freed, edges),
     holes: offcuts.filter(piece => not piece.reaches_rim() and not covers(edges, piece.slits())),
@@ -75,11 +110,15 @@ fn has_outline(piece: Piece, edges: [Segment]) -> Bool {
 }
 
 fn covers(covering: [Segment], segments: [Segment]) -> Bool {
+  claim result == are_covered(segments, covering, tolerance)
+
   uncovered(segments, covering, tolerance).is_empty()
 }
 
 // Every slit has two sides, one on each of the pieces that it parts.
 fn without_twins(slits: [Segment]) -> List<Segment> {
+  claim result.is_empty() == slits.is_empty()
+
   var kept = List<Segment>()
   for slit in slits {
     if not kept.any(other => other.middle().distance_to(slit.middle()) < 1e-5) { kept.push(slit) }

@@ -1,5 +1,5 @@
-import ./geometry { Line, heading, point }
-import ./helpers { AnyFolds, AnyLine, below, box, carried, fold_all, right_of }
+import ./geometry { Line, Point, heading, point }
+import ./helpers { AnyFolds, AnyLine, below, box, carried, fold_all, right_of, scattered }
 import ./paper { Paper }
 import ./pieces { pieces_of }
 
@@ -71,4 +71,54 @@ test "an edge that's called cut was under the blade" (folds: AnyFolds, any_blade
       }
     }
   }
+}
+
+// Points of the flat sheet that the plain model puts under the blade, found by halving.
+fn under_blade(folds: [Line], blade: Line) -> List<Point> {
+  spots = scattered()
+  var found = List<Point>()
+  for i in 1..spots.size {
+    var low = spots[i - 1], high = spots[i]
+    is_in_front = blade.height(carried(low, folds)) > 0.0
+    if is_in_front == (blade.height(carried(high, folds)) > 0.0) { continue }
+    for _ in 0..40 {
+      middle = low.toward(high, 0.5)
+      if is_in_front == (blade.height(carried(middle, folds)) > 0.0) {
+        low = middle
+      } else {
+        high = middle
+      }
+    }
+
+    found.push(low)
+  }
+
+  found
+}
+
+test "the strays are just where the blade went off the outline" (
+  folds: AnyFolds,
+  any_blade: AnyLine,
+) {
+  (paper, edges) = (fold_all(lined_up(), folds), square()[0].edges())
+  for blade in [any_blade.line(), right_of(-40)] {
+    verdict = verdict_on(paper, blade)
+    for spot in under_blade(paper.folds, blade) {
+      if edges.any(edge => edge.distance_to(spot) <= 1.2) { continue }
+      expect verdict.strays.any(stray => stray.distance_to(spot) < 1e-5)
+        and not verdict.is_success()
+    }
+
+    for stray in verdict.strays {
+      expect blade.height(carried(stray.middle(), paper.folds)).abs() < 1e-6
+      expect edges.all(edge => edge.distance_to(stray.middle()) > 0.799)
+    }
+  }
+}
+
+test "the verdict doesn't depend on the order of the pieces" (folds: AnyFolds) {
+  pieces = pieces_of(fold_all(lined_up(), folds).cut(right_of(-40)))
+  (first, second) = (judge(pieces.reversed(), square()), judge(pieces, square()))
+  expect first.is_success() == second.is_success() and first.edges_cut == second.edges_cut
+  expect first.stray_length().is_near(second.stray_length(), 1e-4)
 }
