@@ -12,6 +12,13 @@ pub type Attempt {
   pub readonly blade: Line?,
 }
   claim @paper.folds.size <= @shape.limit
+  // The paper is this shape's sheet with the recorded folds in it, and no cut but the blade's.
+  claim match @blade {
+    none => @paper.is_folded_from(@shape.puzzle().drawing)
+    some(blade) => any whole: Paper {
+      whole.is_folded_from(@shape.puzzle().drawing) and @paper.is_cut_of(whole, blade)
+    }
+  }
 
 pub fn Attempt.new(shape: Shape) -> Attempt {
   claim result.shape == shape and result.paper.folds.is_empty() and result.blade is none
@@ -68,6 +75,9 @@ pub fn Attempt.refolded(self) -> Attempt {
 
 pub fn Attempt.verdict(self) -> Verdict? {
   claim (result is none) == (@blade is none)
+  claim if result is some(verdict) {
+    identical(verdict, judge(pieces_of(@paper), @shape.puzzle().drawing))
+  }
 
   if not @is_cut() { return none }
   judge(pieces_of(@paper), @shape.puzzle().drawing)

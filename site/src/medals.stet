@@ -9,8 +9,10 @@ pub Medal is Json
 
 pub fn medal_for(attempt: Attempt, was_helped: Bool) -> Medal? {
   claim (result is not none) == (attempt.verdict()?.is_success() == true)
-  claim if result == Medal.gold {
-    not was_helped and attempt.paper.folds.size <= attempt.shape.puzzle().par()
+  claim if result is some(medal) {
+    (medal == :gold)
+      == (not was_helped
+        and attempt.paper.folds.size <= attempt.shape.puzzle().solution.creases.size)
   }
 
   verdict = try attempt.verdict()
@@ -31,6 +33,7 @@ pub fn Medals.of(self, shape: Shape) -> Medal? { @by_shape.get(shape.name) }
 pub fn Medals.award(edit self, shape: Shape, medal: Medal) {
   claim @of(shape) == if old @of(shape) == Medal.gold { Medal.gold } else { medal }
   claim every name, earned in old @by_shape { name == shape.name or @by_shape.get(name) == earned }
+  claim every other: Shape { other == shape or @of(other) == (old self).of(other) }
 
   if @of(shape) != Medal.gold { @by_shape[shape.name] = medal }
 }

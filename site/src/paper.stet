@@ -34,10 +34,41 @@ pub fn Paper.new(drawing: [Polygon]) -> Paper {
 // A new sheet that's folded along each of the creases in turn.
 pub fn Paper.along(creases: [Line], drawing: [Polygon]) -> Paper {
   claim identical(result.folds[..], creases)
+  claim result.is_folded_from(drawing)
 
   var paper = Paper(drawing)
-  for crease in creases { paper = paper.folded(crease) }
+  for done, crease in creases {
+    invariant identical(paper.folds[..], creases[..done]) and paper.is_folded_from(drawing)
+
+    paper = paper.folded(crease)
+  }
+
   paper
+}
+
+// Whether it's a new sheet with this drawing, to which nothing was done but the recorded folds.
+pub spec fn Paper.is_folded_from(self, drawing: [Polygon]) -> Bool {
+  is_sheet_after(self, @folds, drawing)
+}
+
+spec fn is_sheet_after(paper: Paper, creases: [Line], drawing: [Polygon]) -> Bool {
+  crease = creases.last() else return paper.is_new(drawing)
+  any earlier: Paper {
+    is_sheet_after(earlier, creases[..creases.size - 1], drawing)
+      and paper.is_fold_of(earlier, crease)
+  }
+}
+
+spec fn Paper.is_new(self, drawing: [Polygon]) -> Bool {
+  Paper(drawing) returns _ and identical(self, Paper(drawing))
+}
+
+spec fn Paper.is_fold_of(self, earlier: Paper, crease: Line) -> Bool {
+  earlier.folded(crease) returns _ and identical(self, earlier.folded(crease))
+}
+
+pub spec fn Paper.is_cut_of(self, whole: Paper, blade: Line) -> Bool {
+  whole.cut(blade) returns _ and identical(self, whole.cut(blade))
 }
 
 pub fn Paper.ink(self) -> List<Segment> { @layers.flat_map(layer => layer.ink) }

@@ -51,7 +51,9 @@ pub fn judge(take pieces: List<Piece>, drawing: [Polygon]) -> Verdict {
   spec outline = drawing.flat_map(ring => ring.edges())
   spec cuts = (old pieces).flat_map(piece => piece.slits())
   claim result.is_success()
-    == (result.is_shape_free and result.uncut.is_empty() and result.strays.is_empty())
+    == (result.is_shape_free
+      and are_covered(outline, cuts, 0.8)
+      and are_covered(cuts, outline, 0.8))
   claim result.is_shape_free
     == (not result.freed.reaches_rim()
       and are_covered(outline, result.freed.slits(), 0.8)
