@@ -1,6 +1,4 @@
 // The attempt that's on the table, and everything that changes it.
-import extra/undo { History }
-import ./attempt { Attempt }
 import ./drag { Tool }
 import ./film
 import ./geometry { Line }
@@ -9,57 +7,52 @@ import ./ink
 import ./medals { Medal, medal_for }
 import ./progress
 import ./projector
+import ./session { Session }
 import ./shapes { Shape }
 import ./snapping
 
-pub var attempt = Attempt(progress.earned.first_to_do())
+var current = Session(progress.earned.first_to_do())
 pub var tool = Tool.fold
 
 // What the latest cut earned.
 pub var medal: Medal? = none
 
-var was_helped = false
-
-// Only folds are in the history. A cut can't be taken back.
-var history = History<Attempt>.new()
-
+pub live attempt = @current.attempt
 pub live tracks = ink.tracks_of(@attempt.paper)
 pub live guides = snapping.guides_of(@attempt.paper)
 
 // The verdict is held back until the paper has been unfolded.
 pub live verdict = if projector.shot is none { @attempt.verdict() } else { none }
 
-pub live can_undo = @history.can_undo() and not @attempt.is_cut()
-pub live can_redo = @history.can_redo() and not @attempt.is_cut()
+pub live can_undo = @current.can_undo()
+pub live can_redo = @current.can_redo()
 
 pub fn start(shape: Shape) {
-  @attempt = Attempt(shape)
-  @history.clear()
-  @was_helped = false
+  @current = Session(shape)
   settle()
 }
 
 pub fn refold() {
-  @attempt = @attempt.refolded()
+  @current.refold()
   settle()
 }
 
 pub fn undo_fold() {
   if not @can_undo { return }
   shot = film.opening(@attempt.paper)
-  @history.undo(edit @attempt)
+  @current.undo()
   settle()
   projector.flourish([shot])
 }
 
 pub fn redo_fold() {
   if not @can_redo { return }
-  @history.redo(edit @attempt)
+  @current.redo()
   settle()
   projector.flourish([film.closing(@attempt.paper)])
 }
 
-pub fn note_help() { @was_helped = true }
+pub fn note_help() { @current.note_help() }
 
 pub fn pick_up(chosen: Tool) {
   hand.let_go()
@@ -75,17 +68,15 @@ pub fn use_tool(line: Line, is_already_turned: Bool = false) {
 }
 
 fn fold(crease: Line, is_already_turned: Bool) {
-  before = copy @attempt
-  if not @attempt.fold(crease) { return }
-  @history.record(before)
+  if not @current.fold(crease) { return }
   settle()
   if not is_already_turned { projector.flourish([film.closing(@attempt.paper)]) }
 }
 
 fn snip(blade: Line) {
   whole = copy @attempt.paper
-  if not @attempt.cut(blade) { return }
-  @medal = medal_for(@attempt, @was_helped)
+  if not @current.cut(blade) { return }
+  @medal = medal_for(@current.attempt, @current.was_helped)
   if @medal is some(medal) { progress.award(@attempt.shape, medal) }
   settle()
   projector.flourish(film.snip_and_unfold(whole, blade))
