@@ -3,14 +3,32 @@ import icons { Icon }
 import widgets/tooltips
 import ./card { Card }
 import ./coach
+import ./film
 import ./game
 import ./hand
+import ./helper
 import ./keys
 import ./lessons { HowToPlay }
 import ./mat { Mat }
 import ./outcome { Outcome }
+import ./progress
+import ./session { Session }
 import ./shelf { Shelf }
+import ./solver
 import ./toolbar { Toolbar }
+
+// These hold for every handler, action and task, including any that's added later.
+
+// Only a cut leads to a medal, and nothing else is saved.
+claim never uses progress.award except [game.snip]
+claim never uses Storage.set except [progress.award]
+
+// The search and the solution only reach the player as help, which rules out gold.
+claim never uses solver.solve except [helper.hint]
+claim never uses film.demonstration except [helper.demonstrate]
+
+// Only starting again replaces a session, and with it the record of a cut or of help.
+claim never uses Session.new except [game.first_session, game.start]
 
 view Page() {
   <div class="app" style.--shape={game.attempt.shape.color} on.keydown={keys.press(event)}>

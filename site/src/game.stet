@@ -11,7 +11,7 @@ import ./session { Session }
 import ./shapes { Shape }
 import ./snapping
 
-var current = Session(progress.earned.first_to_do())
+var current = first_session()
 pub var tool = Tool.fold
 
 // What the latest cut earned.
@@ -27,6 +27,14 @@ pub live verdict = if projector.shot is none { @attempt.verdict() } else { none 
 pub live can_undo = @current.can_undo()
 pub live can_redo = @current.can_redo()
 
+// The page tests check these after every event.
+tested claim if @attempt.is_cut() { @medal == medal_for(@attempt, @current.was_helped) }
+tested claim if @attempt.folds_left() == 0 { @tool == :snip }
+tested claim @can_undo == (not @attempt.is_cut() and not @attempt.paper.folds.is_empty())
+
+// This is only for the first value of `current`. To a claim, whoever reads that var uses it.
+fn first_session() -> Session { Session(progress.earned.first_to_do()) }
+
 pub fn start(shape: Shape) {
   @current = Session(shape)
   settle()
@@ -37,7 +45,11 @@ pub fn refold() {
   settle()
 }
 
+// Neither this nor a redo gets round a cut by taking a new sheet.
 pub fn undo_fold() {
+  claim never uses Session.new except [first_session]
+  claim never uses Session.refold
+
   if not @can_undo { return }
   shot = film.opening(@attempt.paper)
   @current.undo()
@@ -46,6 +58,9 @@ pub fn undo_fold() {
 }
 
 pub fn redo_fold() {
+  claim never uses Session.new except [first_session]
+  claim never uses Session.refold
+
   if not @can_redo { return }
   @current.redo()
   settle()
@@ -77,7 +92,7 @@ fn snip(blade: Line) {
   whole = copy @attempt.paper
   if not @current.cut(blade) { return }
   @medal = medal_for(@current.attempt, @current.was_helped)
-  if @medal is some(medal) { progress.award(@attempt.shape, medal) }
+  if @medal is some(medal) { progress.award(@current, medal) }
   settle()
   projector.flourish(film.snip_and_unfold(whole, blade))
 }

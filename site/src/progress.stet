@@ -1,10 +1,16 @@
 // The medals, which are kept in the browser.
 import storage
-import ./medals { Medal, Medals }
-import ./shapes { Shape }
+import ./medals { Medal, Medals, medal_for }
+import ./session { Session }
 
 live saved = storage.slot("one-straight-snip", Medals {})
 
 pub live earned = @saved.value
 
-pub fn award(shape: Shape, medal: Medal) { @saved.change(it => it.award(shape, medal)) }
+pub fn award(session: Session, medal: Medal) {
+  // Every caller has to prove that this is just what the session's cut earned.
+  proved require medal_for(session.attempt, session.was_helped) == medal
+
+  shape = session.attempt.shape
+  @saved.change(it => it.award(shape, medal))
+}
