@@ -23,6 +23,11 @@ pub fn snip_and_unfold(paper: Paper, blade: Line) -> List<Shot> {
       and identical(result[i + 1].paper.folds, paper.folds[..paper.folds.size - i])
   }
 
+  // It shows this very paper, and ends on the sheet that the judge is given.
+  claim every i in 0..=paper.folds.size {
+    identical(result[i + 1].paper, paper.cut(blade).unfolding()[i])
+  }
+
   count = paper.folds.size
   stages = (copy paper).cut(blade).unfolding()
   path = path_of_scissors(stages[0], blade)
