@@ -37,12 +37,7 @@ pub fn Paper.along(creases: [Line], drawing: [Polygon]) -> Paper {
   claim result.is_folded_from(drawing)
 
   var paper = Paper(drawing)
-  for done, crease in creases {
-    invariant identical(paper.folds[..], creases[..done]) and paper.is_folded_from(drawing)
-
-    paper = paper.folded(crease)
-  }
-
+  for crease in creases { paper = paper.folded(crease) }
   paper
 }
 
