@@ -30,22 +30,36 @@ It's a web page written in Stet, whose pages are experimental. It has only been 
 - Each limit is one more than par, the fewest folds that the hints' search found. Par earns gold if
   that sheet had no hint or demonstration, and any other win earns silver. Medals are kept in the
   browser, and a half-folded sheet isn't.
+- Help carries over to a sheet that's given the same folds. A hint that finds no way isn't help.
 - The search only tries folds that snap, so it may give up where a freehand fold would still work.
 
 ## The rules, and how they're checked
 
 | Rule | Proved | Only tested |
 |-|-|-|
-| The cut passes through every layer | Each layer, however deep, is replaced by its parts on the sides of the blade that it reaches, and nothing else is left. | Working out those parts. |
-| Unfolding reverses the folds in exact order | Each fold is added to the end of the record. Unfolding takes them off one at a time, last first, and mirrors just the layers that are marked as turned by that fold. The animation has the same order. | That the marks are right, and that the paper ends up where it began. |
-| Success is judged from the unfolded pieces | The judge picks one of the pieces that it's given, and never passes one that hangs on the sheet's edge. A medal is due just when the judge passes the cut. | Finding the pieces, and measuring them against the outline. |
-| One cut, and a limit on folds | An attempt never has more folds than its limit, and takes no fold or cut after its cut. | That the controls say so. |
-| Every shape has a solution within its limit | A puzzle can't be made without one that the judge passes. That's checked for each shape as the page is built. | That a separate model of folding agrees, and that each fold can be reached by a drag. |
-| A medal is never lost | An award never turns gold into silver, or changes another shape's medal. | Saving them. |
+| A fold takes every layer | Each layer's part in front of the crease is mirrored, marked as turned and put on top. Its part behind stays put, and nothing else is left. No corner that's off the crease is lost. | Where an edge meets the crease, trimming the ink, and the order within the flap and the base. |
+| The cut passes through every layer | Each layer, however deep, is replaced by one part on each side of the blade that it reaches. A part has a slit just when it has an edge along the blade. | Where an edge meets the blade. |
+| Unfolding reverses the folds in exact order | Each fold is added to the end of the record. Unfolding keeps every layer, and carries its corners and its slit back through the folds that turned it, last first. The animation is given those same stages. | That mirroring twice puts a point back, so that the paper ends up where it began. |
+| Success is judged from the unfolded pieces | An attempt's paper is its shape's sheet, with just the recorded folds and cut. Its verdict is the judge's, on that paper's pieces and that shape's drawing. Each unfolded patch is in exactly one piece, and the verdict has each piece once. | Which patches hang together. |
+| A win cuts the outline, and nothing else | The judge passes just when the piece that it picks is clear of the sheet's edge and has the outline, every edge is cut, and no piece has a stray, all to 0.8 mm. A win never has an uncut edge or a stray hole in its tally. | Picking the right piece, and the measuring: what's within 0.8 mm, and what's on the sheet's edge. |
+| One cut, and a limit on folds | An attempt never has more folds than its limit. Until it's cut, it takes any fold within the limit that crosses the paper, and any cut that meets it. Then nothing changes it, not even undo or redo, until a new sheet is taken. | That undo and redo bring back the right paper, which controls take a new sheet, and what they say. |
+| Help leaves the paper alone | A hint or a demonstration never folds, cuts, undoes, redoes or replaces the player's paper. A demonstration counts as help, and only starting again forgets help. | That a hint counts as help. |
+| Medals are earned | A medal is due just when the judge passes the cut, and it's gold just when that took no more than par and no help. Only a snip leads to an award, each award is what its attempt is due, and the page writes to storage for nothing else. | That a medal that's due is awarded, and is the one that's saved. |
+| An award never costs a medal | It never turns gold into silver, or changes another shape's medal. | Saving them, and sharing them between tabs. |
+| Every shape has a solution within its limit | A puzzle can't be made without one that the judge passes. That's checked for each shape as the page is built. | That a separate model of folding agrees, and that each solution can be played, and reached by drags. |
 
-The geometry is in floating point, and none of its arithmetic is proved. It's tested on generated
-folds and cuts, against a plain model that follows single points. Snapping, hints and all that the
-page draws are tested too, and not proved.
+**Where the proofs stop.**
+
+- The geometry is in floating point. The claims say which points are mirrored, trimmed and measured,
+  but they call the code's own arithmetic, and none of that is proved. It's tested on generated folds
+  and cuts, against plain models that follow single points.
+- A claim is about calls that return. Nothing proves that the page never panics.
+- The claims about the handlers limit what they can call. Three rules about the page's vars are
+  `tested claim`s in `game`, which the page tests check after each event. Those tests also play long
+  random games against a model, and read back the paper and the medals after each move.
+- Snapping, the hints' search and all that the page draws are tested, and not proved.
+- A browser has no lock on its storage, so two tabs that win within a few milliseconds of each other
+  could lose one of those medals.
 
 ## The code
 
@@ -54,7 +68,7 @@ It's all in site/src.
 | | |
 |-|-|
 | Paper | `geometry`, `polygon`, `layer`, `paper`, `pieces`, `verdict` |
-| The game's rules | `ink`, `snapping`, `drag`, `solver`, `puzzle`, `shapes`, `attempt`, `medals` |
+| The game's rules | `ink`, `snapping`, `drag`, `solver`, `puzzle`, `shapes`, `attempt`, `session`, `medals` |
 | Working out pictures | `camera`, `film`, `paths` |
 | State | `game`, `hand`, `helper`, `keys`, `projector`, `progress`, `coach` |
 | Views | `app`, `mat`, `pile`, `aiming`, `footage`, `outcome`, `card`, `shelf`, `toolbar`, `lessons` |
