@@ -1,4 +1,4 @@
-import test_tabs { BrowserTab, becomes_true, open_tab }
+import test_tabs { BrowserTab, becomes_true, css, open_tab }
 import ./player { counts }
 
 with test_tabs
@@ -18,4 +18,25 @@ test "a tap on Skip that comes just too late leaves the verdict up, even on a ph
   tab.pointer_down()
   tab.pointer_up()
   expect tab.is_visible("The target") and counts(tab)[0] == "1 of 3"
+}
+
+// Ends the film that's playing, and looks at every button that's there afterward.
+fn leaves_skips_place_empty(tab: BrowserTab) -> Bool {
+  skip = tab.bounding_box("Skip")
+  tab.press("escape")
+  tab.bounding_boxes(css("button")).all(button => not button.overlaps(skip))
+}
+
+// A film ends by itself, so whatever takes Skip's place can get a tap that was meant for it.
+test "no button takes Skip's place, after any film and on any screen" {
+  (width, height) = each((320, 640), (412, 800), (844, 390), (800, 1000), (1280, 800))
+  tab = open_tab("/")
+  tab.resize(width, height)
+  tab.click("Show me")
+  expect leaves_skips_place_empty(tab) and tab.is_visible("Show me")
+  snip_too_soon(tab)
+  expect leaves_skips_place_empty(tab)
+  tab.click("Refold and try again")
+  for key in ["right", "enter", "right", "enter"] { tab.press(key) }
+  expect leaves_skips_place_empty(tab) and tab.is_visible("Next: House")
 }
