@@ -12,10 +12,11 @@ import ./lessons { HowToPlay }
 import ./mat { Mat }
 import ./outcome { Outcome }
 import ./progress
+import ./projector
 import ./session { Session }
 import ./shelf { Shelf }
 import ./solver
-import ./toolbar { Toolbar }
+import ./toolbar { Skip, Toolbar }
 
 // These hold for every handler, action and task, including any that's added later.
 
@@ -48,6 +49,7 @@ view Page() {
           />
         } else {
           <Mat/>
+          if projector.caption is not none { <Skip/> }
           if hand.chosen is not none {
             <button id="confirm" class="confirm" autofocus on.click={hand.confirm()}>
               if game.tool == :fold { "Fold here" } else { "Snip here" }

@@ -28,8 +28,7 @@ button[aria-pressed="true"], button[aria-pressed="true"]:hover:enabled,
   color: var(--ink);
 }
 
-/* Skip keeps clear of the buttons that follow it, so a late click doesn't dismiss the verdict. */
-.skip { margin-left: auto; }
+.skip { position: absolute; top: 12px; right: 12px; box-shadow: 0 1px 4px rgb(0 0 0 / 0.4); }
 
 .tools { display: flex; gap: 2px; padding: 3px; border-radius: 13px; background: rgb(0 0 0 / 0.28); }
 

@@ -1,4 +1,4 @@
-// The buttons under the mat.
+// The buttons under the mat, and the one that skips a film.
 import icons { Icon }
 import ./game
 import ./helper
@@ -6,16 +6,19 @@ import ./projector
 
 pub view Toolbar() {
   <div class="toolbar dark">
-    if projector.caption is not none {
-      <button class="skip" on.click={projector.stop()}>
-        <Icon name={icons.fast_forward}/>"Skip"
-      </button>
-    } else if game.verdict is some(verdict) {
+    if game.verdict is some(verdict) {
       <Afterward is_won={verdict.is_success()}/>
-    } else {
+    } else if projector.caption is none {
       <Tools/>
     }
   </div>
+}
+
+// It goes on the mat, where no button takes its place, so a late tap can't dismiss the verdict.
+pub view Skip() {
+  <button class="skip bright dark" on.click={projector.stop()}>
+    <Icon name={icons.fast_forward}/>"Skip"
+  </button>
 }
 
 view Tools() {
