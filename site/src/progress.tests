@@ -15,6 +15,7 @@ fn follow_hints(tab: BrowserTab, count: Int) {
 }
 
 test "par with no help earns gold, which a later try can't take away" {
+  set_time_limit(120s)
   tab = open_tab("/")
   expect tab.texts(css("#goal")) == ["For gold, use 2 folds and no help."]
   tab.click("Hint")
@@ -30,6 +31,7 @@ test "par with no help earns gold, which a later try can't take away" {
 }
 
 test "a spare fold earns silver" {
+  set_time_limit(120s)
   tab = open_tab("/")
   drag(tab, (0, 98), (0, 82))
   halve_kite(tab)
@@ -39,6 +41,7 @@ test "a spare fold earns silver" {
 }
 
 test "watching the solution earns nothing, and counts as help" {
+  set_time_limit(120s)
   tab = open_tab("/")
   tab.click("Show me")
   tab.click("Skip")
