@@ -1,5 +1,5 @@
 import test_tabs { becomes_true, css, open_tab, wait }
-import ./player { coaching, counts, drag, halve_kite, hold, tally }
+import ./player { coaching, counts, drag, halve_kite, hold, line_up_kite, tally }
 import ./shapes { Shape }
 
 with test_tabs
@@ -41,6 +41,20 @@ test "there's no hint after a fold that spoils the sheet" {
   tab.click("Undo")
   tab.click("Hint")
   expect tab.is_visible("Fold here")
+}
+
+test "a sheet that a freehand fold leaves a hair out of line is still ready to cut" {
+  set_time_limit(120s)
+  tab = open_tab("/")
+  line_up_kite(tab)
+  tab.click("Fold")
+
+  // This crease is almost square to the line, so the ink lands just beside itself.
+  drag(tab, (-103, 58), (-76, 114))
+  expect counts(tab) == ["3 of 3", "1"]
+  expect coaching(tab) == "Every edge is on one line. Drag the scissors along it!"
+  for label in ["Hint", "Snip here", "Skip"] { tab.click(label) }
+  expect coaching(tab) == "One straight snip, and it's free!"
 }
 
 test "a hint is dropped when the paper or the tool changes" {
