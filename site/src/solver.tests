@@ -1,8 +1,11 @@
-import ./geometry { heading, point }
+import ./geometry { Point, heading, point }
 import ./helpers { box, right_of }
+import ./pieces { pieces_of }
 import ./polygon { Polygon }
+import ./verdict { judge }
 
-fn square() -> Paper { Paper([box(-40, -40, 40, 40)]) }
+fn drawing() -> List<Polygon> { [box(-40, -40, 40, 40)] }
+fn square() -> Paper { Paper(drawing()) }
 fn fold_count(paper: Paper, folds_left: Int) -> Int? { solve(paper, folds_left)?.size }
 
 test "a square takes two folds, however many are allowed" {
@@ -24,3 +27,27 @@ test "a shape with no axis can't even be begun" {
   scalene = Polygon { corners: [point(-60, 50), point(-20, -60), point(70, 30)] }
   expect fold_count(Paper([scalene]), 6) is none
 }
+
+// The square's edges are lined up along x = -40, and then folded once more, as if by hand. The
+// creases run almost square to that line or almost along it, so many leave it just about straight.
+test "with one line left, a hint says to cut just when that cut would win" {
+  lined_up = Paper.along([45.0, -45.0].map(degrees => slanted(degrees, point(0, 0))), drawing())
+  var outcomes = Set<Bool>()
+  for degrees in [0.0, 90.0, 180.0, 270.0] {
+    for slip in [-1.0, -0.3, -0.1, -0.02, 0.0, 0.02, 0.1, 0.3, 1.0] {
+      for x in [-80.0, -40.5, -40.1, -40.0, -39.9, -39.5] {
+        for y in [-60.0, -39.7, -25.0, 0.0, 10.0, 40.2] {
+          paper = (copy lined_up).folded(slanted(degrees + slip, point(x, y)))
+          [track] = tracks_of(paper) else continue
+          would_win = judge(pieces_of((copy paper).cut(track.line)), drawing()).is_success()
+          expect (fold_count(paper, 0) == 0) == would_win
+          outcomes.add(would_win)
+        }
+      }
+    }
+  }
+
+  expect outcomes.size == 2
+}
+
+fn slanted(degrees: F64, through: Point) -> Line { Line.facing(heading(degrees), through) }
