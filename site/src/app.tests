@@ -67,7 +67,10 @@ data Model {
 }
 
 fn Model.paper(self) -> Paper { Paper.along(@made, @shape.puzzle().drawing) }
-fn Model.way_on(self) -> List<Line>? { solver.solve(@paper(), @shape.limit - @made.size) }
+
+fn Model.way_on(self) -> List<Line>? {
+  solver.solve(@paper(), @shape.puzzle().drawing, @shape.limit - @made.size)
+}
 
 // Folds along one of the guides, by the keys.
 fn Model.fold(edit self, tab: BrowserTab, index: Int) {

@@ -69,7 +69,7 @@ test "paper that's called lined up wins, though a fold was a little off" (
     expect attempt.fold(if i == which % creases.size { wobbled } else { crease })
   }
 
-  if is_lined_up(attempt.paper) {
+  if is_lined_up(attempt.paper, attempt.shape.puzzle().drawing) {
     expect attempt.cut(tracks_of(attempt.paper)[0].line)
     expect attempt.verdict()?.is_success() == true
   }

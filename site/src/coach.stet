@@ -54,7 +54,7 @@ fn about_fold(aim: Aim, folded: Paper) -> Text {
 fn about_paper() -> Text {
   paper = game.attempt.paper
   lines = game.tracks.size.with_noun("line", "lines")
-  if ink.is_lined_up(paper) {
+  if game.is_lined_up {
     if game.tool == :snip {
       "Every edge is on one line. Drag the scissors along it!"
     } else {

@@ -19,6 +19,7 @@ pub var medal: Medal? = none
 
 pub live attempt = @current.attempt
 pub live tracks = ink.tracks_of(@attempt.paper)
+pub live is_lined_up = ink.is_lined_up(@attempt.paper, @attempt.shape.puzzle().drawing)
 pub live guides = snapping.guides_of(@attempt.paper)
 
 // The verdict is held back until the paper has been unfolded.
@@ -101,5 +102,5 @@ fn snip(blade: Line) {
 fn settle() {
   hand.let_go()
   projector.stop()
-  @tool = if @attempt.folds_left() == 0 or ink.is_lined_up(@attempt.paper) { :snip } else { :fold }
+  @tool = if @attempt.folds_left() == 0 or @is_lined_up { :snip } else { :fold }
 }

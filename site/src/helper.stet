@@ -18,7 +18,8 @@ pub fn hint() {
 
   if game.attempt.is_cut() { return }
   projector.stop()
-  creases = solver.solve(game.attempt.paper, game.attempt.folds_left()) else {
+  drawing = game.attempt.shape.puzzle().drawing
+  creases = solver.solve(game.attempt.paper, drawing, game.attempt.folds_left()) else {
     hand.remark("No way to finish from here was found. Undo a fold, and ask again.")
     return
   }

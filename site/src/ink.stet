@@ -1,7 +1,9 @@
 // The outline as it's seen through the folded layers.
 import ./geometry { Line, Segment, uncovered }
 import ./paper { Paper }
-import ./verdict { tolerance }
+import ./pieces { pieces_of }
+import ./polygon { Polygon }
+import ./verdict { judge, tolerance }
 
 // Ink that's this close together counts as one line. It's well inside what the judge allows.
 pub const blur = tolerance / 2.0
@@ -62,11 +64,9 @@ pub fn clashes_of(paper: Paper) -> List<Segment> {
   clashes
 }
 
-// Whether the whole outline is on one line, with no bare paper along it.
-pub fn is_lined_up(paper: Paper) -> Bool {
+// Whether the whole outline is on one line, and a cut along that line would win. Ink can be a
+// little off its line, so only the judge can tell.
+pub fn is_lined_up(paper: Paper, drawing: [Polygon]) -> Bool {
   [track] = tracks_of(paper) else return false
-  paper.cut(track.line).layers.all(layer => {
-    slit = layer.slit else return true
-    uncovered([slit], layer.ink, blur).is_empty()
-  })
+  judge(pieces_of(paper.cut(track.line)), drawing).is_success()
 }

@@ -1,14 +1,15 @@
 import ./geometry { heading, total_length }
 import ./helpers { below, box, right_of }
 
-fn square() -> Paper { Paper([box(-40, -40, 40, 40)]) }
+fn drawing() -> List<Polygon> { [box(-40, -40, 40, 40)] }
+fn square() -> Paper { Paper(drawing()) }
 fn diagonal(degrees: F64) -> Line { Line { normal: heading(degrees), offset: 0.0 } }
 
 test "each diagonal fold halves a square's tracks" {
   once = square().folded(diagonal(45))
   twice = once.folded(diagonal(-45))
   expect [square(), once, twice].map(paper => tracks_of(paper).size) == [4, 2, 1]
-  expect [square(), once, twice].map(paper => is_lined_up(paper)) == [false, false, true]
+  expect [square(), once, twice].map(paper => is_lined_up(paper, drawing())) == [false, false, true]
   expect total_length(strokes_of(twice)).is_near(80.0, 1e-6)
   expect clashes_of(twice).is_empty()
 }
@@ -32,5 +33,5 @@ test "ink that lands on bare paper clashes" {
 
 test "one track isn't enough if bare paper lies along it" {
   paper = square().folded(diagonal(45)).folded(diagonal(-45)).folded(right_of(-65).reversed())
-  expect tracks_of(paper).size == 1 and not is_lined_up(paper)
+  expect tracks_of(paper).size == 1 and not is_lined_up(paper, drawing())
 }

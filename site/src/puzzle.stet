@@ -21,7 +21,7 @@ pub type Puzzle {
 
 // The search proposes a solution, and the same judge that the player faces decides.
 pub fn Puzzle.of(take drawing: List<Polygon>, limit: Size) -> Puzzle? {
-  creases = try solve(Paper(drawing), limit)
+  creases = try solve(Paper(drawing), drawing, limit)
   track = try tracks_of(Paper.along(creases, drawing)).first()
   solution = Solution { creases, blade: track.line }
   if solution.creases.size > limit or not works(solution, drawing) { return none }

@@ -6,7 +6,7 @@ import ./verdict { judge }
 
 fn drawing() -> List<Polygon> { [box(-40, -40, 40, 40)] }
 fn square() -> Paper { Paper(drawing()) }
-fn fold_count(paper: Paper, folds_left: Int) -> Int? { solve(paper, folds_left)?.size }
+fn fold_count(paper: Paper, folds_left: Int) -> Int? { solve(paper, drawing(), folds_left)?.size }
 
 test "a square takes two folds, however many are allowed" {
   expect fold_count(square(), 1) is none
@@ -25,7 +25,7 @@ expect fold_count(square().folded(right_of(20)), 6) is none
 
 test "a shape with no axis can't even be begun" {
   scalene = Polygon { corners: [point(-60, 50), point(-20, -60), point(70, 30)] }
-  expect fold_count(Paper([scalene]), 6) is none
+  expect solve(Paper([scalene]), [scalene], 6) is none
 }
 
 // The square's edges are lined up along x = -40, and then folded once more, as if by hand. The
