@@ -110,3 +110,16 @@ test "cutting every edge isn't a win if a spare fold put more paper under the bl
     wait(1s)
   }
 }
+
+test "a shape that's whole but still hangs on some waste isn't said to have been cut into" {
+  set_time_limit(120s)
+  tab = open_tab("/")
+  line_up_kite(tab)
+  tab.click("Fold")
+
+  // This crease just clips the kite's tail, and the cut turns off from there into the waste.
+  drag(tab, (-7, 32), (-28, 110))
+  for key in ["right", "enter", "escape"] { tab.press(key) }
+  expect tally(tab) == ["0 of 4", "0", "84 mm", "2"]
+  expect coaching(tab) == "Every edge was cut, but some waste still hangs on the shape."
+}
