@@ -23,11 +23,22 @@ fn about_verdict(verdict: Verdict) -> Text {
   } else if verdict.is_shape_free {
     "The shape came free, but the scissors strayed into the rest of the sheet."
   } else if verdict.uncut.is_empty() {
-    "Every edge was cut, but the scissors strayed into the shape."
+    "Every edge was cut, but {about_damage(verdict)}."
   } else if verdict.edges_cut == 0 {
     "That cut followed none of the edges from end to end."
   } else {
     "Not quite. The scissors missed {(verdict.edge_count - verdict.edges_cut).with_noun("edge", "edges")}."
+  }
+}
+
+// Why the piece isn't the shape, though the scissors went all the way round it.
+fn about_damage(verdict: Verdict) -> Str {
+  if verdict.is_cut_into {
+    "the scissors strayed into the shape"
+  } else if verdict.freed.reaches_rim() or not verdict.freed.share_of(verdict.strays).is_empty() {
+    "some waste still hangs on the shape"
+  } else {
+    "a double cut shaved a sliver off the shape"
   }
 }
 

@@ -1,5 +1,5 @@
 // Judges a cut by the unfolded pieces alone. It never looks at how the paper was folded.
-import ./geometry { Segment, are_covered, total_length, uncovered }
+import ./geometry { Point, Segment, are_covered, total_length, uncovered }
 import ./pieces { Piece }
 import ./polygon { Polygon }
 
@@ -22,6 +22,8 @@ pub data Verdict {
   edges_cut: Int,
   // Whether `freed` is the drawing: all of it, and nothing more.
   is_shape_free: Bool,
+  // Whether any of the strays is inside the drawing.
+  is_cut_into: Bool,
 }
 
 pub fn Verdict.is_success(self) -> Bool {
@@ -87,13 +89,15 @@ pub fn judge(take pieces: List<Piece>, drawing: [Polygon]) -> Verdict {
     any piece in given { identical(piece, offcut) }
   }
 
+  strays = without_twins(uncovered(slits, edges, tolerance))
   Verdict {
     is_shape_free: has_outline(freed, edges),
+    is_cut_into: strays.any(stray => is_inside(stray.middle(), edges)),
     holes: offcuts.filter(piece => not piece.reaches_rim() and not covers(edges, piece.slits())),
     freed,
     offcuts,
     uncut: uncovered(edges, slits, tolerance),
-    strays: without_twins(uncovered(slits, edges, tolerance)),
+    strays,
     edge_count: edges.size,
     edges_cut: edges.count(edge => covers(slits, [edge])),
   }
@@ -109,6 +113,16 @@ fn likeness(piece: Piece, drawing_area: F64) -> F64 {
 fn has_outline(piece: Piece, edges: [Segment]) -> Bool {
   slits = piece.slits()
   not piece.reaches_rim() and covers(slits, edges) and covers(edges, slits)
+}
+
+// From inside, a ray to the right crosses the outline an odd number of times.
+fn is_inside(spot: Point, edges: [Segment]) -> Bool {
+  crossings = edges.count(edge => {
+    (edge.from.y > spot.y) != (edge.to.y > spot.y)
+      and edge.at((spot.y - edge.from.y) / (edge.to.y - edge.from.y)).x > spot.x
+  })
+
+  crossings % 2 == 1
 }
 
 fn covers(covering: [Segment], segments: [Segment]) -> Bool {
