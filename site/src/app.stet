@@ -24,7 +24,7 @@ import ./toolbar { Skip, Toolbar }
 claim never uses progress.award except [game.snip]
 claim never uses Storage.set except [progress.award]
 
-// The search and the solution only reach the player as help, which rules out gold.
+// The search and the demonstration only reach the player as help, which rules out gold.
 claim never uses solver.solve except [helper.hint]
 claim never uses film.demonstration except [helper.demonstrate]
 

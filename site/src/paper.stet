@@ -79,13 +79,26 @@ pub fn Paper.area_in_front_of(self, line: Line) -> F64 {
 
 // Whether there's paper on both sides of the line.
 pub fn Paper.is_crossed_by(self, line: Line) -> Bool {
+  claim result == (@has_corner_past(line) and @has_corner_past(line.reversed()))
+
   not @reaching_past(line).is_empty() and not @reaching_past(line.reversed()).is_empty()
 }
 
 // Whether a blade along this line would cut anything, even just the crease at the pile's edge.
 pub fn Paper.is_under(self, blade: Line) -> Bool {
+  claim result
+    == ((@has_corner_past(blade) and @has_corner_past(blade.reversed())) or any layer in @layers {
+      any edge in layer.outline.edges() { edge.lies_along(blade, hair) }
+    })
+
   @is_crossed_by(blade)
     or @layers.any(layer => layer.outline.edges().any(edge => edge.lies_along(blade, hair)))
+}
+
+spec fn Paper.has_corner_past(self, line: Line) -> Bool {
+  any layer in @layers {
+    any corner in layer.outline.corners { line.side(corner) > 0.0 }
+  }
 }
 
 fn Paper.reaching_past(self, line: Line) -> List<Layer> {

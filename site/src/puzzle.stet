@@ -17,7 +17,8 @@ pub type Puzzle {
   pub readonly solution: Solution,
 }
   claim @solution.creases.size <= @limit
-  claim works(@solution, @drawing)
+  claim judge(pieces_of(Paper.along(@solution.creases, @drawing).cut(@solution.blade)), @drawing)
+    .is_success()
 
 // The search proposes a solution, and the same judge that the player faces decides.
 pub fn Puzzle.of(take drawing: List<Polygon>, limit: Size) -> Puzzle? {
