@@ -17,7 +17,8 @@ It's a web page written in Stet, whose pages are experimental. It has only been 
 - **Snip** by dragging along the line. The paper unfolds, and the freed piece is shown beside the
   target and the rest of the sheet. Uncut edges are amber on the target, and strays are red.
 - **Hint** aims the next fold from where you are, and **Show me** plays a whole solution.
-- With a keyboard, the arrows aim and Enter confirms. The ? button lists the other keys.
+- With a keyboard, the arrows aim along the lines that snap, and Enter confirms. Only a pointer can
+  fold or cut freehand, which no shape needs. The ? button lists the other keys.
 
 ## What the brief left open
 
@@ -26,12 +27,16 @@ It's a web page written in Stet, whose pages are experimental. It has only been 
   one that misses the paper doesn't count.
 - To win, one piece has to have the target's outline, and nothing else may be cut, even in the
   waste. A cut is on the outline if it's within 0.8 mm, measured along it and across it.
+- So a cut can lose with a clean tally, if a crease almost along the line shaves the shape or leaves
+  it hanging by a thread. The line above the mat says which.
 - Folds can be undone, and a cut can't. After a bad one, a new sheet can be given the same folds.
 - Each limit is one more than par, the fewest folds that the hints' search found. Par earns gold if
   that sheet had no hint or demonstration, and any other win earns silver. Medals are kept in the
   browser, and a half-folded sheet isn't.
 - Help carries over to a sheet that's given the same folds. A hint that finds no way isn't help.
+  A new sheet forgets help, so a player who has seen the solution can still earn gold on the next.
 - The search only tries folds that snap, so it may give up where a freehand fold would still work.
+  The paper is called ready when it has one line left, and the judge would pass a cut along it.
 
 ## The rules, and how they're checked
 
@@ -46,7 +51,7 @@ It's a web page written in Stet, whose pages are experimental. It has only been 
 | Help leaves the paper alone | A hint or a demonstration never folds, cuts, undoes, redoes or replaces the player's paper. A demonstration counts as help, and only starting again forgets help. | That a hint counts as help. |
 | Medals are earned | A medal is due just when the judge passes the cut, and it's gold just when that took no more than par and no help. Only a snip leads to an award, each award is what its attempt is due, and the page writes to storage for nothing else. | That a medal that's due is awarded, and is the one that's saved. |
 | An award never costs a medal | It never turns gold into silver, or changes another shape's medal. | Saving them, and sharing them between tabs. |
-| Every shape has a solution within its limit | A puzzle can't be made without one that the judge passes. That's checked for each shape as the page is built. | That a separate model of folding agrees, and that each solution can be played, and reached by drags. |
+| Every shape has a solution within its limit | A puzzle can't be made without one that the judge passes. That's checked for each shape as the page is built. | That its limit is the one on the card, that a separate model of folding agrees, and that each solution can be played, and reached by drags. |
 
 **Where the proofs stop.**
 
@@ -57,9 +62,9 @@ It's a web page written in Stet, whose pages are experimental. It has only been 
 - The claims about the handlers limit what they can call. Three rules about the page's vars are
   `tested claim`s in `game`, which the page tests check after each event. Those tests also play long
   random games against a model, and read back the paper and the medals after each move.
-- Snapping, the hints' search and all that the page draws are tested, and not proved.
-- A browser has no lock on its storage, so two tabs that win within a few milliseconds of each other
-  could lose one of those medals.
+- Snapping, the hints' search and all that the page draws or says are tested, and not proved.
+- The browser can still lose a medal: when two tabs win within a few milliseconds of each other, or
+  when it's killed just after a win.
 
 ## The code
 
