@@ -1,5 +1,5 @@
 import ./geometry { heading, point }
-import ./helpers { AnyFolds, below, box, fold_all, right_of, segment }
+import ./helpers { AnyFolds, AnyLine, below, box, fold_all, right_of, segment }
 import ./ink { strokes_of }
 
 const reach = 5.0
@@ -47,11 +47,31 @@ test "a cut snaps to the line that it's drawn along" {
   expect snap_blade(tracks, segment(-90, 33, 20, 0), reach) is none
 }
 
-test "every guide crosses the paper, and lays ink on ink" (folds: AnyFolds) {
-  paper = fold_all(oblong(), folds[..min(folds.size, 2)])
+// Ink that's beside its stroke, and not right on it, can change strokes in a fold or be in two.
+fn loose_ink(paper: Paper) -> F64 {
+  tracks = tracks_of(paper)
+  total_length(paper.ink().filter(edge => {
+    home = tracks.first_where(track => edge.lies_along(track.line, blur))
+    home is some(track) and not edge.lies_along(track.line, 1e-6)
+  }))
+}
+
+fn expect_guides_to_lay_ink(folds: [AnyLine]) {
+  paper = fold_all(oblong(), folds)
   for guide in guides_of(paper) {
+    folded = (copy paper).folded(guide.crease)
     expect paper.is_crossed_by(guide.crease)
-    expect total_length(strokes_of(paper.folded(guide.crease)))
-      < total_length(strokes_of(paper)) - blur
+    expect total_length(strokes_of(folded)) - loose_ink(folded)
+      < total_length(strokes_of(paper)) + loose_ink(paper) - blur
+  }
+}
+
+test "every guide crosses the paper, and lays ink on ink" (folds: AnyFolds) {
+  expect_guides_to_lay_ink(folds[..min(folds.size, 2)])
+}
+
+test "so does one that regroups scraps of ink that are almost in line" {
+  for folds in [[(2, 5), (355, 3)], [(29, 2), (0, -17)]] {
+    expect_guides_to_lay_ink(folds.map(((degrees, offset)) => AnyLine { degrees, offset }))
   }
 }
