@@ -1,5 +1,6 @@
 // A player's hands and eyes, for the page tests. Places are in the table's millimeters.
 import test_tabs { BrowserTab, css, wait }
+import ./shapes { Shape }
 
 pub fn mat() -> Text { css("svg.mat") }
 
@@ -36,6 +37,15 @@ pub fn tally(tab: BrowserTab) -> List<Text> { tab.texts(css("main dd")) }
 
 // The folds that were made, and the lines to cut.
 pub fn counts(tab: BrowserTab) -> List<Text> { tab.texts(css("#folds, #lines")) }
+
+// Each medal on the shelf, as in "Kite gold".
+pub fn shelved(tab: BrowserTab) -> List<Text> {
+  Shape.all.filter_map(shape => {
+    description = try tab.attribute(shape.title, "aria-description")
+    medal = try description.strip_prefix("Cut out, with a ")
+    "{shape.title} {try medal.strip_suffix(" medal")}"
+  })
+}
 
 pub fn coaching(tab: BrowserTab) -> Text { tab.texts(css(".coach")).join("") }
 

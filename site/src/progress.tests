@@ -1,5 +1,5 @@
 import test_tabs { BrowserTab, css, open_tab }
-import ./player { drag, halve_kite, line_up_kite, snip_kite }
+import ./player { drag, halve_kite, line_up_kite, shelved, snip_kite }
 
 with test_tabs
 
@@ -73,4 +73,20 @@ test "damaged medals are taken as none" {
   tab.store(:local, "one-straight-snip", "not medals")
   tab.reload()
   expect tab.texts(css("h2, #total")) == ["Kite", "0 of 12 shapes cut out"]
+}
+
+test "a damaged medal hides no other, and can be won again" {
+  tab = open_tab("/")
+  tab.store(
+    :local,
+    "one-straight-snip",
+    `{"by_shape":{"kite":"gold","gem":"silver","house":"bronze"}}`,
+  )
+  tab.reload()
+  expect tab.texts(css("h2, #total")) == ["House", "2 of 12 shapes cut out"]
+  expect shelved(tab) == ["Kite gold", "Gem silver"]
+  follow_hints(tab, 4)
+  tab.reload()
+  expect tab.texts(css("h2, #total")) == ["Star", "3 of 12 shapes cut out"]
+  expect shelved(tab) == ["Kite gold", "House silver", "Gem silver"]
 }
