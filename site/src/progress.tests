@@ -1,5 +1,6 @@
 import test_tabs { BrowserTab, css, open_tab }
 import ./player { drag, halve_kite, line_up_kite, shelved, snip_kite }
+import ./shapes { Shape }
 
 with test_tabs
 
@@ -89,4 +90,39 @@ test "a damaged medal hides no other, and can be won again" {
   tab.reload()
   expect tab.texts(css("h2, #total")) == ["Star", "3 of 12 shapes cut out"]
   expect shelved(tab) == ["Kite gold", "House silver", "Gem silver"]
+}
+
+// A medal for two shapes in every three. The three turns give each shape each medal, and none.
+fn dealt(turn: Int) -> List<(Shape, Medal)> {
+  Shape.all.filter_map(shape => (shape, try Medal.all.get((Int(shape) + turn) % 3)))
+}
+
+// Some of these are other JSON, and some aren't JSON at all.
+const damages: List<Text> = [
+  `"bronze"`,
+  `"golden"`,
+  "7",
+  "null",
+  `["gold"]`,
+  "gold",
+  `"gol`,
+  "}",
+  "",
+]
+
+test "whichever medal is damaged, and however, the others all show" {
+  set_time_limit(120s)
+  awards = dealt(each(0..3))
+  tab = open_tab("/")
+  for i, damage in damages {
+    victim = awards[i % awards.size].0
+    entries = awards.map(((shape, medal)) => {
+      "\"{shape.name}\":" + if shape == victim { damage } else { "\"{medal.name}\"" }
+    })
+
+    tab.store(:local, "one-straight-snip", `{"by_shape":{` + entries.join(",") + "}}")
+    tab.reload()
+    others = awards.filter(((shape, _)) => shape != victim)
+    expect shelved(tab) == others.map(((shape, medal)) => "{shape.title} {medal.name}")
+  }
 }
