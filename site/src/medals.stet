@@ -38,6 +38,44 @@ pub fn Medals.award(edit self, shape: Shape, medal: Medal) {
   if @of(shape) != Medal.gold { @by_shape[shape.name] = medal }
 }
 
+// The better of the two medals for each shape.
+pub fn Medals.joined(self, other: Medals) -> Medals {
+  claim every shape: Shape {
+    (result.of(shape) == Medal.gold) == (@of(shape) == Medal.gold or other.of(shape) == Medal.gold)
+      and (result.of(shape) is none) == (@of(shape) is none and other.of(shape) is none)
+  }
+
+  best_where((shape, medal) => @of(shape) == medal or other.of(shape) == medal)
+}
+
+// A parser gives up on all the medals if one is damaged, so then each is looked for by itself.
+pub fn Medals.salvaged(text: Str) -> Medals {
+  if json.try_decode<Medals>(text) is some(medals) { return medals }
+  packed = text.words().list().join("")
+  best_where((shape, medal) => packed.contains("\"{shape.name}\":\"{medal.name}\""))
+}
+
+fn best_where(is_earned: pure fn(Shape, Medal) -> Bool) -> Medals {
+  claim every shape: Shape {
+    (result.of(shape) == Medal.gold) == is_earned(shape, :gold)
+      and (result.of(shape) is not none) == (is_earned(shape, :gold) or is_earned(shape, :silver))
+  }
+
+  var medals = Medals {}
+  for done, shape in Shape.all {
+    invariant every seen: Shape {
+      (medals.of(seen) == Medal.gold) == (Int(seen) < done and is_earned(seen, :gold))
+        and (medals.of(seen) is not none)
+          == (Int(seen) < done and (is_earned(seen, :gold) or is_earned(seen, :silver)))
+    }
+
+    if is_earned(shape, :silver) { medals.award(shape, :silver) }
+    if is_earned(shape, :gold) { medals.award(shape, :gold) }
+  }
+
+  medals
+}
+
 pub fn Medals.count(self) -> Int { Shape.all.count(shape => @of(shape) is not none) }
 
 pub fn Medals.first_to_do(self) -> Shape {

@@ -126,3 +126,12 @@ test "whichever medal is damaged, and however, the others all show" {
     expect shelved(tab) == others.map(((shape, medal)) => "{shape.title} {medal.name}")
   }
 }
+
+test "medals that an earlier page put aside as unreadable come back, however they're spaced" {
+  tab = open_tab("/")
+  aside = `{ "by_shape": { "kite": "gold", "gem" : "silver", "house": "bronze" } }`
+  tab.store(:local, "one-straight-snip.unread", aside)
+  tab.store(:local, "one-straight-snip", `{"by_shape":{"kite":"silver","gem":"gold"}}`)
+  tab.reload()
+  expect shelved(tab) == ["Kite gold", "Gem gold"]
+}
