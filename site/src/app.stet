@@ -24,6 +24,9 @@ import ./toolbar { Skip, Toolbar }
 claim never uses progress.award except [game.snip]
 claim never uses Storage.set except [progress.award]
 
+// Only files are saved, as records are. A crash or another tab's save can undo a slot's text.
+claim never uses Storage.set except [Storage.set_file]
+
 // The search and the demonstration only reach the player as help, which rules out gold.
 claim never uses solver.solve except [helper.hint]
 claim never uses film.demonstration except [helper.demonstrate]
