@@ -8,6 +8,7 @@ It's a web page written in Stet, whose pages are experimental. It has only been 
     stet run --watch    # serves it at http://127.0.0.1:8080, and needs Node 22.15 or later
     stet prove          # proves the claims
     stet test           # runs the tests, some of them in Chromium
+    stet test --scripts # also kills Chromium after a win, and races two tabs
     stet release        # writes the site to site/dist
 
 ## How to play
@@ -33,6 +34,9 @@ It's a web page written in Stet, whose pages are experimental. It has only been 
 - Each limit is one more than par, the fewest folds that the hints' search found. Par earns gold if
   that sheet had no hint or demonstration, and any other win earns silver. Medals are kept in the
   browser, and a half-folded sheet isn't.
+- A medal is saved at the snip, in a record of its own for that shape and that color. One that can't
+  be read counts as none, and costs no other. What earlier pages saved is still read, and never
+  written to. The page opens on the first shape without a medal.
 - Help carries over to a sheet that's given the same folds. A hint that finds no way isn't help.
   A new sheet forgets help, so a player who has seen the solution can still earn gold on the next.
 - The search only tries folds that snap, so it may give up where a freehand fold would still work.
@@ -49,8 +53,8 @@ It's a web page written in Stet, whose pages are experimental. It has only been 
 | A win cuts the outline, and nothing else | The judge passes just when the piece that it picks is clear of the sheet's edge and has the outline, every edge is cut, and no piece has a stray, all to 0.8 mm. A win never has an uncut edge or a stray hole in its tally. | Picking the right piece, and the measuring: what's within 0.8 mm, and what's on the sheet's edge. |
 | One cut, and a limit on folds | An attempt never has more folds than its limit. Until it's cut, it takes any fold within the limit that crosses the paper, and any cut that meets it. Then nothing changes it, not even undo or redo, until a new sheet is taken. | That undo and redo bring back the right paper, which controls take a new sheet, and what they say. |
 | Help leaves the paper alone | A hint or a demonstration never folds, cuts, undoes, redoes or replaces the player's paper. A demonstration counts as help, and only starting again forgets help. | That a hint counts as help. |
-| Medals are earned | A medal is due just when the judge passes the cut, and it's gold just when that took no more than par and no help. Only a snip leads to an award, each award is what its attempt is due, and the page writes to storage for nothing else. | That a medal that's due is awarded, and is the one that's saved. |
-| An award never costs a medal | It never turns gold into silver, or changes another shape's medal. | Saving them, and sharing them between tabs. |
+| Medals are earned | A medal is due just when the judge passes the cut, and it's gold just when that took no more than par and no help. Only a snip leads to an award, and each award is what its attempt is due. | That a medal that's due is awarded, and that it's saved and no other is. |
+| A medal is never lost or lowered | No two different awards share a record. A shape's medal is the best of those that were read for it, whatever has become of any other shape's. Nothing is saved in the browser's text storage, which a crash can undo. | Saving and reading: with damaged or older medals, with full storage, in two tabs at once, and when the browser is killed a second after the snip. |
 | Every shape has a solution within its limit | A puzzle can't be made without one that the judge passes. That's checked for each shape as the page is built. | That its limit is the one on the card, that a separate model of folding agrees, and that each solution can be played, and reached by drags. |
 
 **Where the proofs stop.**
@@ -63,8 +67,16 @@ It's a web page written in Stet, whose pages are experimental. It has only been 
   `tested claim`s in `game`, which the page tests check after each event. Those tests also play long
   random games against a model, and read back the paper and the medals after each move.
 - Snapping, the hints' search and all that the page draws or says are tested, and not proved.
-- The browser can still lose a medal: when two tabs win within a few milliseconds of each other, or
-  when it's killed just after a win.
+
+**Where saving stops.**
+
+- A medal takes a moment to reach the disk, and a crash in that moment loses it. A power cut hasn't
+  been tried.
+- If storage is full or refused, the page says so. That medal lasts only until the tab is closed or
+  reloaded, unless a later win there can be saved.
+- The page waits up to a second for its medals. Then it opens without them, and when they come it
+  moves to the first shape without one, unless the player has begun.
+- A page from before the records, even one that's still open, doesn't see the medals in them.
 
 ## The code
 

@@ -66,7 +66,7 @@ class Browser {
       const params = { expression, returnByValue: true };
       return (await this.send("Runtime.evaluate", params, sessionId))?.result.value;
     };
-    await waitFor(tab, ".app:not([aria-busy=true])");
+    await waitFor(tab, "nav:not([aria-busy=true])");
     return tab;
   }
 }

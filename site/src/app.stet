@@ -20,9 +20,8 @@ import ./toolbar { Skip, Toolbar }
 
 // These hold for every handler, action and task, including any that's added later.
 
-// Only a cut leads to a medal, and nothing else is saved.
+// Only a cut leads to a medal.
 claim never uses progress.award except [game.snip]
-claim never uses Storage.set except [progress.award]
 
 // Only files are saved, as records are. A crash or another tab's save can undo a slot's text.
 claim never uses Storage.set except [Storage.set_file]
@@ -35,6 +34,15 @@ claim never uses film.demonstration except [helper.demonstrate]
 claim never uses Session.new except [game.first_session, game.start]
 
 view Page() {
+  var is_tired_of_waiting = false
+
+  task limit_the_wait {
+    await sleep(1s)
+    @is_tired_of_waiting = true
+  }
+
+  // Without the medals, it would flash an empty shelf and the wrong shape.
+  if progress.is_loading and not @is_tired_of_waiting { return }
   <div class="app" style.--shape={game.attempt.shape.color} on.keydown={keys.press(event)}>
     <header>
       <h1><Icon name={icons.scissors}/>"One Straight Snip"</h1>

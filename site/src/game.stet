@@ -36,6 +36,15 @@ tested claim @can_undo == (not @attempt.is_cut() and not @attempt.paper.folds.is
 // This is only for the first value of `current`. To a claim, whoever reads that var uses it.
 fn first_session() -> Session { Session(progress.earned.first_to_do()) }
 
+// The medals are read a moment after the page opens. If the player has begun by then, they go on.
+task open_first_to_do {
+  untouched = @current
+  await until not progress.is_loading
+  if @current == untouched and hand.drag is none and hand.chosen is none {
+    start(progress.earned.first_to_do())
+  }
+}
+
 pub fn start(shape: Shape) {
   @current = Session(shape)
   settle()

@@ -48,6 +48,32 @@ pub fn Medals.joined(self, other: Medals) -> Medals {
   best_where((shape, medal) => @of(shape) == medal or other.of(shape) == medal)
 }
 
+// A shape's gold and silver each have a record of their own. So whatever a tab saves, and however
+// late, it can only replace a record with the same thing.
+pub fn key_of(shape: Shape, medal: Medal) -> Text { "{shape.name}-{medal.name}" }
+
+pub fn Medals.recorded(records: Map<Text, Medal>) -> Medals {
+  // A shape's medal is the better of its own two records, whatever has become of any others.
+  claim every shape: Shape {
+    result.of(shape)
+      == if records.get(key_of(shape, :gold)) == Medal.gold {
+        some(Medal.gold)
+      } else if records.get(key_of(shape, :silver)) == Medal.silver {
+        some(Medal.silver)
+      } else {
+        none
+      }
+  }
+
+  best_where((shape, medal) => records.get(key_of(shape, medal)) == medal)
+}
+
+// No two awards share a record.
+pub proof fn keys_differ(shape: Shape, medal: Medal, other_shape: Shape, other_medal: Medal) {
+  claim (key_of(shape, medal) == key_of(other_shape, other_medal))
+    == (shape == other_shape and medal == other_medal)
+}
+
 // A parser gives up on all the medals if one is damaged, so then each is looked for by itself.
 pub fn Medals.salvaged(text: Str) -> Medals {
   if json.try_decode<Medals>(text) is some(medals) { return medals }

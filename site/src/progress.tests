@@ -1,4 +1,4 @@
-import test_tabs { BrowserTab, css, open_tab }
+import test_tabs { BrowserTab, becomes_true, css, open_tab }
 import ./player { drag, halve_kite, line_up_kite, shelved, snip_kite }
 import ./shapes { Shape }
 
@@ -134,4 +134,58 @@ test "medals that an earlier page put aside as unreadable come back, however the
   tab.store(:local, "one-straight-snip", `{"by_shape":{"kite":"silver","gem":"gold"}}`)
   tab.reload()
   expect shelved(tab) == ["Kite gold", "Gem gold"]
+}
+
+fn record(key: Str) -> Text { "one-straight-snip-medals/{key}" }
+
+// Cuts the kite out by the keys. H aims each move by a hint.
+fn win_kite(tab: BrowserTab, medal: Medal) {
+  for _ in 0..3 {
+    tab.press(if medal == :gold { "right" } else { "h" })
+    tab.press("enter")
+  }
+
+  tab.press("escape")
+}
+
+test "gold outranks silver in both tabs, whichever is won last" {
+  set_time_limit(120s)
+  (early, late) = each((Medal.gold, Medal.silver), (Medal.silver, Medal.gold))
+  (first, second) = (open_tab("/"), open_tab("/"))
+  win_kite(first, early)
+  win_kite(second, late)
+  for tab in [first, second] {
+    expect becomes_true(5s, () => shelved(tab) == ["Kite gold"])
+    tab.reload()
+    expect shelved(tab) == ["Kite gold"]
+  }
+}
+
+test "a damaged record counts as none for its own shape, which can be won again" {
+  set_time_limit(120s)
+  damage: List<u8> =
+    each(concat([`"bronze"`]), concat([`"silver"`]), concat([`{"a":1}`]), [255, 0], [])
+  tab = open_tab("/")
+  tab.store_file(record("kite-gold"), damage)
+  tab.store_file(record("house-silver"), `"silver"`.bytes)
+  tab.reload()
+  expect shelved(tab) == ["House silver"]
+  win_kite(tab, :gold)
+  tab.reload()
+  expect shelved(tab) == ["Kite gold", "House silver"] and tab.texts(css("h2")) == ["Gem"]
+}
+
+test "full storage is reported, and the medal is saved with the next one" {
+  set_time_limit(120s)
+  notice = "Your changes couldn't be saved on this device."
+  tab = open_tab("/")
+  tab.set_storage_full(true)
+  expect not tab.is_visible(notice)
+  win_kite(tab, :gold)
+  expect tab.is_visible(notice) and shelved(tab) == ["Kite gold"]
+  tab.set_storage_full(false)
+  tab.click("House")
+  follow_hints(tab, 4)
+  tab.reload()
+  expect shelved(tab) == ["Kite gold", "House silver"]
 }

@@ -7,7 +7,7 @@ import ./progress
 import ./shapes { Shape }
 
 pub view Shelf() {
-  <nav aria-label="Shapes">
+  <nav aria-label="Shapes" aria-busy={progress.is_loading}>
     for shape in Shape.all {
       <button
         class="plain"
