@@ -72,6 +72,25 @@ fn Model.way_on(self) -> List<Line>? {
   solver.solve(@paper(), @shape.puzzle().drawing, @shape.limit - @made.size)
 }
 
+fn Model.goal(self) -> Text {
+  if @was_helped {
+    return "This sheet has had help. Take a new sheet to try for gold."
+  }
+
+  "For gold, use {@shape.limit - 1} folds and no help."
+}
+
+fn Model.reasons(self) -> List<Text> {
+  var reasons = List<Text>()
+  if @award is none { return reasons }
+  if @was_helped { reasons.push("You had help.") }
+  if @made.size == @shape.limit {
+    reasons.push("That took {@made.size} folds, and gold takes {@shape.limit - 1}.")
+  }
+
+  reasons
+}
+
 // Folds along one of the guides, by the keys.
 fn Model.fold(edit self, tab: BrowserTab, index: Int) {
   if @made.size == @shape.limit { return }
@@ -153,6 +172,8 @@ fn compare_with_model(shape: Shape, moves: [Move]) -> Set<Text> {
     expect counts(tab)[0] == "{model.made.size} of {shape.limit}" and shows_fair_play(tab)
     expect tab.is_visible("The target") == model.is_cut
     expect tab.texts(css(".award")).first() == model.award
+    expect tab.texts(css("#goal")) == [model.goal()]
+    expect tab.texts(css(".reason")) == model.reasons()
     best = ["Gold", "Silver"].first_where(award => awards.has(award))
     expect tab.attribute(shape.title, "aria-description")
       == best.map(award => "Cut out, with a {award.lower_ascii()} medal")
@@ -161,6 +182,7 @@ fn compare_with_model(shape: Shape, moves: [Move]) -> Set<Text> {
     expect path(tab, ".backing") == paths.covering(model.paper().layers.map(layer => layer.outline))
     expect tab.is_disabled("Undo") == model.made.is_empty()
     expect tab.is_disabled("Redo") == model.undone.is_empty()
+    expect tab.is_enabled("New sheet") == (model.was_helped or not model.made.is_empty())
   }
 
   awards
