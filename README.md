@@ -39,6 +39,7 @@ It's a web page written in Stet, whose pages are experimental. It has only been 
   written to. The page opens on the first shape without a medal.
 - Help carries over to a sheet that's given the same folds. A hint that finds no way isn't help.
   A new sheet forgets help, so a player who has seen the solution can still earn gold on the next.
+- The card says when a sheet has had help, and silver comes with its reasons.
 - The search only tries folds that snap, so it may give up where a freehand fold would still work.
   The paper is called ready when it has one line left, and the judge would pass a cut along it.
 
@@ -53,7 +54,7 @@ It's a web page written in Stet, whose pages are experimental. It has only been 
 | A win cuts the outline, and nothing else | The judge passes just when the piece that it picks is clear of the sheet's edge and has the outline, every edge is cut, and no piece has a stray, all to 0.8 mm. A win never has an uncut edge or a stray hole in its tally. | Picking the right piece, and the measuring: what's within 0.8 mm, and what's on the sheet's edge. |
 | One cut, and a limit on folds | An attempt never has more folds than its limit. Until it's cut, it takes any fold within the limit that crosses the paper, and any cut that meets it. Then nothing changes it, not even undo or redo, until a new sheet is taken. | That undo and redo bring back the right paper, which controls take a new sheet, and what they say. |
 | Help leaves the paper alone | A hint or a demonstration never folds, cuts, undoes, redoes or replaces the player's paper. A demonstration counts as help, and only starting again forgets help. | That a hint counts as help. |
-| Medals are earned | A medal is due just when the judge passes the cut, and it's gold just when that took no more than par and no help. Only a snip leads to an award, and each award is what its attempt is due. | That a medal that's due is awarded, and that it's saved and no other is. |
+| Medals are earned | A medal is due just when the judge passes the cut, and it's gold just when that took no more than par and no help. The reasons for silver are just those that apply, with the real numbers. Only a snip leads to an award, and each award is what its attempt is due. | That a medal that's due is awarded, and that it's saved and no other is. What the card and the verdict say of it. |
 | A medal is never lost or lowered | No two different awards share a record. A shape's medal is the best of those that were read for it, whatever has become of any other shape's. Nothing is saved in the browser's text storage, which a crash can undo. | Saving and reading: with damaged or older medals, with full storage, in two tabs at once, and when the browser is killed a second after the snip. |
 | Every shape has a solution within its limit | A puzzle can't be made without one that the judge passes. That's checked for each shape as the page is built. | That its limit is the one on the card, that a separate model of folding agrees, and that each solution can be played, and reached by drags. |
 

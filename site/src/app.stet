@@ -57,6 +57,7 @@ view Page() {
             verdict={verdict}
             drawing={game.attempt.shape.puzzle().drawing}
             medal={game.medal}
+            shortfalls={game.shortfalls}
           />
         } else {
           <Mat/>

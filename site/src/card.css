@@ -1,5 +1,7 @@
 aside { display: flex; flex-direction: column; gap: 20px; overflow-y: auto; padding: 4px 4px 8px; }
 
+.helped { margin: 0; padding: 6px 10px; border-radius: 8px; background: light-dark(#e9e0ca, #33302a); }
+
 h2 { font: 700 2rem/1.2 var(--font-heading); }
 hgroup p { min-height: 3em; }
 
@@ -33,4 +35,6 @@ footer p { margin: 4px 0 0; }
   dl { order: -1; }
   footer { grid-column: 1 / -1; }
   svg { grid-area: 1 / 2 / 3; }
+  .helped { order: -2; grid-column: 1 / -1; }
+  .helped ~ svg { grid-row: 2 / 4; }
 }

@@ -9,6 +9,10 @@ pub view Card() {
   live made = game.attempt.paper.folds.size
 
   <aside>
+    // It goes first, since a phone only shows the top of the card.
+    if game.was_helped {
+      <p id="goal" class="helped">"This sheet has had help. Take a new sheet to try for gold."</p>
+    }
     <hgroup>
       <h2>{@shape.title}</h2>
       <p>{@shape.advice}</p>
@@ -36,7 +40,7 @@ view Standing() {
   live par = @shape.puzzle().par()
 
   <footer>
-    <p id="goal">"For gold, use {@par} folds and no help."</p>
+    if not game.was_helped { <p id="goal">"For gold, use {@par} folds and no help."</p> }
     <p id="total">"{progress.earned.count()} of {Shape.all.size} shapes cut out"</p>
   </footer>
 }

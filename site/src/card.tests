@@ -47,6 +47,10 @@ test "silver comes with each reason that applies" {
   line_up_kite(tab)
   snip_kite(tab)
   expect tab.texts(css(".award, .reason")) == expected
+
+  // The reasons leave room for the tally on a phone.
+  tab.resize(360, 740)
+  expect not tab.bounding_box(css("main dl")).overlaps(tab.bounding_box(css(".toolbar")))
 }
 
 test "the reason has the shape's own numbers" {

@@ -4,7 +4,7 @@ import ./film
 import ./geometry { Line }
 import ./hand
 import ./ink
-import ./medals { Medal, medal_for }
+import ./medals { Medal, medal_for, shortfalls_of }
 import ./progress
 import ./projector
 import ./session { Session }
@@ -18,6 +18,8 @@ pub var tool = Tool.fold
 pub var medal: Medal? = none
 
 pub live attempt = @current.attempt
+pub live was_helped = @current.was_helped
+pub live shortfalls = shortfalls_of(@attempt, @was_helped)
 pub live tracks = ink.tracks_of(@attempt.paper)
 pub live is_lined_up = ink.is_lined_up(@attempt.paper, @attempt.shape.puzzle().drawing)
 pub live guides = snapping.guides_of(@attempt.paper)

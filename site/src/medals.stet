@@ -7,6 +7,26 @@ import ./shapes { Shape }
 pub type Medal = silver | gold
 pub Medal is Json
 
+// What keeps a win from gold.
+pub type Shortfall = help | folds(made: Size, par: Size)
+
+pub fn shortfalls_of(attempt: Attempt, was_helped: Bool) -> List<Shortfall> {
+  claim every shortfall: Shortfall {
+    result.has(shortfall) == match shortfall {
+      :help => was_helped
+      :folds(taken, allowed) => taken > allowed
+        and taken == attempt.paper.folds.size
+        and allowed == attempt.shape.puzzle().solution.creases.size
+    }
+  }
+
+  (made, par) = (attempt.paper.folds.size, attempt.shape.puzzle().par())
+  var shortfalls = List<Shortfall>()
+  if was_helped { shortfalls.push(:help) }
+  if made > par { shortfalls.push(:folds(made, par)) }
+  shortfalls
+}
+
 pub fn medal_for(attempt: Attempt, was_helped: Bool) -> Medal? {
   claim (result is not none) == (attempt.verdict()?.is_success() == true)
   claim if result is some(medal) {
@@ -17,11 +37,7 @@ pub fn medal_for(attempt: Attempt, was_helped: Bool) -> Medal? {
 
   verdict = try attempt.verdict()
   if not verdict.is_success() { return none }
-  if was_helped or attempt.paper.folds.size > attempt.shape.puzzle().par() {
-    :silver
-  } else {
-    :gold
-  }
+  if shortfalls_of(attempt, was_helped).is_empty() { :gold } else { :silver }
 }
 
 // Medals are kept by the shape's name, so that shapes can be added or put in another order.

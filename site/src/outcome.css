@@ -8,11 +8,15 @@ section {
   overflow-y: auto;
 }
 
+/* The figures give up the height that the reasons take, so that the tally stays in view. */
+section { --reasons: 0px; }
+section:has(.reason) { --reasons: 48px; }
+
 .figures {
   display: grid;
   grid-template-columns: repeat(3, 1fr);
   gap: 20px;
-  width: min(100%, 170cqh);
+  width: min(100%, max(268px, 170cqh - 3 * var(--reasons)));
   margin: 0 auto;
 }
 
@@ -24,6 +28,9 @@ section {
   margin: 0;
   font: 700 1.7rem/1 var(--font-heading);
 }
+
+.reason { margin: 0; font-size: 0.95rem; line-height: 1.35; text-align: center; opacity: 0.85; }
+.award + .reason { margin-top: 0.4em; }
 
 figure { margin: 0; }
 figcaption { margin-top: 10px; color: inherit; font-size: 0.95rem; text-align: center; opacity: 0.85; }
@@ -61,7 +68,12 @@ dd { margin: 0; font: 600 1.6rem/1.3 var(--font-heading); font-variant-numeric: 
 @container (max-aspect-ratio: 6 / 5) {
   section { gap: 2cqh; padding: 8px; }
   .award { font-size: 1.1rem; }
-  .figures { grid-template-columns: 1fr 1fr; gap: 4px 16px; width: min(100%, 125cqh - 240px); }
+  .reason { font-size: 0.8rem; }
+  .figures {
+    grid-template-columns: 1fr 1fr;
+    gap: 4px 16px;
+    width: min(100%, max(130px, 125cqh - 240px - var(--reasons)));
+  }
   #rest { grid-column: 1 / -1; width: 42%; margin: 0 auto; }
   figcaption { margin-top: 2px; font-size: 0.8rem; white-space: nowrap; }
   dl { gap: 14px; }

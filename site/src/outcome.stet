@@ -1,19 +1,15 @@
 // What came of the cut: the target, the freed piece and the rest of the sheet, side by side.
 import ./geometry { Segment }
-import ./medals { Medal }
+import ./medals { Medal, Shortfall }
 import ./paths
 import ./pieces { Piece }
 import ./polygon { Polygon }
 import ./shelf { Badge }
 import ./verdict { Verdict }
 
-pub view Outcome(verdict: Verdict, drawing: [Polygon], medal: Medal?) {
+pub view Outcome(verdict: Verdict, drawing: [Polygon], medal: Medal?, shortfalls: [Shortfall]) {
   <section class.won={verdict.is_success()} aria-label="The unfolded pieces">
-    if medal is some(earned) {
-      <p class="award">
-        <Badge medal={earned}/>if earned == :gold { "Gold" } else { "Silver" }
-      </p>
-    }
+    if medal is some(earned) { <Award medal={earned} shortfalls={shortfalls}/> }
     <div class="figures">
       <Figure id="target" caption="The target">
         <path class="drawing" d={paths.of_polygons(drawing)}/>
@@ -35,6 +31,22 @@ pub view Outcome(verdict: Verdict, drawing: [Polygon], medal: Medal?) {
     </div>
     <Tally verdict={verdict}/>
   </section>
+}
+
+view Award(medal: Medal, shortfalls: [Shortfall]) {
+  <div>
+    <p class="award">
+      <Badge medal={medal}/>if medal == :gold { "Gold" } else { "Silver" }
+    </p>
+    for i, shortfall in shortfalls key i {
+      <p class="reason">
+        match shortfall {
+          :help => "You had help."
+          :folds(made, par) => "That took {made} folds, and gold takes {par}."
+        }
+      </p>
+    }
+  </div>
 }
 
 view Figure(id: Literal, caption: Str, children: view()) {

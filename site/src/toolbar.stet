@@ -52,7 +52,7 @@ view Tools() {
   <Action
     label="New sheet"
     icon={icons.file}
-    disabled={game.attempt.paper.folds.is_empty()}
+    disabled={game.attempt.paper.folds.is_empty() and not game.was_helped}
     on.click={game.start(game.attempt.shape)}
   />
   <Action label="Hint" icon={icons.lightbulb} on.click={helper.hint()}/>
