@@ -15,6 +15,8 @@ It's a web page written in Stet, whose pages are experimental. It has only been 
 
 - **Fold** by pulling the paper over, or by drawing a crease across it from the mat. The crease
   snaps and turns blue where it lays one line on another. Edges that meet bare paper turn red.
+  If one line is left and a cut along it would lose, the words above the mat say so, and any bare
+  paper that it would cross is red too.
 - **Snip** by dragging along the line. The paper unfolds, and the freed piece is shown beside the
   target and the rest of the sheet. Uncut edges are amber on the target, and strays are red.
 - **Hint** aims the next fold from where you are, and **Show me** plays a whole solution.
@@ -29,7 +31,8 @@ It's a web page written in Stet, whose pages are experimental. It has only been 
 - To win, one piece has to have the target's outline, and nothing else may be cut, even in the
   waste. A cut is on the outline if it's within 0.8 mm, measured along it and across it.
 - So a cut can lose with a clean tally, if a crease almost along the line shaves the shape or leaves
-  it hanging by a thread. The line above the mat says which.
+  it hanging by a thread. The line above the mat says which. There's a warning beforehand, though
+  nothing need be red.
 - Folds can be undone, and a cut can't. After a bad one, a new sheet can be given the same folds.
 - Each limit is one more than par, the fewest folds that the hints' search found. Par earns gold if
   that sheet had no hint or demonstration, and any other win earns silver. Medals are kept in the
@@ -52,6 +55,7 @@ It's a web page written in Stet, whose pages are experimental. It has only been 
 | Unfolding reverses the folds in exact order | Each fold is added to the end of the record. Unfolding keeps every layer, and carries its corners and its slit back through the folds that turned it, last first. The animation is given those same stages. | That mirroring twice puts a point back, so that the paper ends up where it began. |
 | Success is judged from the unfolded pieces | An attempt's paper is its shape's sheet, with just the recorded folds and cut. Its verdict is the judge's, on that paper's pieces and that shape's drawing. Each unfolded patch is in exactly one piece, and the verdict has each piece once. | Which patches hang together. |
 | A win cuts the outline, and nothing else | The judge passes just when the piece that it picks is clear of the sheet's edge and has the outline, every edge is cut, and no piece has a stray, all to 0.8 mm. A win never has an uncut edge or a stray hole in its tally. | Picking the right piece, and the measuring: what's within 0.8 mm, and what's on the sheet's edge. |
+| A losing cut is never called right | With one line left, the forecast is a win just when the judge would pass a cut along that line. | That the words follow the forecast, and where the red goes. |
 | One cut, and a limit on folds | An attempt never has more folds than its limit. Until it's cut, it takes any fold within the limit that crosses the paper, and any cut that meets it. Then nothing changes it, not even undo or redo, until a new sheet is taken. | That undo and redo bring back the right paper, which controls take a new sheet, and what they say. |
 | Help leaves the paper alone | A hint or a demonstration never folds, cuts, undoes, redoes or replaces the player's paper. A demonstration counts as help, and only starting again forgets help. | That a hint counts as help. |
 | Medals are earned | A medal is due just when the judge passes the cut, and it's gold just when that took no more than par and no help. The reasons for silver are just those that apply, with the real numbers. Only a snip leads to an award, and each award is what its attempt is due. | That a medal that's due is awarded, and that it's saved and no other is. What the card and the verdict say of it. |

@@ -8,6 +8,6 @@
 .rule { stroke: #5a6b78; stroke-width: 1.5; stroke-dasharray: 6 7; }
 .rule.snapped { stroke: var(--guide); stroke-width: 2.5; stroke-dasharray: none; }
 
-.snipping .rule { stroke: var(--stray); stroke-dasharray: 10 8; }
+.snipping .rule { stroke: var(--ink); stroke-dasharray: 10 8; }
 
 .trail { stroke: white; stroke-opacity: 0.25; stroke-width: 14; }

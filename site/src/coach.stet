@@ -1,6 +1,7 @@
 // The line above the mat, which says what's happening and what to do next.
 import ./drag { Aim }
 import ./game
+import ./geometry { Segment }
 import ./hand
 import ./ink
 import ./paper { Paper }
@@ -43,19 +44,25 @@ fn about_damage(verdict: Verdict) -> Str {
 }
 
 fn about_cut(aim: Aim) -> Text {
-  if not aim.is_snapped {
-    "This cut is off the outline."
-  } else if game.tracks.size > 1 {
-    "This cut follows only one of the {game.tracks.size} lines."
-  } else {
-    "Right on the line."
+  if not aim.is_snapped { return "This cut is off the outline." }
+  match game.prospect {
+    :too_soon => "This cut follows only one of the {game.tracks.size} lines."
+    :wins => "Right on the line."
+    :loses(bare) => "This cut {would_lose(bare)}."
   }
+}
+
+// A cut can lose with no stray, if a crease runs almost along it.
+fn would_lose(bare: [Segment]) -> Str {
+  if bare.is_empty() { "would lose" } else { "would lose, since the red is bare paper" }
 }
 
 fn about_fold(aim: Aim, folded: Paper) -> Text {
   lines = ink.tracks_of(folded).size.with_noun("line", "lines")
   kind = if aim.is_snapped { "Line on line" } else { "A freehand fold" }
-  if ink.clashes_of(folded).is_empty() {
+  if hand.prospect is :loses(_) {
+    "{kind}: that leaves 1 line, but a cut along it would lose."
+  } else if ink.clashes_of(folded).is_empty() {
     "{kind}: that leaves {lines} to cut."
   } else {
     "{kind}, but the red edges would meet bare paper."
@@ -65,12 +72,16 @@ fn about_fold(aim: Aim, folded: Paper) -> Text {
 fn about_paper() -> Text {
   paper = game.attempt.paper
   lines = game.tracks.size.with_noun("line", "lines")
-  if game.is_lined_up {
+  if game.prospect is :wins {
     if game.tool == :snip {
       "Every edge is on one line. Drag the scissors along it!"
     } else {
       "Every edge is on one line. Pick up the scissors!"
     }
+  } else if game.prospect is :loses(bare) {
+    can_mend = game.attempt.folds_left() > 0 and ink.clashes_of(paper).is_empty()
+    advice = if can_mend { "Undo, or fold again." } else { "Undo, or snip and see." }
+    "A cut along the line {would_lose(bare)}. {advice}"
   } else if not ink.clashes_of(paper).is_empty() {
     "The red edges lie against bare paper, so a cut there could stray. You can undo."
   } else if game.attempt.folds_left() == 0 {

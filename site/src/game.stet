@@ -21,7 +21,7 @@ pub live attempt = @current.attempt
 pub live was_helped = @current.was_helped
 pub live shortfalls = shortfalls_of(@attempt, @was_helped)
 pub live tracks = ink.tracks_of(@attempt.paper)
-pub live is_lined_up = ink.is_lined_up(@attempt.paper, @attempt.shape.puzzle().drawing)
+pub live prospect = ink.prospect_of(@attempt.paper, @attempt.shape.puzzle().drawing)
 pub live guides = snapping.guides_of(@attempt.paper)
 
 // The verdict is held back until the paper has been unfolded.
@@ -113,5 +113,5 @@ fn snip(blade: Line) {
 fn settle() {
   hand.let_go()
   projector.stop()
-  @tool = if @attempt.folds_left() == 0 or @is_lined_up { :snip } else { :fold }
+  @tool = if @attempt.folds_left() == 0 or @prospect is :wins { :snip } else { :fold }
 }

@@ -2,6 +2,7 @@
 import ./drag { Aim, Drag }
 import ./game
 import ./geometry { Line, Point, point }
+import ./ink
 import ./projector
 
 const reach_in_pixels = 14.0
@@ -30,6 +31,13 @@ pub live preview = if game.tool == :fold and @aim is some(aim) {
   some((copy game.attempt.paper).folded(aim.line))
 } else {
   none
+}
+
+// What a cut would come to, after any fold that's aimed.
+pub live prospect = if @preview is some(folded) {
+  ink.prospect_of(folded, game.attempt.shape.puzzle().drawing)
+} else {
+  game.prospect
 }
 
 pub fn press(event: PointerEvent) {

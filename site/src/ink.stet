@@ -64,9 +64,32 @@ pub fn clashes_of(paper: Paper) -> List<Segment> {
   clashes
 }
 
-// Whether the whole outline is on one line, and a cut along that line would win. Ink can be a
-// little off its line, so only the judge can tell.
+// What a cut along the outline would come to. `bare` is where it would cut paper that has no ink.
+pub type Prospect = too_soon | wins | loses(bare: List<Segment>)
+
+// Ink can be a little off its line, so only the judge can tell.
+pub fn prospect_of(paper: Paper, drawing: [Polygon]) -> Prospect {
+  claim (result is :too_soon) == (tracks_of(paper).size != 1)
+  claim if tracks_of(paper) is [only] {
+    (result is :wins) == judge(pieces_of(paper.cut(only.line)), drawing).is_success()
+  }
+
+  [track] = tracks_of(paper) else return :too_soon
+  verdict = judge(pieces_of(paper.cut(track.line)), drawing)
+  if verdict.is_success() { return :wins }
+  :loses(merged(verdict.strays.map(stray => refolded(stray, paper.folds)), track.line))
+}
+
 pub fn is_lined_up(paper: Paper, drawing: [Polygon]) -> Bool {
-  [track] = tracks_of(paper) else return false
-  judge(pieces_of(paper.cut(track.line)), drawing).is_success()
+  prospect_of(paper, drawing) is :wins
+}
+
+// Where a slit in the flat sheet lies in the pile. It's all in one layer, so no crease crosses it.
+fn refolded(slit: Segment, folds: [Line]) -> Segment {
+  var moved = slit
+  for crease in folds {
+    if crease.side(moved.middle()) > 0.0 { moved = moved.mirrored(crease) }
+  }
+
+  moved
 }

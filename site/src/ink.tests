@@ -1,5 +1,6 @@
-import ./geometry { heading, total_length }
-import ./helpers { below, box, right_of }
+import ./geometry { Point, heading, point, total_length }
+import ./helpers { AnyLine, below, box, fold_all, right_of }
+import ./shapes { Shape }
 
 fn drawing() -> List<Polygon> { [box(-40, -40, 40, 40)] }
 fn square() -> Paper { Paper(drawing()) }
@@ -34,4 +35,53 @@ test "ink that lands on bare paper clashes" {
 test "one track isn't enough if bare paper lies along it" {
   paper = square().folded(diagonal(45)).folded(diagonal(-45)).folded(right_of(-65).reversed())
   expect tracks_of(paper).size == 1 and not is_lined_up(paper, drawing())
+}
+
+test "waste beyond the end of the line isn't a clash, and can be folded away" {
+  paper = square().folded(diagonal(45)).folded(diagonal(-45))
+  crease = Line.between(point(-100, 100), point(-30, 60)) else panic("the points are apart")
+  spoiled = paper.folded(crease)
+  expect prospect_of(spoiled, drawing()) is :loses([_]) and clashes_of(spoiled).is_empty()
+  expect prospect_of(spoiled.folded(Line.facing(heading(60), point(-40, 44))), drawing()) is :wins
+}
+
+// Every point of the flat sheet that the folds bring to this spot. It knows nothing of layers.
+fn points_under(spot: Point, folds: [Line]) -> List<Point> {
+  var points: List<Point> = [spot]
+  for crease in reverse folds {
+    behind = points.filter(place => crease.height(place) < 0.0)
+    points = behind + behind.map(place => crease.mirror(place))
+  }
+
+  points.filter(start => max(start.x.abs(), start.y.abs()) < 100.0)
+}
+
+test "a losing line is marked wherever it crosses bare paper, and nowhere else" {
+  set_time_limit(120s)
+  puzzle = each(Shape.kite, Shape.star, Shape.fish).puzzle()
+  edges = puzzle.drawing.flat_map(ring => ring.edges())
+  lined_up = Paper.along(puzzle.solution.creases, puzzle.drawing)
+  var marked = 0
+  for degrees in 0..360 by 23 {
+    for offset in -90..90 by 17 {
+      paper = fold_all(lined_up, [AnyLine { degrees, offset }])
+      :loses(bare) = prospect_of(paper, puzzle.drawing) else continue
+      line = tracks_of(paper)[0].line
+      for step in -100..100 {
+        spot = line.normal * line.offset + line.direction() * (F64(step) * 2.013 + 0.1)
+        gaps = points_under(spot, paper.folds)
+          .filter_map(start => edges.map(edge => edge.distance_to(start)).min())
+
+        // The judge forgives 0.8 mm along an edge and across it, which is 1.14 mm at a slant.
+        if bare.any(mark => mark.distance_to(spot) < 1e-6) {
+          expect gaps.any(gap => gap >= 0.8)
+          marked += 1
+        } else {
+          expect gaps.all(gap => gap < 1.14)
+        }
+      }
+    }
+  }
+
+  expect marked > 100
 }

@@ -30,7 +30,8 @@ pub view HowToPlay() {
         <li>
           <strong>"Line it up. "</strong>
           "Get the whole outline onto one line before the folds run out. "
-          "An edge turns red if there's bare paper above or below it."
+          "An edge turns red if there's bare paper above or below it. "
+          "Once there's one line, so does any bare paper that a cut along it would cross."
         </li>
         <li>
           <strong>"Snip. "</strong>

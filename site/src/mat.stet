@@ -31,11 +31,12 @@ view Workpiece() {
   // Paper that's being pulled follows the pointer.
   live paper = (if hand.is_pulling { hand.preview } else { none }) else game.attempt.paper
   live clashes = ink.clashes_of(hand.preview else game.attempt.paper)
+  live red = if hand.prospect is :loses(bare) { @clashes + bare } else { @clashes }
 
   <g class="paper"><Pile layers={@paper.layers}/></g>
   <Aiming/>
   <Nudge/>
-  <path class="clash" d={paths.of_segments(@clashes)}/>
+  <path class="clash" d={paths.of_segments(@red)}/>
 }
 
 // The grid is ruled in centimeters, and so shows how far the view has closed in.
