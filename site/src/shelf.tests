@@ -1,5 +1,6 @@
 import test_tabs { BrowserTab, becomes_true, css, open_tab, wait }
-import ./player { coaching, drag, line_up_kite, shelved }
+import ./player { coaching, drag, line_up_kite, mat, shelved }
+import ./shapes { Shape }
 
 with test_tabs
 
@@ -47,4 +48,40 @@ test "silver stays on the shelf until the verdict makes it gold" {
   // A demonstration unfolds some paper too, but holds nothing back.
   for label in ["New sheet", "Show me"] { tab.click(label) }
   expect standing(tab) == ["Kite gold", "1 of 12 shapes cut out"]
+}
+
+// Lines the shape up by hints, and cuts on the line or across it. Returns each different thing that
+// the whole page then says, up to the verdict.
+fn heard_while_unfolding(shape: Shape, is_on_the_line: Bool) -> Set<Text> {
+  tab = open_tab("/", browser: if is_on_the_line { "winner" } else { "loser" })
+  tab.set_frame_rate(10)
+  tab.click(shape.title)
+  for _ in 0..shape.limit - 1 {
+    for key in ["h", "enter"] { tab.press(key) }
+  }
+
+  wait(2s)
+  if is_on_the_line {
+    for key in ["h", "enter"] { tab.press(key) }
+  } else {
+    tab.hover(mat())
+    tab.pointer_down()
+    tab.point_at(mat(), 60, 7)
+    tab.pointer_up()
+  }
+
+  var heard = Set<Text>()
+  while tab.is_visible("Skip") {
+    heard.add(tab.screen() + shelved(tab).join(", "))
+    wait(300ms)
+  }
+
+  expect tab.is_visible("The target") and shelved(tab).is_empty() == not is_on_the_line
+  heard
+}
+
+test "until the verdict, the page reads the same after a win as after a loss" {
+  set_time_limit(120s)
+  shape = each(Shape.kite, Shape.house, Shape.star)
+  expect heard_while_unfolding(shape, true) == heard_while_unfolding(shape, false)
 }
