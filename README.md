@@ -40,6 +40,8 @@ It's a web page written in Stet, whose pages are experimental. It has only been 
 - A medal is saved at the snip, in a record of its own for that shape and that color. One that can't
   be read counts as none, and costs no other. What earlier pages saved is still read, and never
   written to. The page opens on the first shape without a medal.
+- From a snip until its verdict, or until the player leaves that sheet, the shelf and the count stay
+  as they were, even if another tab wins meanwhile.
 - Help carries over to a sheet that's given the same folds. A hint that finds no way isn't help.
   A new sheet forgets help, so a player who has seen the solution can still earn gold on the next.
 - The card says when a sheet has had help, and silver comes with its reasons.

@@ -1,7 +1,6 @@
 // The card beside the mat, which says what to cut and how far the folding has got.
 import ./game
 import ./paths
-import ./progress
 import ./shapes { Shape }
 
 pub view Card() {
@@ -41,7 +40,7 @@ view Standing() {
 
   <footer>
     if not game.was_helped { <p id="goal">"For gold, use {@par} folds and no help."</p> }
-    <p id="total">"{progress.earned.count()} of {Shape.all.size} shapes cut out"</p>
+    <p id="total">"{game.shown_medals.count()} of {Shape.all.size} shapes cut out"</p>
   </footer>
 }
 

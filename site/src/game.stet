@@ -4,7 +4,7 @@ import ./film
 import ./geometry { Line }
 import ./hand
 import ./ink
-import ./medals { Medal, medal_for, shortfalls_of }
+import ./medals { Medal, Medals, medal_for, shortfalls_of }
 import ./progress
 import ./projector
 import ./session { Session }
@@ -17,6 +17,9 @@ pub var tool = Tool.fold
 // What the latest cut earned.
 pub var medal: Medal? = none
 
+// What the player had before that cut.
+var earlier_medals = Medals {}
+
 pub live attempt = @current.attempt
 pub live was_helped = @current.was_helped
 pub live shortfalls = shortfalls_of(@attempt, @was_helped)
@@ -26,6 +29,13 @@ pub live guides = snapping.guides_of(@attempt.paper)
 
 // The verdict is held back until the paper has been unfolded.
 pub live verdict = if projector.shot is none { @attempt.verdict() } else { none }
+
+// So is its medal, though that's saved at the snip.
+pub live shown_medals = if @attempt.is_cut() and @verdict is none {
+  @earlier_medals
+} else {
+  progress.earned
+}
 
 pub live can_undo = @current.can_undo()
 pub live can_redo = @current.can_redo()
@@ -103,6 +113,7 @@ fn fold(crease: Line, is_already_turned: Bool) {
 fn snip(blade: Line) {
   whole = copy @attempt.paper
   if not @current.cut(blade) { return }
+  @earlier_medals = progress.earned
   @medal = medal_for(@current.attempt, @current.was_helped)
   if @medal is some(medal) { progress.award(@current, medal) }
   settle()

@@ -5,7 +5,6 @@ import widgets/shortcuts
 import ./game
 import ./hand
 import ./keys
-import ./progress
 
 pub view HowToPlay() {
   var is_open = false
@@ -48,7 +47,7 @@ pub view HowToPlay() {
 
 // Shows someone who's new how to make the kite's first fold.
 pub view Nudge() {
-  live is_new = progress.earned.count() == 0 and game.attempt.shape == :kite
+  live is_new = game.shown_medals.count() == 0 and game.attempt.shape == :kite
   live is_untouched = game.attempt.paper.folds.is_empty() and game.tool == :fold
 
   if @is_new and @is_untouched and hand.drag is none and hand.aim is none {

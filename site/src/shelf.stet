@@ -3,8 +3,8 @@ import icons { Icon }
 import ./game
 import ./medals { Medal }
 import ./paths
-import ./progress
 import ./shapes { Shape }
+import ./progress
 
 pub view Shelf() {
   <nav aria-label="Shapes" aria-busy={progress.is_loading}>
@@ -12,7 +12,7 @@ pub view Shelf() {
       <button
         class="plain"
         aria-label={shape.title}
-        aria-description={progress.earned.of(shape)
+        aria-description={game.shown_medals.of(shape)
           .map(medal => "Cut out, with a {medal.name} medal")}
         aria-current={if shape == game.attempt.shape { "true" } else { "false" }}
         data-tip={shape.title}
@@ -21,7 +21,7 @@ pub view Shelf() {
         <svg viewBox="-90 -90 180 180" aria-hidden="true">
           <path fill={shape.color} d={paths.of_polygons(shape.puzzle().drawing)}/>
         </svg>
-        if progress.earned.of(shape) is some(medal) { <Badge medal={medal}/> }
+        if game.shown_medals.of(shape) is some(medal) { <Badge medal={medal}/> }
       </button>
     }
   </nav>
