@@ -61,7 +61,7 @@ It's a web page written in Stet, whose pages are experimental. It has only been 
 | One cut, and a limit on folds | An attempt never has more folds than its limit. Until it's cut, it takes any fold within the limit that crosses the paper, and any cut that meets it. Then nothing changes it, not even undo or redo, until a new sheet is taken. | That undo and redo bring back the right paper, which controls take a new sheet, and what they say. |
 | Help leaves the paper alone | A hint or a demonstration never folds, cuts, undoes, redoes or replaces the player's paper. A demonstration counts as help, and only starting again forgets help. | That a hint counts as help. |
 | Medals are earned | A medal is due just when the judge passes the cut, and it's gold just when that took no more than par and no help. The reasons for silver are just those that apply, with the real numbers. Only a snip leads to an award, and each award is what its attempt is due. | That a medal that's due is awarded, and that it's saved and no other is. What the card and the verdict say of it. |
-| A medal is never lost or lowered | No two different awards share a record. A shape's medal is the best of those that were read for it, whatever has become of any other shape's. Nothing is saved in the browser's text storage, which a crash can undo. | Saving and reading: with damaged or older medals, with full storage, in two tabs at once, and when the browser is killed a second after the snip. |
+| A medal is never lost or lowered | No two different awards share a record. Each shape gets the better of its own two records, whatever has become of the others. Joining those with an earlier page's medals keeps the better for each shape. Nothing is saved in the browser's text storage, which a crash can undo. | Saving and reading: with damaged or older medals, with full, refused or slow storage, in two tabs at once, and when the browser is killed a second after the snip. |
 | Every shape has a solution within its limit | A puzzle can't be made without one that the judge passes. That's checked for each shape as the page is built. | That its limit is the one on the card, that a separate model of folding agrees, and that each solution can be played, and reached by drags. |
 
 **Where the proofs stop.**
@@ -79,8 +79,8 @@ It's a web page written in Stet, whose pages are experimental. It has only been 
 
 - A medal takes a moment to reach the disk, and a crash in that moment loses it. A power cut hasn't
   been tried.
-- If storage is full or refused, the page says so. That medal lasts only until the tab is closed or
-  reloaded, unless a later win there can be saved.
+- If storage is full or refused, the page says so at the snip, ahead of the verdict. That medal lasts
+  only until the tab is closed or reloaded, unless a later win there can be saved.
 - The page waits up to a second for its medals. Then it opens without them, and when they come it
   moves to the first shape without one, unless the player has begun.
 - A page from before the records, even one that's still open, doesn't see the medals in them.

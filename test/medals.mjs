@@ -1,5 +1,6 @@
 #!/usr/bin/env node
-// Does to the built page what no page test can: it kills the browser, and snips in two tabs at once.
+// Does to the built page what no page test can: it kills the browser, snips in two tabs at once, and
+// refuses or stalls its storage.
 import assert from "node:assert/strict";
 import { spawn, spawnSync } from "node:child_process";
 import { once } from "node:events";
@@ -26,6 +27,8 @@ const server = http.createServer((request, response) => {
   response.end(fs.readFileSync(file));
 });
 await once(server.listen(0, "127.0.0.1").unref(), "listening");
+const url = `http://127.0.0.1:${server.address().port}/`;
+const loaded = "nav:not([aria-busy=true])";
 
 // Chromium with a profile of its own, driven by the DevTools protocol over a pipe.
 class Browser {
@@ -56,17 +59,21 @@ class Browser {
     return new Promise(resolve => this.replies.push(reply => resolve(reply.result)));
   }
 
-  // Gives a function that runs another in the new tab, and returns its answer.
-  async openTab() {
-    const url = `http://127.0.0.1:${server.address().port}/`;
-    const { targetId } = await this.send("Target.createTarget", { url, newWindow: true });
+  // Gives a function that runs another in the new tab, and returns its answer. `setUp` runs there
+  // before the page does.
+  async openTab({ setUp = () => {}, until = loaded } = {}) {
+    const blank = { url: "about:blank", newWindow: true };
+    const { targetId } = await this.send("Target.createTarget", blank);
     const { sessionId } = await this.send("Target.attachToTarget", { targetId, flatten: true });
+    await this.send("Page.enable", {}, sessionId);
+    await this.send("Page.addScriptToEvaluateOnNewDocument", { source: `(${setUp})()` }, sessionId);
+    await this.send("Page.navigate", { url }, sessionId);
     const tab = async (code, ...values) => {
       const expression = `(${code})(...${JSON.stringify(values)})`;
       const params = { expression, returnByValue: true };
       return (await this.send("Runtime.evaluate", params, sessionId))?.result.value;
     };
-    await waitFor(tab, "nav:not([aria-busy=true])");
+    await waitFor(tab, until);
     return tab;
   }
 }
@@ -96,8 +103,8 @@ async function click(tab, selector) {
 const ways = { "Kite gold": ["ArrowRight", 2], "Kite silver": ["h", 2], "House silver": ["h", 3] };
 
 // Opens a tab in which the paper is folded and the cut is aimed.
-async function aboutToWin(browser, award) {
-  const tab = await browser.openTab();
+async function aboutToWin(browser, award, options) {
+  const tab = await browser.openTab(options);
   const [key, folds] = ways[award];
   await click(tab, `[aria-label=${award.split(" ")[0]}]`);
   for (let move = 0; move <= folds; move++) {
@@ -143,3 +150,44 @@ for (const [first, second, kept] of [
     assert.deepEqual(await shelved(browser), kept);
   });
 }
+
+inBrowser("storage that's refused is reported", async browser => {
+  const setUp = () => {
+    for (const name of ["indexedDB", "localStorage"]) {
+      Object.defineProperty(window, name, { get() { throw new DOMException("", "SecurityError"); } });
+    }
+  };
+  const tab = await aboutToWin(browser, "Kite gold", { setUp });
+  await snipAt(tab, Date.now());
+  await sleep(1000);
+  assert.match(await tab(() => document.body.innerText), /couldn't be saved on this device/);
+});
+
+inBrowser("medals that come late move the page on, unless the player has begun", async browser => {
+  const winner = await aboutToWin(browser, "Kite gold");
+  await snipAt(winner, Date.now());
+  await sleep(1000);
+
+  // A transaction that's kept open stalls every other tab's reading.
+  await winner(async () => {
+    for (const { name } of await indexedDB.databases()) {
+      indexedDB.open(name).onsuccess = ({ target: { result: database } }) => {
+        const names = [...database.objectStoreNames];
+        const store = database.transaction(names, "readwrite").objectStore(names[0]);
+        const stall = () => { if (!window.isReleased) store.get("").onsuccess = stall; };
+        stall();
+        document.body.classList.add("stalling");
+      };
+    }
+  });
+  await waitFor(winner, ".stalling");
+  const until = "nav[aria-busy=true]";
+  const tabs = [await browser.openTab({ until }), await aboutToWin(browser, "Kite gold", { until })];
+  await winner(() => window.isReleased = true);
+  const cards = [];
+  for (const tab of tabs) {
+    await waitFor(tab, loaded);
+    cards.push(await tab(() => [...document.querySelectorAll("h2, #folds")].map(it => it.innerText)));
+  }
+  assert.deepEqual(cards, [["House", "0 of 4"], ["Kite", "2 of 3"]]);
+});
