@@ -2,6 +2,7 @@
 
 Fold a sheet until every edge of a drawn shape lies along one line, then cut once and unfold it.
 There are twelve shapes, from a kite in two folds to a cottage with a window in six.
+Players can draw more, and share them by a link.
 
 It's a web page written in Stet, whose pages are experimental. It has only been tried in Chromium.
 
@@ -47,6 +48,34 @@ It's a web page written in Stet, whose pages are experimental. It has only been 
 - The card says when a sheet has had help, and silver comes with its reasons.
 - The search only tries folds that snap, so it may give up where a freehand fold would still work.
   The paper is called ready when it has one line left, and the judge would pass a cut along it.
+
+## Shapes of your own
+
+Places are in millimeters from the sheet's center, with x to the right and y down.
+
+- **Draw your own** opens a flat sheet with a 5 mm grid. The player places the right half's 2 to 8
+  corners in order, with x from 0 to 90 and y from -90 to 90, and the page mirrors them. Only the
+  first and last may have x = 0. An end that's off that line joins straight across.
+- An outline is refused, with the place in red, if it has no area, crosses itself, or has a corner
+  less than 4 mm from an edge that doesn't end there.
+- After each change, the hints' search looks for a way in up to 7 folds. What it finds is par, and
+  the limit is one more. Seeing that isn't help. Only a shape with a way is saved, played or shared.
+- **Find a near one** moves one corner the shortest distance that gives a playable shape, up to
+  15 mm, and prefers fewer folds in a tie. It can be undone, and any edit stops it.
+- A shape is its outline, whatever its name, whichever end it was drawn from, and ignoring corners
+  along a straight edge. Its medal belongs to that outline, and isn't counted with the twelve.
+- **Save** takes a name of up to 24 characters, or "My shape", and starts play. **My shapes** lists
+  the newest first. Saving a listed outline only renames it. Deleting asks first, and keeps the medal.
+- **Copy link** gives an address with just the name and the outline. Opening it checks the outline
+  afresh, and saves nothing until the player wins or presses **Keep**. A listed outline keeps its name.
+- After a win, **Next** offers the following one of the twelve. From the Cottage or a drawn shape, it
+  offers the first without a medal, or else Draw your own.
+
+These must always hold:
+
+- Every shape that can be played has a solution within its limit that the judge passes.
+- A medal shows only on the outline that earned it. No drawing, link or deletion loses or lowers one.
+- A link gives the same outline, par and limit wherever it's opened.
 
 ## The rules, and how they're checked
 
