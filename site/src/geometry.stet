@@ -14,6 +14,7 @@ pub fn heading(degrees: F64) -> Point {
 }
 
 pub fn Point.dot(self, other: Point) -> F64 { @x * other.x + @y * other.y }
+pub fn Point.cross(self, other: Point) -> F64 { @x * other.y - @y * other.x }
 pub fn Point.length(self) -> F64 { @dot(self).sqrt() }
 pub fn Point.distance_to(self, other: Point) -> F64 { (other - self).length() }
 pub fn Point.toward(self, other: Point, share: F64) -> Point { self + (other - self) * share }

@@ -1,7 +1,14 @@
 // Closed polygons, and how a line divides them.
-import ./geometry { Line, Point, Segment }
+import ./geometry { Line, Point, Segment, point }
 
 pub data Polygon { corners: List<Point> }
+
+// Takes the corners of the right half, from the top down, and mirrors them for the left.
+pub fn symmetric(half: [(F64, F64)]) -> Polygon {
+  right = half.map(((x, y)) => point(x, y))
+  left = half.filter(((x, _)) => x > 0.0).map(((x, y)) => point(-x, y))
+  Polygon { corners: right + left.reversed() }
+}
 
 pub fn Polygon.edges(self) -> List<Segment> {
   count = @corners.size

@@ -1,6 +1,6 @@
 // The shapes that come with the game, from the easiest to the hardest.
 import ./geometry { heading, point }
-import ./polygon { Polygon }
+import ./polygon { Polygon, symmetric }
 import ./puzzle { Puzzle }
 
 pub table Shape | title: Str | limit: Size | color: Literal | advice: Str {
@@ -43,13 +43,6 @@ fn drawing_of(shape: Shape) -> List<Polygon> {
     :fox => [symmetric([(26, -34), (62, -70), (62, 6), (0, 68)])]
     :cottage => [symmetric([(0, -72), (56, -16), (56, 64)]), hole(symmetric([(20, -12), (20, 28)]))]
   }
-}
-
-// Takes the corners of the right half, from the top down, and mirrors them for the left.
-fn symmetric(half: [(F64, F64)]) -> Polygon {
-  right = half.map(((x, y)) => point(x, y))
-  left = half.filter(((x, _)) => x > 0.0).map(((x, y)) => point(-x, y))
-  Polygon { corners: right + left.reversed() }
 }
 
 fn hole(ring: Polygon) -> Polygon { Polygon { corners: ring.corners.reversed() } }
