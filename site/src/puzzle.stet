@@ -22,6 +22,8 @@ pub type Puzzle {
 
 // The search proposes a solution, and the same judge that the player faces decides.
 pub fn Puzzle.of(take drawing: List<Polygon>, limit: Size) -> Puzzle? {
+  claim if result is some(puzzle) { identical(puzzle.drawing, drawing) and puzzle.limit == limit }
+
   creases = try solve(Paper(drawing), drawing, limit)
   track = try tracks_of(Paper.along(creases, drawing)).first()
   solution = Solution { creases, blade: track.line }
@@ -31,6 +33,10 @@ pub fn Puzzle.of(take drawing: List<Polygon>, limit: Size) -> Puzzle? {
 
 // The number of folds to aim for.
 pub fn Puzzle.par(self) -> Size { @solution.creases.size }
+
+pub fn Puzzle.with_one_fold_to_spare(take self) -> Puzzle {
+  Puzzle { ..self, limit: @par() + 1 }
+}
 
 fn works(solution: Solution, drawing: [Polygon]) -> Bool {
   paper = Paper.along(solution.creases, drawing).cut(solution.blade)

@@ -1,0 +1,72 @@
+// A drawn shape that can be cut, and the search for one near a drawing that can't.
+import ./grid { Corner, Half, spacing }
+import ./outline { Outline }
+import ./puzzle { Puzzle }
+
+pub const most_folds = 7
+
+// How many millimeters a corner may be moved, to make a drawing playable.
+pub const furthest_shift = 15
+
+pub type Design { pub readonly outline: Outline, pub readonly puzzle: Puzzle }
+  claim identical(@puzzle.drawing, @outline.drawing())
+  claim @puzzle.par() <= 7 and @puzzle.limit == @puzzle.par() + 1
+
+// The outline is all that it's given, so par and the limit are the same for everyone.
+pub fn Design.of(outline: Outline) -> Design? {
+  claim if result is some(design) { identical(design.outline, outline) }
+
+  puzzle = try Puzzle.of(outline.drawing(), most_folds)
+  Design { outline, puzzle: puzzle.with_one_fold_to_spare() }
+}
+
+// One corner's move to another place.
+pub data Shift { index: Size, to: Corner }
+
+// The shortest shift that makes the drawing playable. A tie goes to the fewest folds, and then to
+// the earliest corner.
+pub fn nearest_playable(half: Half) -> Shift? {
+  claim if result is some(shift) {
+    shift.index < half.size
+      and squared_length(half, shift) <= 15 * 15
+      and par_after(half, shift) is not none
+  }
+
+  var best: (Shift, Size)? = none
+  for shift in shifts_of(half).sorted_by(shift => squared_length(half, shift)) {
+    if best is some((found, _)) and squared_length(half, found) < squared_length(half, shift) {
+      break
+    }
+
+    par = par_after(half, shift) else continue
+    if best is some((_, fewest)) and fewest <= par { continue }
+    best = (shift, par)
+  }
+
+  best?.0
+}
+
+fn shifts_of(half: Half) -> List<Shift> {
+  var shifts = List<Shift>()
+  for index, corner in half {
+    for down in -furthest_shift..=furthest_shift by spacing {
+      for across in -furthest_shift..=furthest_shift by spacing {
+        shift = Shift { index, to: Corner.at(corner.x + across, corner.y + down) else continue }
+        if 0 < squared_length(half, shift) <= furthest_shift * furthest_shift { shifts.push(shift) }
+      }
+    }
+  }
+
+  shifts
+}
+
+fn squared_length(half: Half, shift: Shift) -> Int {
+  (across, down) = (shift.to.x - half[shift.index].x, shift.to.y - half[shift.index].y)
+  across * across + down * down
+}
+
+fn par_after(half: Half, shift: Shift) -> Size? {
+  var moved = copy half
+  moved[shift.index] = shift.to
+  Design.of(try Outline.of(moved))?.puzzle.par()
+}
