@@ -43,7 +43,7 @@ view Page() {
 
   // Without the medals, it would flash an empty shelf and the wrong shape.
   if progress.is_loading and not @is_tired_of_waiting { return }
-  <div class="app" style.--shape={game.attempt.shape.color} on.keydown={keys.press(event)}>
+  <div class="app" style.--shape={game.attempt.target.color()} on.keydown={keys.press(event)}>
     <header>
       <h1><Icon name={icons.scissors}/>"One Straight Snip"</h1>
       <Shelf/>
@@ -55,7 +55,7 @@ view Page() {
         if game.verdict is some(verdict) {
           <Outcome
             verdict={verdict}
-            drawing={game.attempt.shape.puzzle().drawing}
+            drawing={game.attempt.target.puzzle().drawing}
             medal={game.medal}
             shortfalls={game.shortfalls}
           />

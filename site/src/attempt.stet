@@ -2,36 +2,38 @@
 import ./geometry { Line }
 import ./paper { Paper }
 import ./pieces { pieces_of }
-import ./shapes { Shape }
+import ./target { Target }
 import ./verdict { Verdict, judge }
 
 pub type Attempt {
-  pub readonly shape: Shape,
+  pub readonly target: Target,
   pub readonly paper: Paper,
   // Where the scissors went, once they've been used.
   pub readonly blade: Line?,
 }
-  claim @paper.folds.size <= @shape.limit
+  claim @paper.folds.size <= @target.puzzle().limit
   // The paper is this shape's sheet with the recorded folds in it, and no cut but the blade's.
   claim match @blade {
-    none => @paper.is_folded_from(@shape.puzzle().drawing)
+    none => @paper.is_folded_from(@target.puzzle().drawing)
     some(blade) => any whole: Paper {
-      whole.is_folded_from(@shape.puzzle().drawing) and @paper.is_cut_of(whole, blade)
+      whole.is_folded_from(@target.puzzle().drawing) and @paper.is_cut_of(whole, blade)
     }
   }
 
-pub fn Attempt.new(shape: Shape) -> Attempt {
-  claim result.shape == shape and result.paper.folds.is_empty() and result.blade is none
+pub fn Attempt.new(target: Target) -> Attempt {
+  claim identical(result.target, target) and result.paper.folds.is_empty() and result.blade is none
 
-  Attempt { shape, paper: Paper(shape.puzzle().drawing), blade: none }
+  Attempt { target, paper: Paper(target.puzzle().drawing), blade: none }
 }
 
-pub fn Attempt.folds_left(self) -> Int { @shape.limit - @paper.folds.size }
+pub fn Attempt.folds_left(self) -> Int { @target.puzzle().limit - @paper.folds.size }
 pub fn Attempt.is_cut(self) -> Bool { @blade is not none }
 
 pub fn Attempt.can_fold(self, crease: Line) -> Bool {
   claim result
-    == (@blade is none and @paper.folds.size < @shape.limit and @paper.is_crossed_by(crease))
+    == (@blade is none
+      and @paper.folds.size < @target.puzzle().limit
+      and @paper.is_crossed_by(crease))
 
   not @is_cut() and @folds_left() > 0 and @paper.is_crossed_by(crease)
 }
@@ -57,7 +59,7 @@ pub fn Attempt.cut(edit self, blade: Line) -> Bool {
   }
 
   claim if not result { identical(self, old self) }
-  claim @shape == old @shape
+  claim identical(@target, old @target)
 
   if @is_cut() or not @paper.is_under(blade) { return false }
   @paper = @paper.cut(blade)
@@ -67,18 +69,22 @@ pub fn Attempt.cut(edit self, blade: Line) -> Bool {
 
 // A new sheet with the same folds in it, to try another cut on.
 pub fn Attempt.refolded(self) -> Attempt {
-  claim result.shape == @shape and result.blade is none
+  claim identical(result.target, @target) and result.blade is none
   claim identical(result.paper.folds, @paper.folds)
 
-  Attempt { shape: @shape, paper: Paper.along(@paper.folds, @shape.puzzle().drawing), blade: none }
+  Attempt {
+    target: copy @target,
+    paper: Paper.along(@paper.folds, @target.puzzle().drawing),
+    blade: none,
+  }
 }
 
 pub fn Attempt.verdict(self) -> Verdict? {
   claim (result is none) == (@blade is none)
   claim if result is some(verdict) {
-    identical(verdict, judge(pieces_of(@paper), @shape.puzzle().drawing))
+    identical(verdict, judge(pieces_of(@paper), @target.puzzle().drawing))
   }
 
   if not @is_cut() { return none }
-  judge(pieces_of(@paper), @shape.puzzle().drawing)
+  judge(pieces_of(@paper), @target.puzzle().drawing)
 }

@@ -1,10 +1,15 @@
+import random
 import ./geometry { heading }
+import ./design { Design }
+import ./drawings { flawless_scribble }
 import ./helpers { AnyLine, below, right_of }
 import ./ink { is_lined_up, tracks_of }
+import ./outline { Outline }
+import ./shapes { Shape }
 
 test "every shape's solution can be played within its limit, and wins" {
   for shape in Shape.all {
-    var attempt = Attempt(shape)
+    var attempt = Attempt(:supplied(shape))
     for crease in shape.puzzle().solution.creases { expect attempt.fold(crease) }
     expect attempt.verdict() is none
     expect attempt.cut(shape.puzzle().solution.blade)
@@ -12,9 +17,19 @@ test "every shape's solution can be played within its limit, and wins" {
   }
 }
 
+test "so can a drawn shape's" (seed: u64) {
+  var dice = random.new(seed)
+  outline = Outline.of(flawless_scribble(edit dice)) else panic("it has no flaw")
+  design = Design.of(outline) else return
+  var attempt = Attempt(:drawn(design, "Scribble"))
+  for crease in design.puzzle.solution.creases { expect attempt.fold(crease) }
+  expect attempt.folds_left() == 1 and attempt.cut(design.puzzle.solution.blade)
+  expect attempt.verdict()?.is_success() == true
+}
+
 test "no solution wins without its last fold" {
   for shape in Shape.all {
-    var attempt = Attempt(shape)
+    var attempt = Attempt(:supplied(shape))
     creases = shape.puzzle().solution.creases
     for crease in creases[..creases.size - 1] { expect attempt.fold(crease) }
     expect attempt.cut(shape.puzzle().solution.blade)
@@ -23,20 +38,20 @@ test "no solution wins without its last fold" {
 }
 
 test "the kite allows three folds" {
-  var attempt = Attempt(:kite)
+  var attempt = Attempt(:supplied(:kite))
   expect [90.0, 80.0, 70.0, 60.0].map(x => attempt.fold(right_of(x))) == [true, true, true, false]
 }
 
 test "a line that misses the paper costs neither a fold nor the scissors" {
-  var attempt = Attempt(:kite)
+  var attempt = Attempt(:supplied(:kite))
   expect not attempt.fold(right_of(120)) and not attempt.cut(right_of(120))
-  expect attempt == Attempt(:kite)
+  expect attempt == Attempt(:supplied(:kite))
 }
 
 type Move = fold(AnyLine) | cut(AnyLine)
 
 test "nothing changes after the cut" (moves: List<Move>) {
-  var attempt = Attempt(:star)
+  var attempt = Attempt(:supplied(:star))
   expect attempt.fold(below(0)) and attempt.cut(right_of(10))
   finished = copy attempt
   for move in moves {
@@ -58,7 +73,7 @@ test "paper that's called lined up wins, though a fold was a little off" (
   shift: Wobble,
   twist: Wobble,
 ) {
-  var attempt = Attempt(shape)
+  var attempt = Attempt(:supplied(shape))
   creases = shape.puzzle().solution.creases
   for i, crease in creases {
     wobbled = Line {
@@ -69,7 +84,7 @@ test "paper that's called lined up wins, though a fold was a little off" (
     expect attempt.fold(if i == which % creases.size { wobbled } else { crease })
   }
 
-  if is_lined_up(attempt.paper, attempt.shape.puzzle().drawing) {
+  if is_lined_up(attempt.paper, shape.puzzle().drawing) {
     expect attempt.cut(tracks_of(attempt.paper)[0].line)
     expect attempt.verdict()?.is_success() == true
   }

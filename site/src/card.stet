@@ -4,7 +4,7 @@ import ./paths
 import ./shapes { Shape }
 
 pub view Card() {
-  live shape = game.attempt.shape
+  live limit = game.attempt.target.puzzle().limit
   live made = game.attempt.paper.folds.size
 
   <aside>
@@ -13,16 +13,21 @@ pub view Card() {
       <p id="goal" class="helped">"This sheet has had help. Take a new sheet to try for gold."</p>
     }
     <hgroup>
-      <h2>{@shape.title}</h2>
-      <p>{@shape.advice}</p>
+      match game.attempt.target {
+        :supplied(shape) => {
+          <h2>{shape.title}</h2>
+          <p>{shape.advice}</p>
+        }
+        :drawn(_, name) => <h2>{name}</h2>
+      }
     </hgroup>
     <CreaseMap/>
     <dl>
       <div>
         <dt>"Folds"</dt>
-        <dd id="folds">"{@made} of {@shape.limit}"</dd>
+        <dd id="folds">"{@made} of {@limit}"</dd>
         <dd class="pips" aria-hidden="true">
-          for i in 0..@shape.limit { <span class.used={i < @made}></span> }
+          for i in 0..@limit { <span class.used={i < @made}></span> }
         </dd>
       </div>
       <div>
@@ -35,8 +40,7 @@ pub view Card() {
 }
 
 view Standing() {
-  live shape = game.attempt.shape
-  live par = @shape.puzzle().par()
+  live par = game.attempt.target.puzzle().par()
 
   <footer>
     if not game.was_helped { <p id="goal">"For gold, use {@par} folds and no help."</p> }
@@ -49,7 +53,7 @@ view CreaseMap() {
   live patches = game.attempt.refolded().paper.unfolded().layers.map(layer => layer.outline)
 
   <svg viewBox="-100 -100 200 200" role="img" aria-label="The flat sheet, with its creases">
-    <path class="drawing" d={paths.of_polygons(game.attempt.shape.puzzle().drawing)}/>
+    <path class="drawing" d={paths.of_polygons(game.attempt.target.puzzle().drawing)}/>
     <path class="creases" d={paths.of_polygons(@patches)}/>
   </svg>
 }

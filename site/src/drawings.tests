@@ -1,5 +1,6 @@
 // Right halves for the tests to draw.
 import random
+import ./design { Design }
 import ./flaws { flaw_of }
 import ./grid { Corner, Half }
 import ./outline { Outline }
@@ -21,6 +22,10 @@ pub fn half_of(places: Places) -> Half {
 
 pub fn outline_of(places: Places) -> Outline {
   Outline.of(half_of(places)) else panic("that drawing has a flaw")
+}
+
+pub fn design_of(places: Places) -> Design {
+  Design.of(outline_of(places)) else panic("that drawing can't be cut")
 }
 
 // Some grids are coarse and some are small, so that corners often line up, meet or crowd an edge.

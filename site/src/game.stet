@@ -8,8 +8,8 @@ import ./medals { Medal, Medals, medal_for, shortfalls_of }
 import ./progress
 import ./projector
 import ./session { Session }
-import ./shapes { Shape }
 import ./snapping
+import ./target { Target }
 
 var current = first_session()
 pub var tool = Tool.fold
@@ -24,7 +24,7 @@ pub live attempt = @current.attempt
 pub live was_helped = @current.was_helped
 pub live shortfalls = shortfalls_of(@attempt, @was_helped)
 pub live tracks = ink.tracks_of(@attempt.paper)
-pub live prospect = ink.prospect_of(@attempt.paper, @attempt.shape.puzzle().drawing)
+pub live prospect = ink.prospect_of(@attempt.paper, @attempt.target.puzzle().drawing)
 pub live guides = snapping.guides_of(@attempt.paper)
 
 // The verdict is held back until the paper has been unfolded.
@@ -46,19 +46,19 @@ tested claim if @attempt.folds_left() == 0 { @tool == :snip }
 tested claim @can_undo == (not @attempt.is_cut() and not @attempt.paper.folds.is_empty())
 
 // This is only for the first value of `current`. To a claim, whoever reads that var uses it.
-fn first_session() -> Session { Session(progress.earned.first_to_do()) }
+fn first_session() -> Session { Session(first_to_do()) }
+
+pub fn first_to_do() -> Target { :supplied(progress.earned.first_to_do() else :kite) }
 
 // The medals are read a moment after the page opens. If the player has begun by then, they go on.
 task open_first_to_do {
   untouched = @current
   await until not progress.is_loading
-  if @current == untouched and hand.drag is none and hand.chosen is none {
-    start(progress.earned.first_to_do())
-  }
+  if @current == untouched and hand.drag is none and hand.chosen is none { start(first_to_do()) }
 }
 
-pub fn start(shape: Shape) {
-  @current = Session(shape)
+pub fn start(target: Target) {
+  @current = Session(target)
   settle()
 }
 

@@ -35,7 +35,7 @@ pub live preview = if game.tool == :fold and @aim is some(aim) {
 
 // What a cut would come to, after any fold that's aimed.
 pub live prospect = if @preview is some(folded) {
-  ink.prospect_of(folded, game.attempt.shape.puzzle().drawing)
+  ink.prospect_of(folded, game.attempt.target.puzzle().drawing)
 } else {
   game.prospect
 }

@@ -18,7 +18,7 @@ pub fn hint() {
 
   if game.attempt.is_cut() { return }
   projector.stop()
-  drawing = game.attempt.shape.puzzle().drawing
+  drawing = game.attempt.target.puzzle().drawing
   creases = solver.solve(game.attempt.paper, drawing, game.attempt.folds_left()) else {
     hand.remark("No way to finish from here was found. Undo a fold, and ask again.")
     return
@@ -48,5 +48,5 @@ pub fn demonstrate() {
 
   hand.let_go()
   game.note_help()
-  projector.play(film.demonstration(game.attempt.shape.puzzle()))
+  projector.play(film.demonstration(game.attempt.target.puzzle()))
 }

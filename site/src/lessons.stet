@@ -47,7 +47,7 @@ pub view HowToPlay() {
 
 // Shows someone who's new how to make the kite's first fold.
 pub view Nudge() {
-  live is_new = game.shown_medals.count() == 0 and game.attempt.shape == :kite
+  live is_new = game.shown_medals.count() == 0 and game.attempt.target is :supplied(:kite)
   live is_untouched = game.attempt.paper.folds.is_empty() and game.tool == :fold
 
   if @is_new and @is_untouched and hand.drag is none and hand.aim is none {

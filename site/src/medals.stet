@@ -1,7 +1,9 @@
 // What the player has earned for each shape.
 import json { Json }
 import ./attempt { Attempt }
+import ./outline { Outline }
 import ./shapes { Shape }
+import ./target { Target }
 
 // Gold is for a shape that's cut out in par, with no help.
 pub type Medal = silver | gold
@@ -16,11 +18,11 @@ pub fn shortfalls_of(attempt: Attempt, was_helped: Bool) -> List<Shortfall> {
       :help => was_helped
       :folds(taken, allowed) => taken > allowed
         and taken == attempt.paper.folds.size
-        and allowed == attempt.shape.puzzle().solution.creases.size
+        and allowed == attempt.target.puzzle().solution.creases.size
     }
   }
 
-  (made, par) = (attempt.paper.folds.size, attempt.shape.puzzle().par())
+  (made, par) = (attempt.paper.folds.size, attempt.target.puzzle().par())
   var shortfalls = List<Shortfall>()
   if was_helped { shortfalls.push(:help) }
   if made > par { shortfalls.push(:folds(made, par)) }
@@ -32,7 +34,7 @@ pub fn medal_for(attempt: Attempt, was_helped: Bool) -> Medal? {
   claim if result is some(medal) {
     (medal == :gold)
       == (not was_helped
-        and attempt.paper.folds.size <= attempt.shape.puzzle().solution.creases.size)
+        and attempt.paper.folds.size <= attempt.target.puzzle().solution.creases.size)
   }
 
   verdict = try attempt.verdict()
@@ -66,28 +68,49 @@ pub fn Medals.joined(self, other: Medals) -> Medals {
 
 // A shape's gold and silver each have a record of their own. So whatever a tab saves, and however
 // late, it can only replace a record with the same thing.
-pub fn key_of(shape: Shape, medal: Medal) -> Text { "{shape.name}-{medal.name}" }
+pub fn key_of(target: Target, medal: Medal) -> Text {
+  match target {
+    :supplied(shape) => supplied_key(shape, medal)
+    :drawn(design, _) => drawn_key(design.outline, medal)
+  }
+}
+
+fn supplied_key(shape: Shape, medal: Medal) -> Text { "{shape.name}-{medal.name}" }
+fn drawn_key(outline: Outline, medal: Medal) -> Text { "drawn-{medal.name}-{outline.code()}" }
 
 pub fn Medals.recorded(records: Map<Text, Medal>) -> Medals {
   // A shape's medal is the better of its own two records, whatever has become of any others.
   claim every shape: Shape {
     result.of(shape)
-      == if records.get(key_of(shape, :gold)) == Medal.gold {
+      == if records.get(key_of(:supplied(shape), :gold)) == Medal.gold {
         some(Medal.gold)
-      } else if records.get(key_of(shape, :silver)) == Medal.silver {
+      } else if records.get(key_of(:supplied(shape), :silver)) == Medal.silver {
         some(Medal.silver)
       } else {
         none
       }
   }
 
-  best_where((shape, medal) => records.get(key_of(shape, medal)) == medal)
+  best_where((shape, medal) => records.get(supplied_key(shape, medal)) == medal)
+}
+
+// A drawn shape's medal goes by its outline, so it doesn't depend on the shape's being listed.
+pub fn recorded_for(outline: Outline, records: Map<Text, Medal>) -> Medal? {
+  [Medal.gold, Medal.silver].first_where(medal => records.get(drawn_key(outline, medal)) == medal)
 }
 
 // No two awards share a record.
-pub proof fn keys_differ(shape: Shape, medal: Medal, other_shape: Shape, other_medal: Medal) {
-  claim (key_of(shape, medal) == key_of(other_shape, other_medal))
-    == (shape == other_shape and medal == other_medal)
+pub proof fn keys_differ(target: Target, medal: Medal, other: Target, other_medal: Medal) {
+  claim (key_of(target, medal) == key_of(other, other_medal))
+    == (is_same_shape(target, other) and medal == other_medal)
+}
+
+spec fn is_same_shape(target: Target, other: Target) -> Bool {
+  match (target, other) {
+    (:supplied(shape), :supplied(other_shape)) => shape == other_shape
+    (:drawn(design, _), :drawn(other_design, _)) => design.outline == other_design.outline
+    else => false
+  }
 }
 
 // A parser gives up on all the medals if one is damaged, so then each is looked for by itself.
@@ -120,6 +143,9 @@ fn best_where(is_earned: pure fn(Shape, Medal) -> Bool) -> Medals {
 
 pub fn Medals.count(self) -> Int { Shape.all.count(shape => @of(shape) is not none) }
 
-pub fn Medals.first_to_do(self) -> Shape {
-  Shape.all.first_where(shape => @of(shape) is none) else Shape.kite
+pub fn Medals.first_to_do(self) -> Shape? { Shape.all.first_where(shape => @of(shape) is none) }
+
+// The shape to offer after a win. It's none if there's nothing left but to draw one.
+pub fn Medals.next_after(self, won: Target) -> Shape? {
+  if won is :supplied(shape) and shape.next() is some(next) { next } else { @first_to_do() }
 }

@@ -20,5 +20,5 @@ pub fn award(session: Session, medal: Medal) {
   // Every caller has to prove that this is just what the session's cut earned.
   proved require medal_for(session.attempt, session.was_helped) == medal
 
-  @saved.set(key_of(session.attempt.shape, medal), medal)
+  @saved.set(key_of(session.attempt.target, medal), medal)
 }

@@ -189,3 +189,13 @@ test "full storage is reported, and the medal is saved with the next one" {
   tab.reload()
   expect shelved(tab) == ["Kite gold", "House silver"]
 }
+
+test "after the Cottage, Next offers the first shape without a medal" {
+  set_time_limit(120s)
+  tab = open_tab("/")
+  win_kite(tab, :gold)
+  tab.click("Cottage")
+  follow_hints(tab, 7)
+  tab.click("Next: House")
+  expect tab.texts(css("h2, #total")) == ["House", "2 of 12 shapes cut out"]
+}

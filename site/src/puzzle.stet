@@ -34,9 +34,7 @@ pub fn Puzzle.of(take drawing: List<Polygon>, limit: Size) -> Puzzle? {
 // The number of folds to aim for.
 pub fn Puzzle.par(self) -> Size { @solution.creases.size }
 
-pub fn Puzzle.with_one_fold_to_spare(take self) -> Puzzle {
-  Puzzle { ..self, limit: @par() + 1 }
-}
+pub fn Puzzle.with_one_fold_to_spare(take self) -> Puzzle { Puzzle { ..self, limit: @par() + 1 } }
 
 fn works(solution: Solution, drawing: [Polygon]) -> Bool {
   paper = Paper.along(solution.creases, drawing).cut(solution.blade)

@@ -3,7 +3,7 @@
 import extra/undo { History }
 import ./attempt { Attempt }
 import ./geometry { Line }
-import ./shapes { Shape }
+import ./target { Target }
 
 pub type Session {
   pub readonly attempt: Attempt,
@@ -18,11 +18,11 @@ pub type Session {
   // Nothing makes up for help, and nothing else counts as help.
   claim every method except [note_help] { @was_helped == old @was_helped }
 
-pub fn Session.new(shape: Shape) -> Session {
-  claim identical(result.attempt, Attempt(shape)) and not result.was_helped
+pub fn Session.new(target: Target) -> Session {
+  claim identical(result.attempt, Attempt(target)) and not result.was_helped
   claim not result.can_undo() and not result.can_redo()
 
-  Session { attempt: Attempt(shape), was_helped: false, history: History<Attempt>.new() }
+  Session { attempt: Attempt(target), was_helped: false, history: History<Attempt>.new() }
 }
 
 pub fn Session.can_undo(self) -> Bool { @history.can_undo() and not @attempt.is_cut() }
@@ -36,7 +36,7 @@ pub fn Session.fold(edit self, crease: Line) -> Bool {
     identical(self, old self)
   }
 
-  claim @attempt.shape == old @attempt.shape
+  claim identical(@attempt.target, old @attempt.target)
 
   before = copy @attempt
   if not @attempt.fold(crease) { return false }
@@ -52,7 +52,7 @@ pub fn Session.cut(edit self, blade: Line) -> Bool {
     identical(self, old self)
   }
 
-  claim @attempt.shape == old @attempt.shape
+  claim identical(@attempt.target, old @attempt.target)
 
   @attempt.cut(blade)
 }

@@ -15,14 +15,14 @@ type Step = fold(Place) | cut(Place) | undo | redo | refold | help
 data Notes { made: List<Line> = [], undone: List<Line> = [], blade: Line? = none }
 
 fn Notes.replayed(self) -> Attempt {
-  var attempt = Attempt(:kite)
+  var attempt = Attempt(:supplied(:kite))
   for crease in @made { expect attempt.fold(crease) }
   if @blade is some(blade) { expect attempt.cut(blade) }
   attempt
 }
 
 fn compare_with_notes(steps: [Step]) {
-  var session = Session(:kite), notes = Notes {}
+  var session = Session(:supplied(:kite)), notes = Notes {}
   for i, step in steps {
     (paper, is_whole) = (notes.replayed().paper, notes.blade is none)
     match step {

@@ -14,9 +14,9 @@ pub view Shelf() {
         aria-label={shape.title}
         aria-description={game.shown_medals.of(shape)
           .map(medal => "Cut out, with a {medal.name} medal")}
-        aria-current={if shape == game.attempt.shape { "true" } else { "false" }}
+        aria-current={if game.attempt.target == :supplied(shape) { "true" } else { "false" }}
         data-tip={shape.title}
-        on.click={if shape != game.attempt.shape { game.start(shape) }}
+        on.click={if game.attempt.target != :supplied(shape) { game.start(:supplied(shape)) }}
       >
         <svg viewBox="-90 -90 180 180" aria-hidden="true">
           <path fill={shape.color} d={paths.of_polygons(shape.puzzle().drawing)}/>
