@@ -17,11 +17,13 @@ import ./session { Session }
 import ./shelf { Shelf }
 import ./solver
 import ./toolbar { Skip, Toolbar }
+import ./vault
 
 // These hold for every handler, action and task, including any that's added later.
 
-// Only a cut leads to a medal.
+// Only a cut leads to an award, and only an award saves a medal.
 claim never uses progress.award except [game.snip]
+claim never uses vault.save_medal except [progress.award]
 
 // Only files are saved, as records are. A crash or another tab's save can undo a slot's text.
 claim never uses Storage.set except [Storage.set_file]
@@ -42,7 +44,7 @@ view Page() {
   }
 
   // Without the medals, it would flash an empty shelf and the wrong shape.
-  if progress.is_loading and not @is_tired_of_waiting { return }
+  if vault.is_loading and not @is_tired_of_waiting { return }
   <div class="app" style.--shape={game.attempt.target.color()} on.keydown={keys.press(event)}>
     <header>
       <h1><Icon name={icons.scissors}/>"One Straight Snip"</h1>

@@ -10,6 +10,7 @@ import ./projector
 import ./session { Session }
 import ./snapping
 import ./target { Target }
+import ./vault
 
 var current = first_session()
 pub var tool = Tool.fold
@@ -53,7 +54,7 @@ pub fn first_to_do() -> Target { :supplied(progress.earned.first_to_do() else :k
 // The medals are read a moment after the page opens. If the player has begun by then, they go on.
 task open_first_to_do {
   untouched = @current
-  await until not progress.is_loading
+  await until not vault.is_loading
   if @current == untouched and hand.drag is none and hand.chosen is none { start(first_to_do()) }
 }
 

@@ -4,10 +4,10 @@ import ./game
 import ./medals { Medal }
 import ./paths
 import ./shapes { Shape }
-import ./progress
+import ./vault
 
 pub view Shelf() {
-  <nav aria-label="Shapes" aria-busy={progress.is_loading}>
+  <nav aria-label="Shapes" aria-busy={vault.is_loading}>
     for shape in Shape.all {
       <button
         class="plain"
