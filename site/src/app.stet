@@ -3,6 +3,8 @@ import icons { Icon }
 import widgets/tooltips
 import ./card { Card }
 import ./coach
+import ./design { Design }
+import ./easel { DrawingCard, Easel }
 import ./film
 import ./game
 import ./hand
@@ -16,6 +18,8 @@ import ./projector
 import ./session { Session }
 import ./shelf { Shelf }
 import ./solver
+import ./studio
+import ./target { drawn_color }
 import ./toolbar { Skip, Toolbar }
 import ./vault
 
@@ -28,8 +32,9 @@ claim never uses vault.save_medal except [progress.award]
 // Only files are saved, as records are. A crash or another tab's save can undo a slot's text.
 claim never uses Storage.set except [Storage.set_file]
 
-// The search and the demonstration only reach the player as help, which rules out gold.
-claim never uses solver.solve except [helper.hint]
+// The search and the demonstration only reach the player as help, which rules out gold. The search
+// also finds a drawn shape's par, from a flat sheet.
+claim never uses solver.solve except [helper.hint, Design.of]
 claim never uses film.demonstration except [helper.demonstrate]
 
 // Only starting again replaces a session, and with it the record of a cut or of help.
@@ -38,6 +43,8 @@ claim never uses Session.new except [game.first_session, game.start]
 view Page() {
   var is_tired_of_waiting = false
 
+  live color = if studio.is_open { drawn_color } else { game.attempt.target.color() }
+
   task limit_the_wait {
     await sleep(1s)
     @is_tired_of_waiting = true
@@ -45,7 +52,7 @@ view Page() {
 
   // Without the medals, it would flash an empty shelf and the wrong shape.
   if vault.is_loading and not @is_tired_of_waiting { return }
-  <div class="app" style.--shape={game.attempt.target.color()} on.keydown={keys.press(event)}>
+  <div class="app" style.--shape={@color} on.keydown={keys.press(event)}>
     <header>
       <h1><Icon name={icons.scissors}/>"One Straight Snip"</h1>
       <Shelf/>
@@ -54,7 +61,9 @@ view Page() {
     <main>
       <p class="coach" role="status">{coach.words}</p>
       <div class="stage">
-        if game.verdict is some(verdict) {
+        if studio.is_open {
+          <Easel/>
+        } else if game.verdict is some(verdict) {
           <Outcome
             verdict={verdict}
             drawing={game.attempt.target.puzzle().drawing}
@@ -73,7 +82,7 @@ view Page() {
       </div>
       <Toolbar/>
     </main>
-    <Card/>
+    if studio.is_open { <DrawingCard/> } else { <Card/> }
     <tooltips.Tooltips/>
   </div>
 }

@@ -1,16 +1,21 @@
 // The line above the mat, which says what's happening and what to do next.
+import ./design { most_folds }
 import ./drag { Aim }
+import ./flaws { Flaw, clearance }
 import ./game
 import ./geometry { Segment }
 import ./hand
 import ./ink
 import ./paper { Paper }
+import ./paths { in_words }
 import ./projector
+import ./studio
 import ./verdict { Verdict }
 
 pub live words = choose_words()
 
 fn choose_words() -> Text {
+  if studio.is_open { return about_drawing() }
   if projector.caption is some(caption) { return caption }
   if hand.notice is some(notice) { return notice }
   if game.verdict is some(verdict) { return about_verdict(verdict) }
@@ -92,5 +97,27 @@ fn about_paper() -> Text {
     "Pull the paper over to lay one line on another, or draw a crease in from the mat."
   } else {
     "There are {lines} to cut. Fold them into one."
+  }
+}
+
+fn about_drawing() -> Text {
+  if studio.notice is some(notice) { return notice }
+  if studio.flaw is some(flaw) { return about_flaw(flaw) }
+  if studio.is_checking { return "Checking…" }
+  design = studio.design else return "I found no way to cut this in {most_folds} folds."
+  "This can be cut in {design.puzzle.par()} folds."
+}
+
+fn about_flaw(flaw: Flaw) -> Text {
+  match flaw {
+    :unfinished => "Place the corners of the right half on the grid, in order."
+    :pinched(_) => "Only the first and last corners may be on the middle line."
+    :no_area => "This outline has no area."
+    :crossing(place) => "The outline crosses itself at {in_words(place)}."
+    :crowded(corner, edge) => {
+      // It's never rounded up to a gap that would be allowed.
+      gap = min(edge.distance_to(corner).round_to(1), clearance - 0.1)
+      "The corner at {in_words(corner)} is {gap} mm from an edge, and needs to be {clearance} mm away."
+    }
   }
 }

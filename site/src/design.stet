@@ -1,5 +1,5 @@
 // A drawn shape that can be cut, and the search for one near a drawing that can't.
-import ./grid { Corner, Half, spacing }
+import ./grid { Corner, Half, Shift, shifted, spacing }
 import ./outline { Outline }
 import ./puzzle { Puzzle }
 
@@ -19,9 +19,6 @@ pub fn Design.of(outline: Outline) -> Design? {
   puzzle = try Puzzle.of(outline.drawing(), most_folds)
   Design { outline, puzzle: puzzle.with_one_fold_to_spare() }
 }
-
-// One corner's move to another place.
-pub data Shift { index: Size, to: Corner }
 
 // The shortest shift that makes the drawing playable. A tie goes to the fewest folds, and then to
 // the earliest corner.
@@ -66,7 +63,5 @@ fn squared_length(half: Half, shift: Shift) -> Int {
 }
 
 fn par_after(half: Half, shift: Shift) -> Size? {
-  var moved = copy half
-  moved[shift.index] = shift.to
-  Design.of(try Outline.of(moved))?.puzzle.par()
+  Design.of(try Outline.of(shifted(half, shift)))?.puzzle.par()
 }

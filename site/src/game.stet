@@ -9,6 +9,7 @@ import ./progress
 import ./projector
 import ./session { Session }
 import ./snapping
+import ./studio
 import ./target { Target }
 import ./vault
 
@@ -55,11 +56,13 @@ pub fn first_to_do() -> Target { :supplied(progress.earned.first_to_do() else :k
 task open_first_to_do {
   untouched = @current
   await until not vault.is_loading
-  if @current == untouched and hand.drag is none and hand.chosen is none { start(first_to_do()) }
+  is_busy = hand.drag is not none or hand.chosen is not none or studio.is_open
+  if @current == untouched and not is_busy { start(first_to_do()) }
 }
 
 pub fn start(target: Target) {
   @current = Session(target)
+  studio.close()
   settle()
 }
 

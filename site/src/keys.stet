@@ -4,6 +4,7 @@ import ./game
 import ./hand
 import ./helper
 import ./projector
+import ./studio
 
 pub type Deed = next | previous | fold | snip | undo | redo | hint | cancel
 
@@ -21,6 +22,7 @@ pub const commands: List<Command<Deed>> = [
 var listener = shortcuts.Listener()
 
 pub fn press(event: KeyEvent) {
+  if studio.is_open { return }
   deed = @listener.press(event, commands) else return
   match deed {
     :next => hand.step(1)

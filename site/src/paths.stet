@@ -25,3 +25,6 @@ pub fn of_line(line: Line) -> Text {
 
 // Adding zero turns -0 into 0.
 pub fn place(spot: Point) -> Text { "{spot.x.round_to(2) + 0.0} {spot.y.round_to(2) + 0.0}" }
+
+// A place as a player reads it, such as "(36, 0)".
+pub fn in_words(spot: Point) -> Text { "({spot.x.round_to(1) + 0.0}, {spot.y.round_to(1) + 0.0})" }

@@ -1,5 +1,6 @@
 // A player's hands and eyes, for the page tests. Places are in the table's millimeters.
 import test_tabs { BrowserTab, css, wait }
+import ./drawings { Places }
 import ./shapes { Shape }
 
 pub fn mat() -> Text { css("svg.mat") }
@@ -51,4 +52,29 @@ pub fn coaching(tab: BrowserTab) -> Text { tab.texts(css(".coach")).join("") }
 
 pub fn path(tab: BrowserTab, selector: Str) -> Text {
   tab.attribute(css(selector), "d") else panic("{selector} is no path")
+}
+
+pub fn easel() -> Text { css("svg.easel") }
+
+// Drags on the sheet that's being drawn on, and waits for the check. A click goes nowhere.
+pub fn slide(tab: BrowserTab, from: (Int, Int), to: (Int, Int)) {
+  tab.point_at(easel(), F64(from.0), F64(from.1))
+  tab.pointer_down()
+  tab.point_at(easel(), F64(to.0), F64(to.1))
+  tab.pointer_up()
+  wait(100ms)
+}
+
+pub fn draw(tab: BrowserTab, places: Places) {
+  tab.click(css("nav button", text: "Draw your own"))
+  for place in places { slide(tab, place, place) }
+}
+
+// The corners that have been placed, in order.
+pub fn corners(tab: BrowserTab) -> Places {
+  List.filled_by(tab.count(css(".corner")), i => {
+    place = tab.attribute(css(".corner:nth-of-type({i + 1})"), "transform") else ""
+    numbers = place.replace("translate(", "").replace(")", "").words().list()
+    (numbers[0].to_int() else panic("{place}"), numbers[1].to_int() else panic("{place}"))
+  })
 }

@@ -13,6 +13,12 @@ button {
 button:hover { background: var(--muted); }
 button[aria-current="true"] { background: var(--mat); }
 button > svg { display: block; width: 100%; height: 100%; }
+
+.own { display: flex; flex-direction: column; align-items: center; justify-content: center; gap: 1px; padding: 0; }
+.own { font-size: 10px; font-weight: 600; line-height: 1; text-align: center; white-space: normal; }
+.own[aria-current="true"] { color: var(--on-mat); }
+.own :global(svg) { flex: none; width: 18px; height: 18px; }
+
 button .medal { position: absolute; right: -1px; bottom: -1px; font-size: clamp(8px, 1vw, 11px); }
 
 .medal {

@@ -4,6 +4,7 @@ import ./game
 import ./medals { Medal }
 import ./paths
 import ./shapes { Shape }
+import ./studio
 import ./vault
 
 pub view Shelf() {
@@ -14,9 +15,9 @@ pub view Shelf() {
         aria-label={shape.title}
         aria-description={game.shown_medals.of(shape)
           .map(medal => "Cut out, with a {medal.name} medal")}
-        aria-current={if game.attempt.target == :supplied(shape) { "true" } else { "false" }}
+        aria-current={if is_on_table(shape) and not studio.is_open { "true" } else { "false" }}
         data-tip={shape.title}
-        on.click={if game.attempt.target != :supplied(shape) { game.start(:supplied(shape)) }}
+        on.click={if is_on_table(shape) { studio.close() } else { game.start(:supplied(shape)) }}
       >
         <svg viewBox="-90 -90 180 180" aria-hidden="true">
           <path fill={shape.color} d={paths.of_polygons(shape.puzzle().drawing)}/>
@@ -24,8 +25,17 @@ pub view Shelf() {
         if game.shown_medals.of(shape) is some(medal) { <Badge medal={medal}/> }
       </button>
     }
+    <button
+      class="plain own"
+      aria-current={if studio.is_open { "true" } else { "false" }}
+      on.click={if not studio.is_open { studio.open() }}
+    >
+      <Icon name={icons.pencil}/>"Draw your own"
+    </button>
   </nav>
 }
+
+fn is_on_table(shape: Shape) -> Bool { game.attempt.target == :supplied(shape) }
 
 pub view Badge(medal: Medal) {
   <span class="medal {medal.name}">

@@ -2,11 +2,15 @@
 import icons { Icon }
 import ./game
 import ./helper
+import ./pencil
 import ./projector
+import ./studio
 
 pub view Toolbar() {
   <div class="toolbar dark">
-    if game.verdict is some(verdict) {
+    if studio.is_open {
+      <DrawingTools/>
+    } else if game.verdict is some(verdict) {
       <Afterward is_won={verdict.is_success()}/>
     } else if projector.caption is none {
       <Tools/>
@@ -59,6 +63,33 @@ view Tools() {
   <Action label="Show me" icon={icons.play} on.click={helper.demonstrate()}/>
 }
 
+view DrawingTools() {
+  <Action
+    label="Undo"
+    icon={icons.undo_2}
+    disabled={not studio.can_undo}
+    on.click={studio.undo_edit()}
+  />
+  <Action
+    label="Redo"
+    icon={icons.redo_2}
+    disabled={not studio.can_redo}
+    on.click={studio.redo_edit()}
+  />
+  <Action
+    label="Remove corner"
+    icon={icons.eraser}
+    disabled={pencil.selected is none}
+    on.click={pencil.remove_selected()}
+  />
+  <Action
+    label="Clear"
+    icon={icons.file}
+    disabled={studio.half.is_empty()}
+    on.click={studio.clear()}
+  />
+}
+
 view Action(label: Str, icon: icons.Drawing, ...button) {
   <button class="tool" ...><Icon name={icon}/>{label}</button>
 }
@@ -75,6 +106,10 @@ view Afterward(is_won: Bool) {
     <button class="bright" autofocus on.click={game.start(:supplied(next))}>
       "Next: {next.title}"
       <Icon name={icons.arrow_right}/>
+    </button>
+  } else if is_won {
+    <button class="bright" autofocus on.click={studio.open()}>
+      <Icon name={icons.pencil}/>"Draw your own"
     </button>
   }
 }

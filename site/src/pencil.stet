@@ -1,0 +1,95 @@
+// Where the player is pointing on the drawing, and which corner they're holding.
+import ./camera { Camera }
+import ./geometry { Point, point }
+import ./grid { Corner, Shift }
+import ./studio
+
+pub const framing = Camera { center: point(0, 0), radius: 104.0 }
+
+// A corner is picked up from this many pixels away.
+const mouse_reach = 7.0
+const finger_reach = 14.0
+
+// Only the pointer that began a drag can move it or end it.
+data Grip { shift: Shift, pointer_id: Int, offset: Point }
+
+var grip: Grip? = none
+
+pub var cursor = Corner { x: 0, y: 0 }
+
+// The corner that Remove would take away.
+pub var selected: Size? = none
+
+pub live shift = @grip?.shift
+
+// Picks up a corner, or else places a new one, which can be slid about until it's let go.
+pub fn press(event: PointerEvent) {
+  is_second_pointer = @grip is some(grip) and event.id != grip.pointer_id
+  if is_second_pointer or event.button != 0 { return }
+  studio.settle()
+  spot = point_of(event)
+  pixels = if event.touch { finger_reach } else { mouse_reach }
+  reach = pixels * framing.pixel(point(event.width, event.height))
+  if grid.corner_near(studio.half, spot, reach) is some(index) {
+    corner = studio.half[index]
+    hold(Shift { index, to: corner }, event.id, corner.point() - spot)
+  } else if not grid.is_near(spot, reach) {
+    studio.remark("Corners go on the grid, and the page mirrors them for the left half.")
+  } else if studio.has_room() {
+    hold(Shift { index: studio.half.size, to: Corner.nearest(spot) }, event.id, point(0, 0))
+  }
+}
+
+fn hold(shift: Shift, pointer_id: Int, offset: Point) {
+  @grip = Grip { shift, pointer_id, offset }
+  @selected = shift.index
+  @cursor = shift.to
+}
+
+pub fn move(event: PointerEvent) {
+  if edit @grip is some(grip) {
+    if event.id != grip.pointer_id { return }
+    grip.shift.to = Corner.nearest(point_of(event) + grip.offset)
+    @cursor = grip.shift.to
+  } else {
+    @cursor = Corner.nearest(point_of(event))
+  }
+}
+
+pub fn release(event: PointerEvent) {
+  if @grip?.pointer_id != event.id { return }
+  move(event)
+  if @shift is some(shift) { studio.apply(shift) }
+}
+
+pub fn interrupt(event: PointerEvent) {
+  if @grip?.pointer_id == event.id { let_go() }
+}
+
+pub fn let_go() {
+  @grip = none
+  @selected = none
+}
+
+pub fn select(index: Size) {
+  @selected = index
+  @cursor = studio.half[index]
+}
+
+// A corner that's still being placed isn't in the drawing yet, so it's just dropped.
+pub fn remove_selected() {
+  if @grip is not none { let_go() }
+  if @selected is some(index) { studio.remove(index) }
+}
+
+// A button that's released in another window is never reported.
+task let_go_on_leaving {
+  loop {
+    await Window.wait_for(["blur"])
+    if @grip is not none { let_go() }
+  }
+}
+
+fn point_of(event: PointerEvent) -> Point {
+  framing.point_under(point(event.x, event.y), point(event.width, event.height))
+}

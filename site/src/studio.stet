@@ -1,0 +1,97 @@
+// The drawing that a player is making, and whether it can be cut.
+import worker
+import extra/undo { History }
+import ./design { Design }
+import ./flaws { flaw_of }
+import ./grid { Half, Shift, most_corners, shifted }
+import ./hand
+import ./outline { Outline }
+import ./pencil
+import ./projector
+
+// The game's sheet stays as it is meanwhile, out of sight.
+pub var is_open = false
+
+var placed: Half = []
+var history = History<Half>.new()
+
+// Something to tell the player, until they next do anything.
+pub var notice: Text? = none
+
+// The latest outline that was searched, and what came of it.
+var searched: (Outline, Design?)? = none
+
+// A corner that's being dragged is shown and checked where it would land.
+pub live half = if pencil.shift is some(shift) { shifted(@placed, shift) } else { @placed }
+pub live flaw = flaw_of(@half)
+pub live outline = Outline.of(@half)
+pub live is_checking = @outline is not none and @outline != @searched?.0
+
+// It's none until this very outline has been found to be playable.
+pub live design = if @searched is some((known, found)) and known == @outline { found } else { none }
+
+pub live can_undo = @history.can_undo()
+pub live can_redo = @history.can_redo()
+
+task check {
+  restart on @outline
+
+  wanted = @outline else return
+  found = await worker.run(() => Design.of(wanted)) else Design.of(wanted)
+  @searched = (wanted, found)
+}
+
+pub fn open(take start: Half = []) {
+  hand.let_go()
+  projector.stop()
+  @is_open = true
+  @placed = start
+  @history.clear()
+  settle()
+}
+
+pub fn close() {
+  @is_open = false
+  settle()
+}
+
+// If there's no room for another corner, this says so.
+pub fn has_room() -> Bool {
+  if @placed.size < most_corners { return true }
+  remark("A half can have only {most_corners} corners. Move one, or remove one first.")
+  false
+}
+
+pub fn apply(shift: Shift) {
+  @history.change(edit @placed, half => half = shifted(half, shift))
+  settle()
+  pencil.select(shift.index)
+}
+
+pub fn remove(index: Size) {
+  @history.change(edit @placed, half => _ = half.remove(index))
+  settle()
+}
+
+pub fn clear() {
+  @history.change(edit @placed, half => half.clear())
+  settle()
+}
+
+pub fn undo_edit() {
+  @history.undo(edit @placed)
+  settle()
+}
+
+pub fn redo_edit() {
+  @history.redo(edit @placed)
+  settle()
+}
+
+pub fn remark(words: Str) { @notice = words }
+
+// The drawing has changed, so whatever was held or said no longer applies.
+pub fn settle() {
+  pencil.let_go()
+  @notice = none
+}
