@@ -19,6 +19,8 @@ pub view Easel() {
     on.pointermove={pencil.move(event)}
     on.pointerup={pencil.release(event)}
     on.pointercancel={pencil.interrupt(event)}
+    on.keydown.enter={pencil.place_at_cursor()}
+    on.keydown.space.prevent={pencil.place_at_cursor()}
   >
     <Sheet/>
     if not studio.half.is_empty() {
@@ -37,7 +39,12 @@ pub view Easel() {
       </g>
     }
   </svg>
-  <p class="place" aria-live="polite">{paths.in_words(pencil.cursor.point())}</p>
+  <p class="place" aria-live="polite">
+    if pencil.selected is some(index) and studio.half.get(index) == pencil.cursor {
+      "Corner {index + 1} at "
+    }
+    {paths.in_words(pencil.cursor.point())}
+  </p>
 }
 
 view Sheet() {
@@ -79,5 +86,9 @@ pub view DrawingCard() {
       }
     </p>
     <button class="ghost" on.click={studio.close()}>"Back to folding"</button>
+    <p class="keys muted wide-only">
+      "The arrows move the blue ring, and Enter places a corner in it. "
+      "Shift and an arrow move a corner. The ? button lists the other keys."
+    </p>
   </aside>
 }

@@ -1,5 +1,6 @@
-import test_tabs { open_tab }
-import ./player { coaching, counts, hold }
+import test_tabs { BrowserTab, css, open_tab, wait }
+import ./drawings { diamond }
+import ./player { coaching, corners, counts, hold }
 
 with test_tabs
 
@@ -37,4 +38,41 @@ test "Escape lets go of a pull" {
   tab.press("escape")
   tab.pointer_up()
   expect counts(tab) == ["0 of 3", "4"]
+}
+
+fn repeat(tab: BrowserTab, key: Str, count: Int) {
+  for _ in 0..count { tab.press(key) }
+}
+
+test "a shape can be drawn and changed with keys alone" {
+  tab = open_tab("/")
+  tab.press_in("Draw your own", "enter")
+  for (key, count) in [("up", 12), ("enter", 2), ("down", 12), ("right", 8), ("space", 1)] {
+    repeat(tab, key, count)
+  }
+
+  // The cursor stops at the middle line.
+  for (key, count) in [("left", 9), ("down", 12), ("enter", 1)] { repeat(tab, key, count) }
+  wait(1s)
+  expect corners(tab) == diamond and coaching(tab) == "This can be cut in 2 folds."
+
+  for key in ["n", "n", "shift+right", "shift+right", "shift+up"] { tab.press(key) }
+  expect corners(tab) == [(0, -60), (50, -5), (0, 60)]
+  expect tab.texts(css(".place")) == ["Corner 2 at (50, -5)"]
+  for key in ["n", "shift+left", "delete", "delete"] { tab.press(key) }
+  expect corners(tab) == [(0, -60), (50, -5)]
+  repeat(tab, "ctrl+z", 4)
+  expect corners(tab) == diamond
+  tab.press("ctrl+shift+z")
+  expect corners(tab) == [(0, -60), (45, 0), (0, 60)]
+}
+
+test "Enter on a button presses it, and places no corner" {
+  tab = open_tab("/")
+  tab.click("Draw your own")
+  tab.press("enter")
+  tab.press_in("Clear", "enter")
+  expect corners(tab).is_empty()
+  tab.click("How to play")
+  expect tab.is_visible("Point at the next corner") and not tab.is_visible("Ask for a hint")
 }

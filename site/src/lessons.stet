@@ -5,6 +5,7 @@ import widgets/shortcuts
 import ./game
 import ./hand
 import ./keys
+import ./studio
 
 pub view HowToPlay() {
   var is_open = false
@@ -38,8 +39,13 @@ pub view HowToPlay() {
         </li>
       </ol>
       <h3>"Keys"</h3>
-      <shortcuts.Sheet commands={keys.commands}/>
-      <p class="muted">"Once a line is aimed, Enter folds or snips along it."</p>
+      if studio.is_open {
+        <shortcuts.Sheet commands={keys.drawing_commands}/>
+        <p class="muted">"Enter places a corner where you're pointing."</p>
+      } else {
+        <shortcuts.Sheet commands={keys.commands}/>
+        <p class="muted">"Once a line is aimed, Enter folds or snips along it."</p>
+      }
       <footer><button class="primary" on.click={@is_open = false}>"Got it"</button></footer>
     </dialog.Dialog>
   }

@@ -1,7 +1,7 @@
 // Where the player is pointing on the drawing, and which corner they're holding.
 import ./camera { Camera }
 import ./geometry { Point, point }
-import ./grid { Corner, Shift }
+import ./grid { Corner, Shift, spacing }
 import ./studio
 
 pub const framing = Camera { center: point(0, 0), radius: 104.0 }
@@ -71,6 +71,11 @@ pub fn let_go() {
   @selected = none
 }
 
+pub fn recenter() {
+  @cursor = Corner { x: 0, y: 0 }
+  Window.focus("easel")
+}
+
 pub fn select(index: Size) {
   @selected = index
   @cursor = studio.half[index]
@@ -80,6 +85,40 @@ pub fn select(index: Size) {
 pub fn remove_selected() {
   if @grip is not none { let_go() }
   if @selected is some(index) { studio.remove(index) }
+}
+
+// Moves the cursor by one square, and selects any corner that's there.
+pub fn step(across: Int, down: Int) {
+  studio.settle()
+  @cursor = beside(@cursor, across, down) else @cursor
+  @selected = studio.half.find(@cursor)
+  Window.focus("easel")
+}
+
+pub fn select_next() {
+  index = if @selected is some(current) { current + 1 } else { 0 }
+  studio.settle()
+  if not studio.half.is_empty() { select(index % studio.half.size) }
+  Window.focus("easel")
+}
+
+pub fn nudge_selected(across: Int, down: Int) {
+  if @grip is not none { return }
+  index = @selected else return
+  studio.apply(Shift { index, to: beside(studio.half[index], across, down) else return })
+}
+
+pub fn place_at_cursor() {
+  studio.settle()
+  if studio.half.find(@cursor) is some(index) {
+    select(index)
+  } else if studio.has_room() {
+    studio.apply(Shift { index: studio.half.size, to: @cursor })
+  }
+}
+
+fn beside(corner: Corner, across: Int, down: Int) -> Corner? {
+  Corner.at(corner.x + across * spacing, corner.y + down * spacing)
 }
 
 // A button that's released in another window is never reported.

@@ -48,6 +48,7 @@ pub fn open(take start: Half = []) {
   @placed = start
   @history.clear()
   settle()
+  pencil.recenter()
 }
 
 pub fn close() {
