@@ -102,6 +102,7 @@ fn about_paper() -> Text {
 
 fn about_drawing() -> Text {
   if studio.notice is some(notice) { return notice }
+  if studio.find_near.running { return "Looking for a near one…" }
   if studio.flaw is some(flaw) { return about_flaw(flaw) }
   if studio.is_checking { return "Checking…" }
   design = studio.design else return "I found no way to cut this in {most_folds} folds."

@@ -1,7 +1,7 @@
 // The drawing that a player is making, and whether it can be cut.
 import worker
 import extra/undo { History }
-import ./design { Design }
+import ./design { Design, furthest_shift, nearest_playable }
 import ./flaws { flaw_of }
 import ./grid { Half, Shift, most_corners, shifted }
 import ./hand
@@ -30,6 +30,7 @@ pub live is_checking = @outline is not none and @outline != @searched?.0
 // It's none until this very outline has been found to be playable.
 pub live design = if @searched is some((known, found)) and known == @outline { found } else { none }
 
+pub live is_unplayable = @half.size >= 2 and not @is_checking and @design is none
 pub live can_undo = @history.can_undo()
 pub live can_redo = @history.can_redo()
 
@@ -37,8 +38,32 @@ task check {
   restart on @outline
 
   wanted = @outline else return
+
+  // If the worker can't be loaded, one search is short enough to do here.
   found = await worker.run(() => Design.of(wanted)) else Design.of(wanted)
   @searched = (wanted, found)
+}
+
+pub action find_near() {
+  skip if running
+
+  settle()
+  drawn = @placed
+  match await worker.run(() => nearest_playable(drawn)) {
+    some(some(shift)) => {
+      apply(shift)
+      Window.focus("easel")
+    }
+    some(none) => remark("I found no near one, by moving one corner up to {furthest_shift} mm.")
+    none => remark("The search couldn't be loaded. Check your connection, and try again.")
+  }
+}
+
+// What it found would be for another drawing.
+task stop_finding {
+  restart on @half, @is_open
+
+  find_near.stop()
 }
 
 pub fn open(take start: Half = []) {

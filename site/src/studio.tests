@@ -1,5 +1,5 @@
 import test_tabs { BrowserTab, css, open_tab, wait }
-import ./drawings { arrow, bell, cross, diamond, oblong, square }
+import ./drawings { Places, arrow, bell, cross, diamond, letter_t, oblong, square }
 import ./player { coaching, corners, counts, draw, easel, halve_kite, path, slide }
 
 with test_tabs
@@ -115,4 +115,48 @@ test "the sheet that was being folded waits, untouched by the game's keys" {
   for key in ["h", "ctrl+z"] { tab.press(key) }
   tab.click(way_back)
   expect counts(tab) == ["1 of 3", "2"] and tab.has_text(css("#goal"), "For gold")
+}
+
+test "a near one is found for the arrow, and can be undone" {
+  set_time_limit(120s)
+  tab = open_tab("/")
+  draw(tab, arrow)
+  tab.click("Find a near one")
+  expect coaching(tab) == "Looking for a near one…"
+  wait(1s)
+  expect corners(tab) == [(0, -70), (50, -10), (10, -5), (20, 70)]
+  expect coaching(tab) == "This can be cut in 5 folds." and tab.is_disabled("Find a near one")
+  tab.click("Undo")
+  wait(1s)
+  expect corners(tab) == arrow and coaching(tab) == "I found no way to cut this in 7 folds."
+}
+
+test "the letter T has no near one, and stays as it's drawn" {
+  set_time_limit(120s)
+  tab = open_tab("/")
+  draw(tab, letter_t)
+  expect coaching(tab) == "I found no way to cut this in 7 folds."
+  tab.click("Find a near one")
+  wait(1s)
+  expect coaching(tab) == "I found no near one, by moving one corner up to 15 mm."
+  expect corners(tab) == letter_t
+  tab.click("Undo")
+  expect corners(tab) == letter_t[..3]
+}
+
+test "any edit stops the search for a near one, even if it's put back" {
+  set_time_limit(120s)
+  keys = each(["ctrl+z", "ctrl+shift+z"], ["n", "shift+up"], ["n", "delete"])
+  var drawn = List<Places>()
+  for is_searching in [false, true] {
+    tab = open_tab("/")
+    draw(tab, arrow)
+    if is_searching { tab.click("Find a near one") }
+    for key in keys { tab.press(key) }
+    expect coaching(tab) != "Looking for a near one…"
+    wait(1s)
+    drawn.push(corners(tab))
+  }
+
+  expect drawn[0] == drawn[1]
 }

@@ -88,6 +88,13 @@ view DrawingTools() {
     disabled={studio.half.is_empty()}
     on.click={studio.clear()}
   />
+  <Action
+    label="Find a near one"
+    icon={icons.wand_sparkles}
+    aria-busy={studio.find_near.running}
+    disabled={not studio.is_unplayable}
+    on.click={studio.find_near()}
+  />
 }
 
 view Action(label: Str, icon: icons.Drawing, ...button) {
