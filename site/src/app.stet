@@ -6,6 +6,7 @@ import ./coach
 import ./design { Design }
 import ./easel { DrawingCard, Easel }
 import ./film
+import ./gallery { Gallery }
 import ./game
 import ./hand
 import ./helper
@@ -83,6 +84,7 @@ view Page() {
       <Toolbar/>
     </main>
     if studio.is_open { <DrawingCard/> } else { <Card/> }
+    <Gallery/>
     <tooltips.Tooltips/>
   </div>
 }

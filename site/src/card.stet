@@ -1,7 +1,11 @@
 // The card beside the mat, which says what to cut and how far the folding has got.
+import ./collection
+import ./design { Design }
 import ./game
+import ./names { Name }
 import ./paths
 import ./shapes { Shape }
+import ./shelf { Badge }
 
 pub view Card() {
   live limit = game.attempt.target.puzzle().limit
@@ -18,7 +22,7 @@ pub view Card() {
           <h2>{shape.title}</h2>
           <p>{shape.advice}</p>
         }
-        :drawn(_, name) => <h2>{name}</h2>
+        :drawn(design, name) => <Drawn design={design} name={name}/>
       }
     </hgroup>
     <CreaseMap/>
@@ -37,6 +41,20 @@ pub view Card() {
     </dl>
     <Standing/>
   </aside>
+}
+
+// A listed outline goes by its name in the list, even if another tab has just changed that.
+view Drawn(design: Design, name: Name) {
+  live title = collection.name_of(design.outline) else name
+
+  <h2>{@title}</h2>
+  <p id="best">
+    if game.shown_drawn_medal is some(medal) {
+      <Badge medal={medal}/>" Cut out, with a {medal.name} medal."
+    } else {
+      "A player drew this one."
+    }
+  </p>
 }
 
 view Standing() {

@@ -44,6 +44,8 @@ circle.flaw { vector-effect: non-scaling-stroke; }
 aside { display: flex; flex-direction: column; gap: 16px; overflow-y: auto; padding: 4px 4px 8px; }
 aside > p { min-height: 1lh; margin: 0; }
 aside > .keys { margin-top: auto; font-size: 0.85rem; }
+form { display: grid; gap: 8px; }
+form small { overflow-wrap: anywhere; }
 h2 { font: 700 2rem/1.2 var(--font-heading); }
 
 @media (max-width: 760px) {

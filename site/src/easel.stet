@@ -1,7 +1,9 @@
 // The flat sheet on which a shape is drawn, and the card beside it.
+import ./collection
 import ./flaws { Flaw }
 import ./geometry { Point }
 import ./grid { mirrored }
+import ./names { default_name, longest_name }
 import ./paths
 import ./pencil
 import ./studio
@@ -85,6 +87,29 @@ pub view DrawingCard() {
         "Par is {design.puzzle.par()} folds, with a limit of {design.puzzle.limit}."
       }
     </p>
+    <form on.submit={studio.save()}>
+      <label>
+        "Name"
+        <input
+          placeholder={default_name}
+          autocomplete="off"
+          aria-invalid={studio.name is none}
+          aria-describedby="about-name"
+          value={studio.typed_name}
+          on.input={studio.type_name(value)}
+        />
+      </label>
+      <small id="about-name" role="status" class.danger={studio.name is none}>
+        if studio.name is none {
+          "A name can have up to {longest_name} characters."
+        } else if studio.outline is some(outline) and collection.name_of(outline) is some(listed) {
+          "You have this shape already, as “{listed}”. Saving renames it."
+        }
+      </small>
+      <button class="primary" disabled={studio.design is none or studio.name is none}>
+        "Save"
+      </button>
+    </form>
     <button class="ghost" on.click={studio.close()}>"Back to folding"</button>
     <p class="keys muted wide-only">
       "The arrows move the blue ring, and Enter places a corner in it. "

@@ -21,6 +21,7 @@ pub var medal: Medal? = none
 
 // What the player had before that cut.
 var earlier_medals = Medals {}
+var earlier_drawn_medal: Medal? = none
 
 pub live attempt = @current.attempt
 pub live was_helped = @current.was_helped
@@ -33,10 +34,15 @@ pub live guides = snapping.guides_of(@attempt.paper)
 pub live verdict = if projector.shot is none { @attempt.verdict() } else { none }
 
 // So is its medal, though that's saved at the snip.
-pub live shown_medals = if @attempt.is_cut() and @verdict is none {
-  @earlier_medals
+pub live is_unfolding = @attempt.is_cut() and @verdict is none
+pub live shown_medals = if @is_unfolding { @earlier_medals } else { progress.earned }
+pub live shown_drawn_medal = if @is_unfolding { @earlier_drawn_medal } else { @drawn_medal }
+
+// A drawn shape isn't on the shelf, so its medal goes on the card.
+live drawn_medal = if @attempt.target is :drawn(design, _) {
+  medals.recorded_for(design.outline, vault.medals)
 } else {
-  progress.earned
+  none
 }
 
 pub live can_undo = @current.can_undo()
@@ -118,6 +124,7 @@ fn snip(blade: Line) {
   whole = copy @attempt.paper
   if not @current.cut(blade) { return }
   @earlier_medals = progress.earned
+  @earlier_drawn_medal = @drawn_medal
   @medal = medal_for(@current.attempt, @current.was_helped)
   if @medal is some(medal) { progress.award(@current, medal) }
   settle()

@@ -9,6 +9,10 @@ import ./target { Target }
 pub type Medal = silver | gold
 pub Medal is Json
 
+pub fn Medal.title(self) -> Str {
+  if self == :gold { "Gold" } else { "Silver" }
+}
+
 // What keeps a win from gold.
 pub type Shortfall = help | folds(made: Size, par: Size)
 

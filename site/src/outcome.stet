@@ -36,7 +36,7 @@ pub view Outcome(verdict: Verdict, drawing: [Polygon], medal: Medal?, shortfalls
 view Award(medal: Medal, shortfalls: [Shortfall]) {
   <div>
     <p class="award">
-      <Badge medal={medal}/>if medal == :gold { "Gold" } else { "Silver" }
+      <Badge medal={medal}/>{medal.title()}
     </p>
     for i, shortfall in shortfalls key i {
       <p class="reason">

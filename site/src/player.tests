@@ -78,3 +78,51 @@ pub fn corners(tab: BrowserTab) -> Places {
     (numbers[0].to_int() else panic("{place}"), numbers[1].to_int() else panic("{place}"))
   })
 }
+
+// Draws by the keys, which needs no layout, and so is much quicker to test.
+pub fn draw_by_keys(tab: BrowserTab, places: Places) {
+  tab.click(css("nav button", text: "Draw your own"))
+  var (x, y) = (0, 0)
+  for place in places {
+    for _ in 0..(place.0 - x).abs() / 5 {
+      tab.press(if place.0 > x { "right" } else { "left" })
+    }
+
+    for _ in 0..(place.1 - y).abs() / 5 {
+      tab.press(if place.1 > y { "down" } else { "up" })
+    }
+
+    tab.press("enter")
+    (x, y) = place
+  }
+
+  wait(100ms)
+}
+
+pub fn save_as(tab: BrowserTab, name: Str) {
+  tab.type("Name", name)
+  tab.click("Save")
+}
+
+// Makes the first fold that the arrows offer, twice, and cuts. That's par for a diamond.
+pub fn snip_diamond(tab: BrowserTab) {
+  for _ in 0..3 {
+    for key in ["right", "enter"] { tab.press(key) }
+  }
+}
+
+pub fn win_diamond(tab: BrowserTab) {
+  snip_diamond(tab)
+  tab.click("Skip")
+}
+
+// The card's title, the folds that were made, and the lines to cut.
+pub fn card(tab: BrowserTab) -> List<Text> { tab.texts(css("aside h2, #folds, #lines")) }
+
+// Each of My shapes, as in "Diamond Gold, 4 edges".
+pub fn listed(tab: BrowserTab) -> List<Text> {
+  tab.click("My shapes")
+  entries = tab.texts(css("dialog .about"))
+  tab.click("Close")
+  entries
+}

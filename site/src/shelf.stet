@@ -1,5 +1,6 @@
 // The row of shapes to choose from.
 import icons { Icon }
+import ./gallery
 import ./game
 import ./medals { Medal }
 import ./paths
@@ -31,6 +32,9 @@ pub view Shelf() {
       on.click={if not studio.is_open { studio.open() }}
     >
       <Icon name={icons.pencil}/>"Draw your own"
+    </button>
+    <button class="plain own" on.click={gallery.open()}>
+      <Icon name={icons.shapes}/>"My shapes"
     </button>
   </nav>
 }

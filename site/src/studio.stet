@@ -1,10 +1,13 @@
 // The drawing that a player is making, and whether it can be cut.
 import worker
 import extra/undo { History }
+import ./collection
 import ./design { Design, furthest_shift, nearest_playable }
 import ./flaws { flaw_of }
+import ./game
 import ./grid { Half, Shift, most_corners, shifted }
 import ./hand
+import ./names { name_from }
 import ./outline { Outline }
 import ./pencil
 import ./projector
@@ -14,6 +17,8 @@ pub var is_open = false
 
 var placed: Half = []
 var history = History<Half>.new()
+
+pub var typed_name = ""
 
 // Something to tell the player, until they next do anything.
 pub var notice: Text? = none
@@ -31,6 +36,7 @@ pub live is_checking = @outline is not none and @outline != @searched?.0
 pub live design = if @searched is some((known, found)) and known == @outline { found } else { none }
 
 pub live is_unplayable = @half.size >= 2 and not @is_checking and @design is none
+pub live name = name_from(@typed_name)
 pub live can_undo = @history.can_undo()
 pub live can_redo = @history.can_redo()
 
@@ -66,11 +72,12 @@ task stop_finding {
   find_near.stop()
 }
 
-pub fn open(take start: Half = []) {
+pub fn open(take start: Half = [], called: Str = "") {
   hand.let_go()
   projector.stop()
   @is_open = true
   @placed = start
+  @typed_name = called
   @history.clear()
   settle()
   pencil.recenter()
@@ -79,6 +86,14 @@ pub fn open(take start: Half = []) {
 pub fn close() {
   @is_open = false
   settle()
+}
+
+pub fn type_name(text: Str) { @typed_name = text }
+
+pub fn save() {
+  (some(playable), some(chosen)) = (@design, @name) else return
+  collection.save(playable, chosen)
+  game.start(:drawn(playable, chosen))
 }
 
 // If there's no room for another corner, this says so.

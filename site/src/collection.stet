@@ -1,0 +1,18 @@
+// My shapes, which are kept in the browser.
+import ./design { Design }
+import ./listings { label_for, listings_of }
+import ./names { Name }
+import ./outline { Outline }
+import ./vault
+
+pub live all = listings_of(vault.shapes)
+
+pub fn name_of(outline: Outline) -> Name? { vault.shapes.get(outline.code())?.name }
+
+// Until the list has been read, there's no telling whether the outline is on it.
+pub action save(design: Design, name: Name) {
+  queue if running
+
+  await until not vault.is_loading
+  vault.save_shape(design, label_for(design.outline, name, vault.shapes))
+}
