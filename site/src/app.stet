@@ -1,5 +1,6 @@
 // One Straight Snip: fold a sheet until a shape's outline is on one line, and cut it out at once.
 import icons { Icon }
+import widgets/dialog
 import widgets/tooltips
 import ./card { Card }
 import ./coach
@@ -29,6 +30,9 @@ import ./vault
 // Only a cut leads to an award, and only an award saves a medal.
 claim never uses progress.award except [game.snip]
 claim never uses vault.save_medal except [progress.award]
+
+// A shape is only deleted once the player has said yes.
+claim before vault.delete_shape(_) { dialog.confirm returned true }
 
 // Only files are saved, as records are. A crash or another tab's save can undo a slot's text.
 claim never uses Storage.set except [Storage.set_file]
@@ -85,6 +89,7 @@ view Page() {
     </main>
     if studio.is_open { <DrawingCard/> } else { <Card/> }
     <Gallery/>
+    <dialog.ConfirmDialog/>
     <tooltips.Tooltips/>
   </div>
 }

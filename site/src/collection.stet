@@ -1,4 +1,5 @@
 // My shapes, which are kept in the browser.
+import widgets/dialog
 import ./design { Design }
 import ./listings { label_for, listings_of }
 import ./names { Name }
@@ -15,4 +16,18 @@ pub action save(design: Design, name: Name) {
 
   await until not vault.is_loading
   vault.save_shape(design, label_for(design.outline, name, vault.shapes))
+}
+
+pub action delete(outline: Outline, name: Name) {
+  skip if running
+
+  detail = "Any medal is kept, in case you draw this shape again."
+  if await dialog.confirm(
+    "Delete “{name}”?",
+    detail: detail,
+    accept: "Delete",
+    is_destructive: true,
+  ) {
+    vault.delete_shape(outline)
+  }
 }

@@ -1,7 +1,7 @@
 import test_tabs { BrowserTab, becomes_true, css, in_row, open_tab, wait }
 import ./drawings { arrow, cross, diamond, lozenge, oblong, outline_of, square }
-import ./player { card, coaching, drag, draw, draw_by_keys, listed, save_as, shelved }
-import ./player { snip_diamond, tally, win_diamond }
+import ./player { card, coaching, corners, drag, draw, draw_by_keys, listed, save_as, shelved }
+import ./player { slide, snip_diamond, tally, win_diamond }
 
 with test_tabs
 
@@ -74,6 +74,37 @@ test "saving a listed outline only renames it" {
   expect tab.is_visible("You have this shape already, as “Diamond”. Saving renames it.")
   save_as(tab, "Lozenge")
   expect card(tab) == ["Lozenge", "0 of 3", "4"] and listed(tab) == ["Lozenge Gold, 4 edges"]
+}
+
+fn answer_delete(tab: BrowserTab, row: Int, answer: Str) {
+  tab.click("My shapes")
+  tab.click(css("dialog li:nth-child({row}) button", text: "Delete"))
+  tab.click(css("dialog.confirm button", text: answer))
+  tab.click("Close")
+}
+
+test "a copy leaves the original, and a shape that's deleted and drawn again has its medal" {
+  set_time_limit(120s)
+  tab = open_tab("/")
+  draw(tab, lozenge)
+  save_as(tab, "Lozenge")
+  win_diamond(tab)
+  for label in ["My shapes", "Edit a copy"] { tab.click(label) }
+  expect corners(tab) == diamond and tab.value("Name") == "Lozenge" and tab.is_disabled("Undo")
+  expect tab.is_focused("The sheet to draw on")
+  slide(tab, (40, 0), (50, 0))
+  tab.click("Save")
+  expect listed(tab) == ["Lozenge 4 edges", "Lozenge Gold, 4 edges"]
+  expect tab.count(css(".medal")) == 0
+
+  answer_delete(tab, 2, "Cancel")
+  expect listed(tab).size == 2
+  answer_delete(tab, 2, "Delete")
+  tab.reload()
+  expect listed(tab) == ["Lozenge 4 edges"]
+  draw(tab, diamond)
+  save_as(tab, "Back again")
+  expect listed(tab) == ["Back again Gold, 4 edges", "Lozenge 4 edges"]
 }
 
 test "a drawn shape called Kite earns the supplied one nothing" {

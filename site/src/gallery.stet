@@ -9,6 +9,7 @@ import ./medals
 import ./paths
 import ./projector
 import ./shelf { Badge }
+import ./studio
 import ./target { drawn_color }
 import ./vault
 
@@ -57,6 +58,10 @@ view Entry(listing: Listing) {
     </div>
     <div class="choices">
       <button class="small" on.click={play(listing)}><Icon name={icons.play}/>"Play"</button>
+      <button class="small ghost" on.click={edit_copy(listing)}>"Edit a copy"</button>
+      <button class="small ghost" on.click={collection.delete(listing.outline, listing.name)}>
+        "Delete"
+      </button>
     </div>
     if @unplayable == listing.code { <p role="alert">"I found no way to cut this one."</p> }
   </li>
@@ -71,4 +76,9 @@ fn play(listing: Listing) {
 
   game.start(:drawn(design, listing.name))
   @is_open = false
+}
+
+fn edit_copy(listing: Listing) {
+  @is_open = false
+  studio.open(start: listing.outline.half, called: listing.name)
 }

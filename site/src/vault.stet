@@ -6,6 +6,7 @@ import storage
 import ./design { Design }
 import ./listings { Label }
 import ./medals { Medal, Medals }
+import ./outline { Outline }
 
 live medal_records = storage.records<Medal>("one-straight-snip-medals")
 live shape_records = storage.records<Label>("one-straight-snip-shapes")
@@ -27,3 +28,5 @@ pub fn save_medal(key: Str, medal: Medal) { @medal_records.set(key, medal) }
 
 // It takes a design, so only a shape that can be cut is saved.
 pub fn save_shape(design: Design, label: Label) { @shape_records.set(design.outline.code(), label) }
+
+pub fn delete_shape(outline: Outline) { @shape_records.remove(outline.code()) }
