@@ -5,6 +5,7 @@ aside { display: flex; flex-direction: column; gap: 20px; overflow-y: auto; padd
 h2 { font: 700 2rem/1.2 var(--font-heading); overflow-wrap: anywhere; }
 hgroup p { min-height: 3em; }
 #best { min-height: 1.7em; }
+.choices { display: flex; flex-wrap: wrap; gap: 6px; margin-top: 8px; }
 
 svg { flex: none; width: 100%; background: var(--paper); box-shadow: 0 1px 4px rgb(0 0 0 / 0.25); }
 .drawing { fill: var(--shape); fill-opacity: 0.7; stroke: var(--ink); stroke-width: 1.5; }

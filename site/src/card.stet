@@ -5,6 +5,7 @@ import ./game
 import ./names { Name }
 import ./paths
 import ./shapes { Shape }
+import ./sharing { CopyLink }
 import ./shelf { Badge }
 
 pub view Card() {
@@ -16,15 +17,12 @@ pub view Card() {
     if game.was_helped {
       <p id="goal" class="helped">"This sheet has had help. Take a new sheet to try for gold."</p>
     }
-    <hgroup>
+    <div>
       match game.attempt.target {
-        :supplied(shape) => {
-          <h2>{shape.title}</h2>
-          <p>{shape.advice}</p>
-        }
+        :supplied(shape) => <hgroup><h2>{shape.title}</h2><p>{shape.advice}</p></hgroup>
         :drawn(design, name) => <Drawn design={design} name={name}/>
       }
-    </hgroup>
+    </div>
     <CreaseMap/>
     <dl>
       <div>
@@ -47,14 +45,24 @@ pub view Card() {
 view Drawn(design: Design, name: Name) {
   live title = collection.name_of(design.outline) else name
 
-  <h2>{@title}</h2>
-  <p id="best">
-    if game.shown_drawn_medal is some(medal) {
-      <Badge medal={medal}/>" Cut out, with a {medal.name} medal."
-    } else {
-      "A player drew this one."
+  <hgroup>
+    <h2>{@title}</h2>
+    <p id="best">
+      if game.shown_drawn_medal is some(medal) {
+        <Badge medal={medal}/>" Cut out, with a {medal.name} medal."
+      } else {
+        "A player drew this one."
+      }
+    </p>
+  </hgroup>
+  <div class="choices">
+    <CopyLink class="small" outline={copy design.outline} name={@title}/>
+
+    // A win keeps the shape too, so the button goes at any snip, or it would tell which that was.
+    if collection.name_of(design.outline) is none and not game.is_unfolding {
+      <button class="small primary" on.click={collection.keep(design, name)}>"Keep"</button>
     }
-  </p>
+  </div>
 }
 
 view Standing() {

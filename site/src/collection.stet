@@ -18,6 +18,14 @@ pub action save(design: Design, name: Name) {
   vault.save_shape(design, label_for(design.outline, name, vault.shapes))
 }
 
+// It's the same, except that an outline that's listed keeps its name.
+pub action keep(design: Design, name: Name) {
+  queue if running
+
+  await until not vault.is_loading
+  if name_of(design.outline) is none { save(design, name) }
+}
+
 pub action delete(outline: Outline, name: Name) {
   skip if running
 

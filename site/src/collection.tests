@@ -47,10 +47,10 @@ test "hints and Show me work on a drawn shape, and count as help" {
   expect tally(tab)[0] == "0 of 12" and listed(tab) == ["My shape Silver, 12 edges"]
 }
 
-test "a shape isn't saved if it can't be cut, or hasn't been checked, or its name is too long" {
+test "a shape isn't saved or shared if it can't be cut, or hasn't been checked, or its name is too long" {
   tab = open_tab("/")
   draw_by_keys(tab, arrow)
-  expect tab.is_disabled("Save")
+  expect tab.is_disabled("Save") and tab.is_disabled("Copy link")
   tab.press_in("Name", "enter")
   tab.click("Back to folding")
 

@@ -46,6 +46,8 @@ aside > p { min-height: 1lh; margin: 0; }
 aside > .keys { margin-top: auto; font-size: 0.85rem; }
 form { display: grid; gap: 8px; }
 form small { overflow-wrap: anywhere; }
+.choices { display: flex; flex-wrap: wrap; gap: 8px; }
+.choices > .primary { flex: 1; }
 h2 { font: 700 2rem/1.2 var(--font-heading); }
 
 @media (max-width: 760px) {

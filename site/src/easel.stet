@@ -6,6 +6,7 @@ import ./grid { mirrored }
 import ./names { default_name, longest_name }
 import ./paths
 import ./pencil
+import ./sharing { CopyLink }
 import ./studio
 
 pub view Easel() {
@@ -106,9 +107,12 @@ pub view DrawingCard() {
           "You have this shape already, as “{listed}”. Saving renames it."
         }
       </small>
-      <button class="primary" disabled={studio.design is none or studio.name is none}>
-        "Save"
-      </button>
+      <div class="choices">
+        <button class="primary" disabled={studio.design is none or studio.name is none}>
+          "Save"
+        </button>
+        <CopyLink outline={studio.design?.outline} name={studio.name}/>
+      </div>
     </form>
     <button class="ghost" on.click={studio.close()}>"Back to folding"</button>
     <p class="keys muted wide-only">

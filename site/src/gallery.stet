@@ -8,6 +8,7 @@ import ./listings { Listing }
 import ./medals
 import ./paths
 import ./projector
+import ./sharing { CopyLink }
 import ./shelf { Badge }
 import ./studio
 import ./target { drawn_color }
@@ -59,6 +60,7 @@ view Entry(listing: Listing) {
     <div class="choices">
       <button class="small" on.click={play(listing)}><Icon name={icons.play}/>"Play"</button>
       <button class="small ghost" on.click={edit_copy(listing)}>"Edit a copy"</button>
+      <CopyLink class="small ghost" outline={copy listing.outline} name={listing.name}/>
       <button class="small ghost" on.click={collection.delete(listing.outline, listing.name)}>
         "Delete"
       </button>

@@ -1,4 +1,5 @@
 // The attempt that's on the table, and everything that changes it.
+import ./collection
 import ./drag { Tool }
 import ./film
 import ./geometry { Line }
@@ -58,12 +59,18 @@ fn first_session() -> Session { Session(first_to_do()) }
 
 pub fn first_to_do() -> Target { :supplied(progress.earned.first_to_do() else :kite) }
 
-// The medals are read a moment after the page opens. If the player has begun by then, they go on.
+// The medals are read a moment after the page opens. If the player has begun by then, or has
+// followed a link, they go on.
 task open_first_to_do {
   untouched = @current
   await until not vault.is_loading
   is_busy = hand.drag is not none or hand.chosen is not none or studio.is_open
-  if @current == untouched and not is_busy { start(first_to_do()) }
+  if @current != untouched or is_busy or @attempt.target is :drawn(_, _) { return }
+
+  // What was said of a bad link still applies.
+  notice = hand.notice
+  start(first_to_do())
+  if notice is some(words) { hand.remark(words) }
 }
 
 pub fn start(target: Target) {
@@ -126,7 +133,11 @@ fn snip(blade: Line) {
   @earlier_medals = progress.earned
   @earlier_drawn_medal = @drawn_medal
   @medal = medal_for(@current.attempt, @current.was_helped)
-  if @medal is some(medal) { progress.award(@current, medal) }
+  if @medal is some(medal) {
+    progress.award(@current, medal)
+    if @current.attempt.target is :drawn(design, name) { collection.keep(design, name) }
+  }
+
   settle()
   projector.flourish(film.snip_and_unfold(whole, blade))
 }
