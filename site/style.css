@@ -67,6 +67,8 @@ main {
   background: radial-gradient(ellipse at 50% 40%, #256b60, var(--mat) 75%);
 }
 
+dialog.gallery { width: 32rem; }
+
 button.confirm {
   position: absolute;
   right: 16px;
@@ -80,9 +82,18 @@ button.confirm {
   font-size: 1rem;
 }
 
+/* The title gives up its room to the shelf. */
+@media (760px < width <= 1080px) {
+  .app > header { gap: 8px; }
+  h1 { gap: 6px; font-size: 1rem; line-height: 1.1; white-space: normal; }
+}
+
 @media (max-width: 760px) {
-  .app { grid-template: auto max(100dvh - 190px, 420px) auto / minmax(0, 1fr); height: auto; padding: 8px; }
+  .app { grid-template: auto max(100dvh - 228px, 420px) auto / minmax(0, 1fr); height: auto; padding: 8px; }
+
+  /* The sheet is square, and what it leaves is for the Save button. */
+  .app.drafting { grid-template-rows: auto min(100vw + 108px, max(100dvh - 228px, 420px)) auto; }
   .app > header { flex-wrap: wrap; }
-  .app > header > nav { order: 1; width: 100%; }
+  .app > header > nav { order: 1; flex: 1 0 100%; margin: 0 -4px; }
   h1 { margin-right: auto; padding-left: 6px; font-size: 1.35rem; }
 }

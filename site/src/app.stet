@@ -57,8 +57,13 @@ view Page() {
 
   // Without the medals, it would flash an empty shelf and the wrong shape.
   if vault.is_loading and not @is_tired_of_waiting { return }
-  <div class="app" style.--shape={@color} on.keydown={keys.press(event)}>
-    <header>
+  <div
+    class="app"
+    class.drafting={studio.is_open}
+    style.--shape={@color}
+    on.keydown={keys.press(event)}
+  >
+    <header id="top">
       <h1><Icon name={icons.scissors}/>"One Straight Snip"</h1>
       <Shelf/>
       <HowToPlay/>

@@ -51,5 +51,6 @@ form small { overflow-wrap: anywhere; }
 h2 { font: 700 2rem/1.2 var(--font-heading); }
 
 @media (max-width: 760px) {
+  aside { gap: 8px; }
   h2 { font-size: 1.4rem; }
 }

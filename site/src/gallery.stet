@@ -28,7 +28,7 @@ pub fn open() {
 
 pub view Gallery() {
   if not @is_open { return }
-  <dialog.Dialog aria-label="My shapes" on.close={@is_open = false}>
+  <dialog.Dialog class="gallery" aria-label="My shapes" on.close={@is_open = false}>
     <h2 tabindex="-1" autofocus>"My shapes"</h2>
     if vault.is_loading {
       <p class="muted">"Reading your shapes…"</p>

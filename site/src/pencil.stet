@@ -10,6 +10,9 @@ pub const framing = Camera { center: point(0, 0), radius: 104.0 }
 const mouse_reach = 7.0
 const finger_reach = 14.0
 
+// However small the sheet is shown, a new corner can be placed two squares from another.
+const longest_reach = 9.0
+
 // Only the pointer that began a drag can move it or end it.
 data Grip { shift: Shift, pointer_id: Int, offset: Point }
 
@@ -29,7 +32,7 @@ pub fn press(event: PointerEvent) {
   studio.settle()
   spot = point_of(event)
   pixels = if event.touch { finger_reach } else { mouse_reach }
-  reach = pixels * framing.pixel(point(event.width, event.height))
+  reach = min(pixels * framing.pixel(point(event.width, event.height)), longest_reach)
   if grid.corner_near(studio.half, spot, reach) is some(index) {
     corner = studio.half[index]
     hold(Shift { index, to: corner }, event.id, corner.point() - spot)

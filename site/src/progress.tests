@@ -190,6 +190,20 @@ test "full storage is reported, and the medal is saved with the next one" {
   expect shelved(tab) == ["Kite gold", "House silver"]
 }
 
+test "with all twelve won, Next gives way to drawing your own" {
+  set_time_limit(120s)
+  tab = open_tab("/")
+  for shape in Shape.all[..11] {
+    tab.store_file(record("{shape.name}-silver"), `"silver"`.bytes)
+  }
+
+  tab.reload()
+  follow_hints(tab, 7)
+  expect tab.texts(css(".toolbar button")) == ["New sheet", "Draw your own"]
+  tab.press("enter")
+  expect tab.texts(css("h2")) == ["Draw your own"] and tab.count(css(".corner")) == 0
+}
+
 test "after the Cottage, Next offers the first shape without a medal" {
   set_time_limit(120s)
   tab = open_tab("/")

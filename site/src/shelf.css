@@ -1,12 +1,12 @@
-nav { display: flex; gap: 2px; min-width: 0; padding: 6px 0; }
+/* Where one row would squeeze the buttons below 44 px, there are two. */
+nav { display: grid; grid-template-columns: repeat(14, minmax(44px, 52px)); padding: 6px 0; }
 
 button {
   position: relative;
-  flex-shrink: 1;
-  width: 50px;
+  width: 100%;
   min-width: 0;
-  height: clamp(38px, 6vw, 50px);
-  padding: clamp(2px, 0.5vw, 6px);
+  height: clamp(44px, 4.5vw, 50px);
+  padding: 6px;
   border-radius: 10px;
 }
 
@@ -15,7 +15,7 @@ button[aria-current="true"] { background: var(--mat); }
 button > svg { display: block; width: 100%; height: 100%; }
 
 .own { display: flex; flex-direction: column; align-items: center; justify-content: center; gap: 1px; padding: 0; }
-.own { font-size: 10px; font-weight: 600; line-height: 1; text-align: center; white-space: normal; }
+.own { font-size: 10px; font-weight: 500; line-height: 1; text-align: center; white-space: normal; }
 .own[aria-current="true"] { color: var(--on-mat); }
 .own :global(svg) { flex: none; width: 18px; height: 18px; }
 
@@ -34,3 +34,13 @@ button .medal { position: absolute; right: -1px; bottom: -1px; font-size: clamp(
 .medal :global(svg) { width: 1.05em; height: 1.05em; stroke-width: 3; }
 .silver { background: linear-gradient(135deg, #fff, #b9c2c9); }
 .gold { background: linear-gradient(135deg, #ffe999, #e9a912); }
+
+@media (min-width: 1260px) {
+  nav { grid-template-columns: repeat(12, 50px) auto auto; }
+  .own { flex-direction: row; gap: 6px; padding: 0 10px; font-size: 0.95rem; white-space: nowrap; }
+}
+
+@media (max-width: 830px) {
+  nav { grid-template-columns: repeat(7, minmax(44px, 1fr)); padding: 0; }
+  button { padding: 4px; }
+}

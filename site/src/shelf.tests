@@ -1,5 +1,6 @@
-import test_tabs { BrowserTab, becomes_true, css, open_tab, wait }
-import ./player { coaching, drag, line_up_kite, mat, shelved }
+import test_tabs { BrowserTab, becomes_true, css, open_blank_tab, open_tab, wait }
+import ./drawings { diamond }
+import ./player { card, coaching, corners, drag, easel, line_up_kite, mat, shelved }
 import ./shapes { Shape }
 
 with test_tabs
@@ -84,4 +85,48 @@ test "until the verdict, the page reads the same after a win as after a loss" {
   set_time_limit(120s)
   shape = each(Shape.kite, Shape.house, Shape.star)
   expect heard_while_unfolding(shape, true) == heard_while_unfolding(shape, false)
+}
+
+test "each button is at least 44 px each way, and the page doesn't scroll sideways" {
+  set_time_limit(120s)
+  tab = open_tab("/")
+  for (width, height) in [
+    (320, 640), (390, 844), (761, 900), (844, 390), (1081, 800), (1260, 800),
+  ] {
+    tab.resize(width, height)
+    buttons = tab.bounding_boxes(css("nav button"))
+    expect buttons.size == 14 and buttons.all(button => min(button.width, button.height) >= 44.0)
+    expect buttons.all(button => button.x >= 0.0 and button.x + button.width <= F64(width))
+    expect not tab.overflows_horizontally(css("html"))
+  }
+}
+
+test "a diamond can be drawn by touch on a phone, and saved under the widest name" {
+  set_time_limit(120s)
+  tab = open_blank_tab()
+  tab.add_touch_screen()
+  tab.resize(390, 664)
+  tab.visit("/")
+  tab.tap("Draw your own")
+  for (x, y) in [(-2.0, -61.0), (31.0, 1.0), (1.0, 59.0)] {
+    tab.finger_down(easel(), x, y)
+    tab.finger_up()
+  }
+
+  // A finger that lands beside a corner moves it by as much as it slides.
+  tab.finger_down(easel(), 35, 4)
+  tab.finger_move(easel(), 45, 4)
+  tab.finger_up()
+  wait(1s)
+  expect corners(tab) == diamond and coaching(tab) == "This can be cut in 2 folds."
+  expect not tab.overflows_horizontally(css("html"))
+
+  name = "W".repeat(24)
+  tab.type("Name", name)
+  tab.tap("Save")
+  wait(1s)
+  expect card(tab) == [name, "0 of 3", "4"] and tab.bounding_box(css("main")).y > 0.0
+  expect not tab.overflows_horizontally(css("html, aside"))
+  tab.tap("My shapes")
+  expect not tab.overflows_horizontally(css("html, dialog"))
 }

@@ -84,6 +84,8 @@ pub fn open(take start: Half = [], called: Str = "") {
 }
 
 pub fn close() {
+  // On a phone, the buttons that lead here are below the mat.
+  if @is_open { Window.scroll_to("top") }
   @is_open = false
   settle()
 }
