@@ -1,0 +1,122 @@
+#!/usr/bin/env node
+// Tries drawn shapes on the built page: with a browser that's killed, racing tabs, storage that
+// stalls, a clipboard that refuses, and real workers on the slowest drawing that's known.
+import assert from "node:assert/strict";
+import { setTimeout as sleep } from "node:timers/promises";
+import { inBrowser, loaded, stallStorage, waitFor } from "./browser.mjs";
+
+const diamond = [[0, -60], [40, 0], [0, 60]];
+const oblong = [[40, -60], [40, 60]];
+
+// Some minutes of climbing toward slower searches, from random drawings, ended here.
+const slowest = [[15, -90], [45, -70], [75, 0], [50, -35], [15, -25], [65, -5], [40, 30], [10, 45]];
+
+const linkTo = (corners, name) => `#shape=${corners.join("_")}&name=${name}&end`;
+
+function texts(tab, selector) {
+  return tab(wanted => [...document.querySelectorAll(wanted)].map(it => it.innerText), selector);
+}
+
+async function waitForWords(tab, start) {
+  while (!(await texts(tab, ".coach"))[0].startsWith(start)) await sleep(10);
+}
+
+// A tab spins until its moment, since a timer is less exact than the race that's wanted.
+function press(tab, label, moment = 0) {
+  return tab((label, moment) => {
+    const button = [...document.querySelectorAll("button")].find(it => it.innerText.trim() === label);
+    while (Date.now() < moment);
+    button.click();
+  }, label, moment);
+}
+
+function type(tab, keys) {
+  return tab(keys => keys.forEach(key => document.querySelector("#easel")
+    .dispatchEvent(new KeyboardEvent("keydown", { key, bubbles: true }))), keys);
+}
+
+async function draw(tab, corners) {
+  await press(tab, "Draw your own");
+  await waitFor(tab, "#easel");
+  const steps = (by, back, on) => Array(Math.abs(by) / 5).fill(by < 0 ? back : on);
+  for (const [index, [x, y]] of corners.entries()) {
+    const [lastX, lastY] = corners[index - 1] ?? [0, 0];
+    const across = steps(x - lastX, "ArrowLeft", "ArrowRight");
+    await type(tab, [...across, ...steps(y - lastY, "ArrowUp", "ArrowDown"), "Enter"]);
+  }
+}
+
+async function listed(browser) {
+  const tab = await browser.openTab();
+  await press(tab, "My shapes");
+  await waitFor(tab, "dialog");
+  return texts(tab, "dialog h3");
+}
+
+inBrowser("a shape outlasts a browser that's killed a second after it's saved", async browser => {
+  const tab = await browser.openTab();
+  await draw(tab, diamond);
+  await waitForWords(tab, "This can be cut in 2 folds.");
+  await press(tab, "Save");
+  await sleep(1000);
+  await browser.kill();
+  browser.start();
+  assert.deepEqual(await listed(browser), ["My shape"]);
+});
+
+inBrowser("two tabs keep a shape each at the same instant", async browser => {
+  const tabs = [
+    await browser.openTab({ fragment: linkTo(diamond, "Diamond") }),
+    await browser.openTab({ fragment: linkTo(oblong, "Oblong") }),
+  ];
+  const moment = Date.now() + 300;
+  await Promise.all(tabs.map(tab => press(tab, "Keep", moment)));
+  await sleep(1000);
+  assert.deepEqual((await listed(browser)).sort(), ["Diamond", "Oblong"]);
+});
+
+inBrowser("a list that comes late keeps its names, and leaves a link or a drawing up", async browser => {
+  const owner = await browser.openTab({ fragment: linkTo(diamond, "Mine") });
+  await press(owner, "Keep");
+  await sleep(1000);
+  const release = await stallStorage(owner);
+  const until = "nav[aria-busy=true]";
+  const linked = await browser.openTab({ until, fragment: linkTo(diamond, "Theirs") });
+  const refused = await browser.openTab({ until, fragment: "#shape=" });
+  const drawing = await browser.openTab({ until });
+  await press(linked, "Keep");
+  await press(drawing, "Draw your own");
+  await release();
+  for (const tab of [linked, refused, drawing]) await waitFor(tab, loaded);
+  await sleep(1000);
+  assert.deepEqual(await texts(linked, "h2"), ["Mine"]);
+  assert.deepEqual(await texts(refused, ".coach"), ["This link doesn't hold a shape that can be cut."]);
+  assert.deepEqual(await texts(drawing, "h2"), ["Draw your own"]);
+  assert.deepEqual(await listed(browser), ["Mine"]);
+});
+
+inBrowser("a link that can't be copied is shown", async browser => {
+  const setUp = () => {
+    navigator.clipboard.writeText = navigator.clipboard.write = () => Promise.reject(new Error());
+    document.execCommand = () => false;
+  };
+  const tab = await browser.openTab({ setUp, fragment: linkTo(diamond, "Diamond") });
+  await press(tab, "Copy link");
+  await waitFor(tab, "code");
+  assert.deepEqual(await texts(tab, "code"), [await tab(() => location.href)]);
+});
+
+inBrowser("the slowest drawing is checked, and an edit stops its search for a near one", async browser => {
+  const tab = await browser.openTab();
+  await draw(tab, slowest);
+  const began = Date.now();
+  await waitForWords(tab, "I found no way");
+  console.log(`The check took ${Date.now() - began} ms.`);
+
+  await press(tab, "Find a near one");
+  await sleep(500);
+  assert.deepEqual(await texts(tab, ".coach"), ["Looking for a near one…"]);
+  await type(tab, ["n", "Delete"]);
+  await waitForWords(tab, "I found no way");
+  assert.equal((await texts(tab, ".corner")).length, 7);
+});
