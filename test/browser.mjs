@@ -16,10 +16,15 @@ if (!chromium) {
   process.exit(0);
 }
 
-const types = { ".html": "text/html", ".js": "text/javascript", ".css": "text/css" };
+const types = {
+  ".html": "text/html", ".js": "text/javascript", ".css": "text/css", ".wasm": "application/wasm",
+};
+
+// Files whose names match this aren't served.
+export const outage = { of: null };
 const server = http.createServer((request, response) => {
   const file = path.join(SITE, request.url === "/" ? "index.html" : path.normalize(request.url));
-  if (!fs.existsSync(file)) return response.writeHead(404).end();
+  if (!fs.existsSync(file) || outage.of?.test(file)) return response.writeHead(404).end();
   response.setHeader("content-type", types[path.extname(file)] ?? "image/svg+xml");
   response.end(fs.readFileSync(file));
 });

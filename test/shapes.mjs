@@ -3,10 +3,13 @@
 // stalls, a clipboard that refuses, and real workers on the slowest drawing that's known.
 import assert from "node:assert/strict";
 import { setTimeout as sleep } from "node:timers/promises";
-import { inBrowser, loaded, stallStorage, waitFor } from "./browser.mjs";
+import { inBrowser, loaded, outage, stallStorage, waitFor } from "./browser.mjs";
 
 const diamond = [[0, -60], [40, 0], [0, 60]];
 const oblong = [[40, -60], [40, 60]];
+const bell = [[15, -65], [35, -35], [40, 20], [65, 55]];
+const arrow = [[0, -70], [50, -10], [20, -10], [20, 70]];
+const nearArrow = arrow.with(2, [10, -5]);
 
 // Some minutes of climbing toward slower searches, from random drawings, ended here.
 const slowest = [[15, -90], [45, -70], [75, 0], [50, -35], [15, -25], [65, -5], [40, 30], [10, 45]];
@@ -106,17 +109,54 @@ inBrowser("a link that can't be copied is shown", async browser => {
   assert.deepEqual(await texts(tab, "code"), [await tab(() => location.href)]);
 });
 
-inBrowser("the slowest drawing is checked, and an edit stops its search for a near one", async browser => {
+inBrowser("the slowest drawing is checked within a second", async browser => {
+  // The best of three leaves out a moment when the machine was busy.
+  const times = [];
+  while (times.length < 3) {
+    const tab = await browser.openTab();
+    await draw(tab, slowest);
+    const began = Date.now();
+    await waitForWords(tab, "I found no way");
+    times.push(Date.now() - began);
+  }
+  assert.ok(Math.min(...times) < 1000, `It took ${times} ms.`);
+});
+
+inBrowser("the page answers while it looks for a near one, and an edit stops that", async browser => {
   const tab = await browser.openTab();
   await draw(tab, slowest);
-  const began = Date.now();
   await waitForWords(tab, "I found no way");
-  console.log(`The check took ${Date.now() - began} ms.`);
-
   await press(tab, "Find a near one");
-  await sleep(500);
+  await sleep(300);
   assert.deepEqual(await texts(tab, ".coach"), ["Looking for a near one…"]);
   await type(tab, ["n", "Delete"]);
   await waitForWords(tab, "I found no way");
   assert.equal((await texts(tab, ".corner")).length, 7);
 });
+
+// A drawing is searched as Wasm, and a link as JavaScript.
+inBrowser("a link has the par and the limit that its drawing was given", async browser => {
+  for (const [corners, par] of [[diamond, 2], [oblong, 3], [nearArrow, 5], [bell, 7]]) {
+    const tab = await browser.openTab();
+    await draw(tab, corners);
+    await waitForWords(tab, "This can be cut");
+    assert.deepEqual(await texts(tab, "#limit"), [`Par is ${par} folds, with a limit of ${par + 1}.`]);
+    const friend = await browser.openTab({ fragment: linkTo(corners, "Theirs") });
+    const card = [`0 of ${par + 1}`, `For gold, use ${par} folds and no help.`];
+    assert.deepEqual(await texts(friend, "#folds, #goal"), card);
+  }
+});
+
+for (const file of [/worker/, /wasm$/]) {
+  inBrowser(`a drawing is still checked if ${file} can't be loaded`, async browser => {
+    outage.of = file;
+    const tab = await browser.openTab();
+    await draw(tab, arrow);
+    await waitForWords(tab, "I found no way");
+    await press(tab, "Find a near one");
+    await waitForWords(tab, "The search couldn't be loaded.");
+    outage.of = null;
+    await press(tab, "Find a near one");
+    await waitForWords(tab, "This can be cut in 5 folds.");
+  });
+}

@@ -1,9 +1,11 @@
 // One Straight Snip: fold a sheet until a shape's outline is on one line, and cut it out at once.
 import icons { Icon }
+import site
 import widgets/dialog
 import widgets/tooltips
 import ./card { Card }
 import ./coach
+import ./collection
 import ./design { Design }
 import ./easel { DrawingCard, Easel }
 import ./film
@@ -25,21 +27,24 @@ import ./target { drawn_color }
 import ./toolbar { Skip, Toolbar }
 import ./vault
 
+const config = site.Config { wasm: ["site/src/searches"] }
+
 // These hold for every handler, action and task, including any that's added later.
 
 // Only a cut leads to an award, and only an award saves a medal.
 claim never uses progress.award except [game.snip]
 claim never uses vault.save_medal except [progress.award]
 
-// A shape is only deleted once the player has said yes.
-claim before vault.delete_shape(_) { dialog.confirm returned true }
+// Only the action that asks first deletes a shape.
+claim never uses vault.delete_shape except [collection.delete]
 
 // Only files are saved, as records are. A crash or another tab's save can undo a slot's text.
 claim never uses Storage.set except [Storage.set_file]
 
 // The search and the demonstration only reach the player as help, which rules out gold. The search
 // also finds a drawn shape's par, from a flat sheet.
-claim never uses solver.solve except [helper.hint, Design.of]
+claim never uses solver.solve except [helper.hint, design.creases_for]
+claim never uses Design.along except [Design.of, studio.design_in_wasm]
 claim never uses film.demonstration except [helper.demonstrate]
 
 // Only starting again replaces a session, and with it the record of a cut or of help.

@@ -1,7 +1,10 @@
 // A drawn shape that can be cut, and the search for one near a drawing that can't.
+import ./geometry { Line }
 import ./grid { Corner, Half, Shift, shifted, spacing }
 import ./outline { Outline }
+import ./paper { Paper }
 import ./puzzle { Puzzle }
+import ./solver { solve }
 
 pub const most_folds = 7
 
@@ -16,7 +19,16 @@ pub type Design { pub readonly outline: Outline, pub readonly puzzle: Puzzle }
 pub fn Design.of(outline: Outline) -> Design? {
   claim if result is some(design) { identical(design.outline, outline) }
 
-  puzzle = try Puzzle.of(outline.drawing(), most_folds)
+  Design.along(try creases_for(outline), outline)
+}
+
+pub fn creases_for(outline: Outline) -> List<Line>? {
+  solve(Paper(outline.drawing()), outline.drawing(), most_folds)
+}
+
+// Wasm can't pass a design, so the two steps of `Design.of` can be taken apart.
+pub fn Design.along(take creases: List<Line>, outline: Outline) -> Design? {
+  puzzle = try Puzzle.along(creases, outline.drawing(), most_folds)
   Design { outline, puzzle: puzzle.with_one_fold_to_spare() }
 }
 

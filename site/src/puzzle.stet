@@ -20,11 +20,15 @@ pub type Puzzle {
   claim judge(pieces_of(Paper.along(@solution.creases, @drawing).cut(@solution.blade)), @drawing)
     .is_success()
 
-// The search proposes a solution, and the same judge that the player faces decides.
 pub fn Puzzle.of(take drawing: List<Polygon>, limit: Size) -> Puzzle? {
+  creases = try solve(Paper(drawing), drawing, limit)
+  Puzzle.along(creases, drawing, limit)
+}
+
+// The search proposes a solution, and the same judge that the player faces decides.
+pub fn Puzzle.along(take creases: List<Line>, take drawing: List<Polygon>, limit: Size) -> Puzzle? {
   claim if result is some(puzzle) { identical(puzzle.drawing, drawing) and puzzle.limit == limit }
 
-  creases = try solve(Paper(drawing), drawing, limit)
   track = try tracks_of(Paper.along(creases, drawing)).first()
   solution = Solution { creases, blade: track.line }
   if solution.creases.size > limit or not works(solution, drawing) { return none }

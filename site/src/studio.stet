@@ -2,7 +2,7 @@
 import worker
 import extra/undo { History }
 import ./collection
-import ./design { Design, furthest_shift, nearest_playable }
+import ./design { Design, furthest_shift }
 import ./flaws { flaw_of }
 import ./game
 import ./grid { Half, Shift, most_corners, shifted }
@@ -11,6 +11,7 @@ import ./names { name_from }
 import ./outline { Outline }
 import ./pencil
 import ./projector
+import ./searches
 
 // The game's sheet stays as it is meanwhile, out of sight.
 pub var is_open = false
@@ -46,8 +47,12 @@ task check {
   wanted = @outline else return
 
   // If the worker can't be loaded, one search is short enough to do here.
-  found = await worker.run(() => Design.of(wanted)) else Design.of(wanted)
+  found = await worker.run(() => design_in_wasm(wanted)) else Design.of(wanted)
   @searched = (wanted, found)
+}
+
+fn design_in_wasm(wanted: Outline) -> Design? {
+  Design.along(try searches.creases_for(wanted.half), wanted)
 }
 
 pub action find_near() {
@@ -55,7 +60,7 @@ pub action find_near() {
 
   settle()
   drawn = @placed
-  match await worker.run(() => nearest_playable(drawn)) {
+  match await worker.run(() => searches.nearest_playable(drawn)) {
     some(some(shift)) => {
       apply(shift)
       Window.focus("easel")
