@@ -29,8 +29,6 @@ pub action keep(design: Design, name: Name) {
 pub action delete(outline: Outline, name: Name) {
   skip if running
 
-  claim before vault.delete_shape(_) { dialog.confirm returned true }
-
   detail = "Any medal is kept, in case you draw this shape again."
   if await dialog.confirm(
     "Delete “{name}”?",

@@ -35,14 +35,12 @@ pub fn Design.along(take creases: List<Line>, outline: Outline) -> Design? {
 // The shortest shift that makes the drawing playable. A tie goes to the fewest folds, and then to
 // the earliest corner.
 pub fn nearest_playable(half: Half) -> Shift? {
-  claim if result is some(shift) {
-    shift.index < half.size
-      and squared_length(half, shift) <= 15 * 15
-      and par_after(half, shift) is not none
-  }
+  claim if result is some(shift) { is_near_one(half, shift) }
 
   var best: (Shift, Size)? = none
   for shift in shifts_of(half).sorted_by(shift => squared_length(half, shift)) {
+    invariant if best is some((kept, _)) { is_near_one(half, kept) }
+
     if best is some((found, _)) and squared_length(half, found) < squared_length(half, shift) {
       break
     }
@@ -55,7 +53,17 @@ pub fn nearest_playable(half: Half) -> Shift? {
   best?.0
 }
 
+spec fn is_near_one(half: Half, shift: Shift) -> Bool {
+  shift.index < half.size
+    and squared_length(half, shift) <= 15 * 15
+    and par_after(half, shift) is not none
+}
+
 fn shifts_of(half: Half) -> List<Shift> {
+  claim every shift in result {
+    shift.index < half.size and squared_length(half, shift) <= 15 * 15
+  }
+
   var shifts = List<Shift>()
   for index, corner in half {
     for down in -furthest_shift..=furthest_shift by spacing {

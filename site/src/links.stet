@@ -20,3 +20,10 @@ fn fields_of(fragment: Str) -> (Text, Text)? {
   (name, some("end")) = rest.cut('&') else return none
   (try shape.strip_prefix("shape="), try (try name.strip_prefix("name=")).percent_decode())
 }
+
+// A link is read as the very code and name that were put in it.
+pub proof fn fields_read_back(design: Design, name: Name) {
+  claim fields_of(fragment_for(design, name)) is some((code, typed))
+    and code == design.outline.code()
+    and typed == name
+}

@@ -1,7 +1,7 @@
 // What the player has earned for each shape.
 import json { Json }
 import ./attempt { Attempt }
-import ./outline { Outline }
+import ./outline { Outline, codes_differ }
 import ./shapes { Shape }
 import ./target { Target }
 
@@ -100,6 +100,15 @@ pub fn Medals.recorded(records: Map<Text, Medal>) -> Medals {
 
 // A drawn shape's medal goes by its outline, so it doesn't depend on the shape's being listed.
 pub fn recorded_for(outline: Outline, records: Map<Text, Medal>) -> Medal? {
+  claim result
+    == if records.get(drawn_key(outline, :gold)) == Medal.gold {
+      some(Medal.gold)
+    } else if records.get(drawn_key(outline, :silver)) == Medal.silver {
+      some(Medal.silver)
+    } else {
+      none
+    }
+
   [Medal.gold, Medal.silver].first_where(medal => records.get(drawn_key(outline, medal)) == medal)
 }
 
@@ -107,6 +116,10 @@ pub fn recorded_for(outline: Outline, records: Map<Text, Medal>) -> Medal? {
 pub proof fn keys_differ(target: Target, medal: Medal, other: Target, other_medal: Medal) {
   claim (key_of(target, medal) == key_of(other, other_medal))
     == (is_same_shape(target, other) and medal == other_medal)
+
+  if target is :drawn(design, _) and other is :drawn(other_design, _) {
+    codes_differ(design.outline.half, other_design.outline.half)
+  }
 }
 
 spec fn is_same_shape(target: Target, other: Target) -> Bool {

@@ -33,6 +33,8 @@ pub fn Outline.read(code: Str) -> Outline? {
 }
 
 fn code_of(corners: [Corner]) -> Text {
+  claim not result.has('&')
+
   first = corners.first() else return ""
   if corners.size == 1 { word_for(first) } else { "{word_for(first)}_{code_of(corners[1..])}" }
 }
@@ -51,9 +53,23 @@ fn corner_in(word: Str) -> Corner? {
   Corner.at(try x.to_int(), try y.to_int())
 }
 
+// A code is read as the very corners that were written.
 pub proof fn code_reads_back(corners: [Corner], room: Size) {
   require 1 <= corners.size <= room
   claim corners_in(code_of(corners), room) is some(found) and found[..] == corners
 
   if corners.size > 1 { code_reads_back(corners[1..], room - 1) }
+}
+
+// No two outlines share a code.
+pub proof fn codes_differ(half: [Corner], other: [Corner]) {
+  claim (code_of(half) == code_of(other)) == (half == other)
+
+  if not half.is_empty() and not other.is_empty() {
+    prove corner_in(word_for(half[0])) == half[0] and corner_in(word_for(other[0])) == other[0]
+    prove code_of(half).cut('_').0 == word_for(half[0])
+    prove code_of(other).cut('_').0 == word_for(other[0])
+  }
+
+  if half.size > 1 and other.size > 1 { codes_differ(half[1..], other[1..]) }
 }
