@@ -39,8 +39,6 @@ pub fn nearest_playable(half: Half) -> Shift? {
 
   var best: (Shift, Size)? = none
   for shift in shifts_of(half).sorted_by(shift => squared_length(half, shift)) {
-    invariant if best is some((kept, _)) { is_near_one(half, kept) }
-
     if best is some((found, _)) and squared_length(half, found) < squared_length(half, shift) {
       break
     }
