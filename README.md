@@ -9,7 +9,7 @@ It's a web page written in Stet, whose pages are experimental. It has only been 
     stet run --watch    # serves it at http://127.0.0.1:8080, and needs Node 22.15 or later
     stet prove          # proves the claims
     stet test           # runs the tests, some of them in Chromium
-    stet test --scripts # also kills Chromium after a win, and races two tabs
+    stet test --scripts # also kills Chromium after a save, races two tabs, and times a check
     stet release        # writes the site to site/dist
 
 ## How to play
@@ -71,6 +71,23 @@ Places are in millimeters from the sheet's center, with x to the right and y dow
 - After a win, **Next** offers the following one of the twelve. From the Cottage or a drawn shape, it
   offers the first without a medal, or else Draw your own.
 
+What the ticket left open:
+
+- A press on the grid adds a corner after the last, and one on a corner selects it, to drag or
+  remove. The arrows and Enter do the same, and the ? button lists the other keys.
+- The 4 mm rule covers every corner that's placed, even one along a straight edge. Exactly 4 mm is
+  allowed. A corner between the ends can be put on x = 0, and is then marked as the flaw.
+- Find a near one also works on an outline that's refused. A tie in both distance and folds goes to
+  the earliest corner.
+- A drawing that isn't saved is lost on leaving it. The sheet that was being folded waits meanwhile.
+- Only the outline is kept, so Edit a copy has its corners from the top down, without any along a
+  straight edge. Renaming leaves a shape where it is in the list.
+- A name is trimmed, and its characters are counted as Unicode code points.
+- A shape that's deleted while it's being played stays on the mat, and Keep or a win lists it again.
+- A link looks like `/#shape=0,-60_40,0_0,60&name=Diamond&end`, so no server sees it. Anything else
+  after a # is a bad link. A good one stays in the address until another shape is chosen.
+- Until the verdict, a drawn shape's card doesn't tell a win from a loss. Opening My shapes skips to it.
+
 These must always hold:
 
 - Every shape that can be played has a solution within its limit that the judge passes.
@@ -89,9 +106,14 @@ These must always hold:
 | A losing cut is never called right | With one line left, the forecast is a win just when the judge would pass a cut along that line. | That the words follow the forecast, and where the red goes. |
 | One cut, and a limit on folds | An attempt never has more folds than its limit. Until it's cut, it takes any fold within the limit that crosses the paper, and any cut that meets it. Then nothing changes it, not even undo or redo, until a new sheet is taken. | That undo and redo bring back the right paper, which controls take a new sheet, and what they say. |
 | Help leaves the paper alone | A hint or a demonstration never folds, cuts, undoes, redoes or replaces the player's paper. A demonstration counts as help, and only starting again forgets help. | That a hint counts as help. |
-| Medals are earned | A medal is due just when the judge passes the cut, and it's gold just when that took no more than par and no help. The reasons for silver are just those that apply, with the real numbers. Only a snip leads to an award, and each award is what its attempt is due. | That a medal that's due is awarded, and that it's saved and no other is. What the card and the verdict say of it. |
-| A medal is never lost or lowered | No two different awards share a record. Each shape gets the better of its own two records, whatever has become of the others. Joining those with an earlier page's medals keeps the better for each shape. Nothing is saved in the browser's text storage, which a crash can undo. | Saving and reading: with damaged or older medals, with full, refused or slow storage, in two tabs at once, and when the browser is killed a second after the snip. |
-| Every shape has a solution within its limit | A puzzle can't be made without one that the judge passes. That's checked for each shape as the page is built. | That its limit is the one on the card, that a separate model of folding agrees, and that each solution can be played, and reached by drags. |
+| Medals are earned | A medal is due just when the judge passes the cut, and it's gold just when that took no more than par and no help. The reasons for silver are just those that apply, with the real numbers. Only a snip leads to an award, and each award is what its attempt is due. | That a medal that's due is awarded. What the card and the verdict say of it. |
+| Only an award saves a medal | No file but `vault` uses the browser's storage. Nothing but an award calls its `save_medal`, and each award calls that with its own medal and its own shape's key, and no other. | That `save_medal` stores what it's given, and that nothing else in `vault` or the storage library changes a medal. See below. |
+| A medal is never lost or lowered | No two different awards share a record, whether their shapes are supplied or drawn, and whatever they're called. Each shape or outline gets the better of its own two records, whatever has become of the others. Joining those with an earlier page's medals keeps the better for each shape. Nothing is saved in the browser's text storage, which a crash can undo. | Saving and reading: with damaged or older medals, with full, refused or slow storage, in two tabs at once, and when the browser is killed a second after the snip. That deleting a shape leaves its medal, and that each medal is drawn on its own shape. |
+| Every shape has a solution within its limit | A puzzle can't be made without one that the judge passes. Every attempt has a puzzle, and takes its limit from that. The twelve are checked as the page is built, and a drawn shape each time that it's opened. A drawn shape's puzzle has just its outline, a par of at most 7, and a limit of one more. | That its limit is the one on the card, that a separate model of folding agrees, and that each solution can be played. That the twelve's can be reached by drags. |
+| A shape is its outline | An outline is made from a drawing just when no flaw is found in it. | Finding the flaws, against a plain model. That two drawings of one shape give one outline, and that it's the shape that was drawn. |
+| A near one is playable | Any that's found moves one corner by no more than 15 mm, to a shape that can be cut. | That one is found if there is one, and that it's the nearest, with the fewest folds. |
+| My shapes | A listed outline keeps its number when it's renamed, and a new one is numbered no lower than any other. Only the Delete action removes a shape. | That Delete asks first, the order that's shown, and saving and reading, as for medals. |
+| A link gives the same puzzle | A link is read as the very corners and name that were put in it. Opening one saves nothing. | That those corners give the same outline, par and limit, and that a link that's cut short is refused. |
 
 **Where the proofs stop.**
 
@@ -102,17 +124,26 @@ These must always hold:
 - The claims about the handlers limit what they can call. Three rules about the page's vars are
   `tested claim`s in `game`, which the page tests check after each event. Those tests also play long
   random games against a model, and read back the paper and the medals after each move.
+- No claim can name the storage library's `set` or `remove`, or let off the writing that it does by
+  itself. So the claims about saving stop at `vault`, whose three functions that write are a line
+  each. "No file but `vault`" is a limit in package.stet, which `stet prove` enforces.
 - Snapping, the hints' search and all that the page draws or says are tested, and not proved.
 
 **Where saving stops.**
 
-- A medal takes a moment to reach the disk, and a crash in that moment loses it. A power cut hasn't
+- A medal or a shape takes a moment to reach the disk, and a crash in that moment loses it. A power cut hasn't
   been tried.
 - If storage is full or refused, the page says so at the snip, ahead of the verdict. That medal lasts
   only until the tab is closed or reloaded, unless a later win there can be saved.
 - The page waits up to a second for its medals. Then it opens without them, and when they come it
-  moves to the first shape without one, unless the player has begun.
+  moves to the first shape without one, unless the player has begun or followed a link. A shape
+  that's saved meanwhile is only written once the list has been read.
 - A page from before the records, even one that's still open, doesn't see the medals in them.
+
+**How long the searches take.** While a player draws, they run as Wasm in a worker. The slowest drawing
+that's known was checked in 0.2 s on a 4-core server, and finding that it has no near one took 13 s,
+where the letter T takes 0.2 s. No phone has been timed. A link, and a drawing whose worker can't be
+loaded, are checked on the page's own thread, which that slowest one holds up for about a second.
 
 ## The code
 
@@ -121,13 +152,15 @@ It's all in site/src.
 | | |
 |-|-|
 | Paper | `geometry`, `polygon`, `layer`, `paper`, `pieces`, `verdict` |
-| The game's rules | `ink`, `snapping`, `drag`, `solver`, `puzzle`, `shapes`, `attempt`, `session`, `medals` |
+| The game's rules | `ink`, `snapping`, `drag`, `solver`, `puzzle`, `shapes`, `target`, `attempt`, `session`, `medals` |
+| Drawn shapes' rules | `grid`, `flaws`, `outline`, `design`, `searches`, `names`, `listings`, `links` |
 | Working out pictures | `camera`, `film`, `paths` |
-| State | `game`, `hand`, `helper`, `keys`, `projector`, `progress`, `coach` |
-| Views | `app`, `mat`, `pile`, `aiming`, `footage`, `outcome`, `card`, `shelf`, `toolbar`, `lessons` |
+| State | `game`, `hand`, `helper`, `keys`, `projector`, `progress`, `coach`, `studio`, `pencil`, `collection`, `sharing`, `vault` |
+| Views | `app`, `mat`, `pile`, `aiming`, `footage`, `outcome`, `card`, `shelf`, `toolbar`, `lessons`, `easel`, `gallery` |
 
 To add a shape, give it a row and a drawing in `shapes`. The build finds its solution, or fails.
 
 The page uses Stet's look, icons, dialog, tooltips, shortcuts and extra/undo. It leaves
-extra/zoomable and extra/gestures, since a drag here folds the paper and the view frames it by
-itself, and toasts, since the line above the mat already says what happened.
+extra/zoomable and extra/gestures, since a drag here folds the paper or moves a corner, and the
+view frames it by itself. It leaves toasts, since the line above the mat already says what happened,
+and extra/data_table, since My shapes is a list of pictures in one fixed order.
