@@ -113,7 +113,7 @@ These must always hold:
 | A shape is its outline | An outline is made from a drawing just when no flaw is found in it. | Finding the flaws, against a plain model. That two drawings of one shape give one outline, and that it's the shape that was drawn. |
 | A near one is playable | Any that's found moves one corner by no more than 15 mm, to a shape that can be cut. | That one is found if there is one, and that it's the nearest, with the fewest folds. |
 | My shapes | A listed outline keeps its number when it's renamed, and a new one is numbered no lower than any other. Only the Delete action removes a shape. | That Delete asks first, the order that's shown, and saving and reading, as for medals. |
-| A link gives the same puzzle | A link is read as the very corners and name that were put in it. Opening one saves nothing. | That those corners give the same outline, par and limit, and that a link that's cut short is refused. |
+| A link gives the same puzzle | A link's code and name read back as they were written, and so do the corners in a code. Opening a link saves nothing. | That those then give the same outline, name, par and limit, and that a link that's cut short is refused. |
 
 **Where the proofs stop.**
 
