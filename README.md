@@ -37,10 +37,10 @@ It's a web page written in Stet, whose pages are experimental. It has only been 
 - Folds can be undone, and a cut can't. After a bad one, a new sheet can be given the same folds.
 - Each limit is one more than par, the fewest folds that the hints' search found. Par earns gold if
   that sheet had no hint or demonstration, and any other win earns silver. Medals are kept in the
-  browser, and a half-folded sheet isn't.
+  browser.
 - A medal is saved at the snip, in a record of its own for that shape and that color. One that can't
   be read counts as none, and costs no other. What earlier pages saved is still read, and never
-  written to. The page opens on the first shape without a medal.
+  written to.
 - From a snip until its verdict, or until the player leaves that sheet, the shelf and the count stay
   as they were, even if another tab wins meanwhile.
 - Help carries over to a sheet that's given the same folds. A hint that finds no way isn't help.
@@ -67,7 +67,7 @@ Places are in millimeters from the sheet's center, with x to the right and y dow
 - **Save** takes a name of up to 24 characters, or "My shape", and starts play. **My shapes** lists
   the newest first. Saving a listed outline only renames it. Deleting asks first, and keeps the medal.
 - **Copy link** gives an address with just the name and the outline. Opening it checks the outline
-  afresh, and saves nothing until the player wins or presses **Keep**. A listed outline keeps its name.
+  afresh, and lists it only when the player wins or presses **Keep**. A listed outline keeps its name.
 - After a win, **Next** offers the following one of the twelve. From the Cottage or a drawn shape, it
   offers the first without a medal, or else Draw your own.
 
@@ -93,6 +93,38 @@ These must always hold:
 - Every shape that can be played has a solution within its limit that the judge passes.
 - A medal shows only on the outline that earned it. No drawing, link or deletion loses or lowers one.
 - A link gives the same outline, par and limit wherever it's opened.
+
+## Picking up where you left off
+
+- Each of the twelve, and each of My shapes, keeps its unfinished sheet in the browser. However the
+  shape is next chosen, its folds come back at once, and the line above the mat says "Your folds are
+  as you left them." Undo takes them off one at a time. Folds that were undone don't come back.
+- After a snip or **New sheet**, that shape starts flat, unless it's been folded or refolded since.
+  Deleting a shape drops its sheet, and renaming doesn't. A shape that isn't listed keeps nothing.
+- The page opens on the shape that was last on the mat, if that has kept folds, and otherwise on the
+  first without a medal. A good link opens its own shape. A bad one opens the usual shape, with any
+  folds, and says that it's bad.
+- Two tabs each go on with the sheet on their mat. If both change one shape's, the later change is kept.
+- A kept sheet that can't be read gives a flat one. If storage is full or refused, sheets last until
+  the tab is closed or reloaded.
+
+What the ticket left open:
+
+- Help comes back with the folds, so a reload doesn't turn silver into gold. A sheet with no folds
+  isn't kept, so it comes back as a new sheet, without its help.
+- Help marks the kept sheet only if that has the same folds. So a hint never replaces what another
+  tab has folded since, or brings back what it has cut.
+- With several tabs, the shape that was last on the mat is the one last chosen or changed in any.
+- **Keep** keeps the folds that are on the mat too. If another tab lists the shape, they're kept from
+  the next change.
+- A sheet can't be read if any of its folds is one that the player couldn't have made there. None of
+  it comes back then.
+- The page doesn't say when a sheet couldn't be saved, as it does for a medal or a shape.
+
+These must always hold:
+
+- A sheet comes back with exactly the player's folds, in their order, on the shape they were made on.
+- No kept sheet, even a damaged one, costs another sheet, a saved shape or a medal.
 
 ## The rules, and how they're checked
 
