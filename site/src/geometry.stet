@@ -1,10 +1,12 @@
 // Points, lines and segments. Lengths are in millimeters, and y points down.
+import json { Json }
 
 // Anything this close to a line is on it. It's far above rounding, and far below what can be seen.
 pub const hair = 1e-7
 
 pub data Point { x: F64, y: F64 }
 pub Point is vector
+pub Point is Json
 
 pub fn point(x: F64, y: F64) -> Point { Point { x, y } }
 
@@ -21,6 +23,7 @@ pub fn Point.toward(self, other: Point, share: F64) -> Point { self + (other - s
 
 // An endless line with a front and a back. Its normal has length 1 and points to the front.
 pub data Line { normal: Point, offset: F64 }
+pub Line is Json
 
 pub fn Line.facing(normal: Point, through: Point) -> Line {
   Line { normal, offset: normal.dot(through) }

@@ -1,0 +1,43 @@
+// What's kept of an unfinished sheet. Each shape's has a record of its own, so no save or damage
+// can reach another.
+import json { Json }
+import ./geometry { Line }
+import ./outline { Outline }
+import ./session { Session }
+import ./target { Target }
+
+// Help is kept too, or a reload would turn silver into gold.
+pub data Sheet { creases: List<Line>, was_helped: Bool }
+pub Sheet is Json
+
+pub fn key_of(target: Target) -> Text {
+  match target {
+    :supplied(shape) => shape.name
+    :drawn(design, _) => drawn_key(design.outline)
+  }
+}
+
+pub fn drawn_key(outline: Outline) -> Text { "drawn-{outline.code()}" }
+
+// There's nothing to keep of a sheet that's flat, or has been cut.
+pub fn sheet_of(session: Session) -> Sheet? {
+  creases = session.attempt.paper.folds
+  if creases.is_empty() or session.attempt.is_cut() { return none }
+  Sheet { creases, was_helped: session.was_helped }
+}
+
+// Makes the folds again, as the player did, so each can be undone. A record may hold anything, so
+// it's none unless every one of them can be made.
+pub fn Sheet.resumed(self, target: Target) -> Session? {
+  if @creases.is_empty() { return none }
+  var session = Session(target)
+  for crease in @creases {
+    if not is_sound(crease) or not session.fold(crease) { return none }
+  }
+
+  if @was_helped { session.note_help() }
+  session
+}
+
+// A fold would stretch the paper if the crease's normal had any other length than 1.
+fn is_sound(crease: Line) -> Bool { (crease.normal.length() - 1.0).abs() < 1e-12 }
