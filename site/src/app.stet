@@ -47,8 +47,8 @@ claim never uses solver.solve except [helper.hint, design.creases_for]
 claim never uses Design.along except [Design.of, studio.design_in_wasm]
 claim never uses film.demonstration except [helper.demonstrate]
 
-// Only starting again replaces a session, and with it the record of a cut or of help.
-claim never uses Session.new except [game.first_session, game.start]
+// Only a new sheet or a change of shape replaces a session, and with it the record of a cut.
+claim never uses Session.new except [game.first_session, game.take_new_sheet, game.lay_out]
 
 view Page() {
   var is_tired_of_waiting = false

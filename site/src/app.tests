@@ -117,7 +117,17 @@ fn Model.snip(edit self, tab: BrowserTab) {
   }
 }
 
-type Move = advance | stray_fold | snip | undo | redo | hint | watch | try_again | reload
+type Move =
+  | advance
+  | stray_fold
+  | snip
+  | undo
+  | redo
+  | hint
+  | watch
+  | try_again
+  | reload
+  | look_away
 
 fn Model.play(edit self, tab: BrowserTab, move: Move) {
   match move {
@@ -155,9 +165,18 @@ fn Model.play(edit self, tab: BrowserTab, move: Move) {
     :reload => {
       tab.reload()
       tab.click(@shape.title)
-      self = Model { shape: @shape }
+      @come_back()
+    }
+    :look_away => {
+      for label in ["Fox", @shape.title] { tab.click(label) }
+      @come_back()
     }
   }
+}
+
+// An unfinished sheet has its folds and its help, and nothing to redo.
+fn Model.come_back(edit self) {
+  if @is_cut or @made.is_empty() { self = Model { shape: @shape } } else { @undone.clear() }
 }
 
 // Reads the page back after each move, and returns the awards that were shown.
@@ -203,6 +222,12 @@ test "help still counts after an undo, a bad snip and a refold" {
   help = each(Move.hint, Move.watch)
   moves: List<Move> = [:advance, help, :undo, :redo, :snip, :undo, :try_again, :advance, :advance]
   expect compare_with_model(:kite, moves) == Set.of(["Silver"])
+}
+
+test "help still counts after a reload or a look at another shape" {
+  (help, absence) = (each(Move.hint, Move.watch), each(Move.reload, Move.look_away))
+  expect compare_with_model(:kite, [:advance, help, absence, :advance, absence, :advance])
+    == Set.of(["Silver"])
 }
 
 test "gold replaces silver, despite a bad snip and a hint that found nothing" {

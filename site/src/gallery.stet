@@ -76,7 +76,7 @@ fn play(listing: Listing) {
     return
   }
 
-  game.start(:drawn(design, listing.name))
+  game.choose(:drawn(design, listing.name))
   @is_open = false
 }
 

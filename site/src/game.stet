@@ -1,6 +1,7 @@
 // The attempt that's on the table, and everything that changes it.
 import ./collection
 import ./drag { Tool }
+import ./drawer
 import ./film
 import ./geometry { Line }
 import ./hand
@@ -69,19 +70,30 @@ task open_first_to_do {
 
   // What was said of a bad link still applies.
   notice = hand.notice
-  start(first_to_do())
+  choose(first_to_do())
   if notice is some(words) { hand.remark(words) }
 }
 
-pub fn start(target: Target) {
-  @current = Session(target)
+pub fn choose(target: Target) {
   studio.close()
+  lay_out(target)
+}
+
+// Puts the shape's kept sheet on the mat, or else a flat one.
+fn lay_out(target: Target) {
+  @current = drawer.resumed(target) else Session(target)
   settle()
+  if not @attempt.paper.folds.is_empty() { hand.remark("Your folds are as you left them.") }
+}
+
+pub fn take_new_sheet() {
+  @current = Session(@attempt.target)
+  save_and_settle()
 }
 
 pub fn refold() {
   @current.refold()
-  settle()
+  save_and_settle()
 }
 
 // Neither this nor a redo gets round a cut by taking a new sheet.
@@ -92,7 +104,7 @@ pub fn undo_fold() {
   if not @can_undo { return }
   shot = film.opening(@attempt.paper)
   @current.undo()
-  settle()
+  save_and_settle()
   projector.flourish([shot])
 }
 
@@ -102,11 +114,14 @@ pub fn redo_fold() {
 
   if not @can_redo { return }
   @current.redo()
-  settle()
+  save_and_settle()
   projector.flourish([film.closing(@attempt.paper)])
 }
 
-pub fn note_help() { @current.note_help() }
+pub fn note_help() {
+  @current.note_help()
+  drawer.note_help(@current)
+}
 
 pub fn pick_up(chosen: Tool) {
   hand.let_go()
@@ -123,7 +138,7 @@ pub fn use_tool(line: Line, is_already_turned: Bool = false) {
 
 fn fold(crease: Line, is_already_turned: Bool) {
   if not @current.fold(crease) { return }
-  settle()
+  save_and_settle()
   if not is_already_turned { projector.flourish([film.closing(@attempt.paper)]) }
 }
 
@@ -138,8 +153,13 @@ fn snip(blade: Line) {
     if @current.attempt.target is :drawn(design, name) { collection.keep(design, name) }
   }
 
-  settle()
+  save_and_settle()
   projector.flourish(film.snip_and_unfold(whole, blade))
+}
+
+fn save_and_settle() {
+  drawer.save(@current)
+  settle()
 }
 
 // The paper has changed, so whatever was aimed at it no longer applies.

@@ -26,10 +26,10 @@ fn open(fragment: Str) {
 
   if links.shape_in(fragment) is some((design, name)) {
     @linked = :drawn(design, name)
-    game.start(:drawn(design, name))
+    game.choose(:drawn(design, name))
   } else {
     forget_link()
-    game.start(game.first_to_do())
+    game.choose(game.first_to_do())
     hand.remark("This link doesn't hold a shape that can be cut.")
   }
 }

@@ -18,7 +18,7 @@ pub view Shelf() {
           .map(medal => "Cut out, with a {medal.name} medal")}
         aria-current={if is_on_table(shape) and not studio.is_open { "true" } else { "false" }}
         data-tip={shape.title}
-        on.click={if is_on_table(shape) { studio.close() } else { game.start(:supplied(shape)) }}
+        on.click={if is_on_table(shape) { studio.close() } else { game.choose(:supplied(shape)) }}
       >
         <svg viewBox="-90 -90 180 180" aria-hidden="true">
           <path fill={shape.color} d={paths.of_polygons(shape.puzzle().drawing)}/>

@@ -100,7 +100,7 @@ pub fn type_name(text: Str) { @typed_name = text }
 pub fn save() {
   (some(playable), some(chosen)) = (@design, @name) else return
   collection.save(playable, chosen)
-  game.start(:drawn(playable, chosen))
+  game.choose(:drawn(playable, chosen))
 }
 
 // If there's no room for another corner, this says so.

@@ -57,7 +57,7 @@ view Tools() {
     label="New sheet"
     icon={icons.file}
     disabled={game.attempt.paper.folds.is_empty() and not game.was_helped}
-    on.click={game.start(game.attempt.target)}
+    on.click={game.take_new_sheet()}
   />
   <Action label="Hint" icon={icons.lightbulb} on.click={helper.hint()}/>
   <Action label="Show me" icon={icons.play} on.click={helper.demonstrate()}/>
@@ -108,9 +108,9 @@ view Afterward(is_won: Bool) {
       "Refold and try again"
     </button>
   }
-  <button on.click={game.start(game.attempt.target)}><Icon name={icons.file}/>"New sheet"</button>
+  <button on.click={game.take_new_sheet()}><Icon name={icons.file}/>"New sheet"</button>
   if is_won and game.shown_medals.next_after(game.attempt.target) is some(next) {
-    <button class="bright" autofocus on.click={game.start(:supplied(next))}>
+    <button class="bright" autofocus on.click={game.choose(:supplied(next))}>
       "Next: {next.title}"
       <Icon name={icons.arrow_right}/>
     </button>

@@ -1,0 +1,186 @@
+import test_tabs { BrowserTab, becomes_true, css, open_tab, wait }
+import ./player { card, coaching, drag, halve_kite, line_up_kite, path, shelved, snip_kite, tally }
+
+with test_tabs
+
+const welcome = "Your folds are as you left them."
+
+const flat_words =
+  "Pull the paper over to lay one line on another, or draw a crease in from the mat."
+
+fn record(key: Str) -> Text { "one-straight-snip-sheets/{key}" }
+
+// Takes the first line that the arrows offer. On a flat sheet, that's a fold along x = 0.
+fn advance(tab: BrowserTab) {
+  for key in ["right", "enter"] { tab.press(key) }
+}
+
+// Chooses the shape, and reads its card.
+fn chosen(tab: BrowserTab, title: Str) -> List<Text> {
+  tab.click(title)
+  card(tab)
+}
+
+test "a fold outlasts a look at another shape, and a reload" {
+  tab = open_tab("/")
+  advance(tab)
+  expect chosen(tab, "House") == ["House", "0 of 4", "5"] and coaching(tab) == flat_words
+  expect chosen(tab, "Kite") == ["Kite", "1 of 3", "2"] and coaching(tab) == welcome
+  tab.reload()
+  wait(1m)
+  expect card(tab) == ["Kite", "1 of 3", "2"] and coaching(tab) == welcome
+  tab.click("Fold")
+  expect coaching(tab) == "There are 2 lines to cut. Fold them into one."
+}
+
+test "a sheet that's lined up comes back ready to snip, can be undone, and still earns gold" {
+  set_time_limit(120s)
+  tab = open_tab("/")
+  line_up_kite(tab)
+  tab.reload()
+  expect card(tab) == ["Kite", "2 of 3", "1"] and tab.attribute("Snip", "aria-pressed") == "true"
+  tab.click("Undo")
+  expect card(tab) == ["Kite", "1 of 3", "2"] and coaching(tab) != welcome
+  tab.click("Redo")
+  wait(2s)
+  snip_kite(tab)
+  expect tab.texts(css(".award")) == ["Gold"] and tally(tab) == ["0 of 4", "0", "0 mm", "2"]
+  tab.reload()
+  expect card(tab)[0] == "House" and chosen(tab, "Kite") == ["Kite", "0 of 3", "4"]
+}
+
+// The paper on the mat, and the creases on the card.
+fn pictures(tab: BrowserTab) -> List<Text> {
+  pile = List.filled_by(tab.count(css(".pile path")), i => path(tab, ".pile :nth-child({i + 1})"))
+  pile + [path(tab, "aside .creases")]
+}
+
+test "a freehand fold is drawn exactly as before" {
+  set_time_limit(120s)
+  tab = open_tab("/")
+  drag(tab, (97, 3), (63.3, 4.7))
+  before = pictures(tab)
+  expect card(tab) == ["Kite", "1 of 3", "4"] and tab.count(css(".layer")) == 2
+  tab.reload()
+  wait(2s)
+  expect card(tab) == ["Kite", "1 of 3", "4"] and pictures(tab) == before
+}
+
+test "after a bad snip, a shape starts flat unless it's refolded" {
+  is_refolded = each(false, true)
+  tab = open_tab("/")
+  advance(tab)
+  for key in ["s", "right", "enter", "escape"] { tab.press(key) }
+  if is_refolded { tab.click("Refold and try again") }
+  tab.reload()
+  expect card(tab) == if is_refolded { ["Kite", "1 of 3", "2"] } else { ["Kite", "0 of 3", "4"] }
+}
+
+test "Next brings back the next shape's folds" {
+  tab = open_tab("/")
+  tab.click("House")
+  advance(tab)
+  tab.click("Kite")
+  for _ in 0..3 { advance(tab) }
+  for label in ["Skip", "Next: House"] { tab.click(label) }
+  expect card(tab) == ["House", "1 of 4", "3"] and coaching(tab) == welcome
+}
+
+test "two tabs each go on with their own sheet, and the later change is kept" {
+  (first, second) = (open_tab("/"), open_tab("/"))
+  advance(first)
+  second.click("House")
+  advance(second)
+  third = open_tab("/")
+  expect chosen(third, "Kite")[1] == "1 of 3" and chosen(third, "House")[1] == "1 of 4"
+  expect chosen(second, "Kite")[1] == "1 of 3"
+  advance(second)
+  wait(5s)
+  expect card(first) == ["Kite", "1 of 3", "2"]
+  first.reload()
+  expect chosen(first, "Kite") == ["Kite", "2 of 3", "1"]
+
+  // The later change wins even if it leaves fewer folds.
+  second.click("Undo")
+  wait(5s)
+  expect card(first)[1] == "2 of 3" and chosen(third, "Kite")[1] == "1 of 3"
+}
+
+test "a hint, or leaving the shape, undoes nothing that another tab has done since" {
+  (moves, kept) = each((1, "2 of 3"), (2, "0 of 3"))
+  first = open_tab("/")
+  advance(first)
+  second = open_tab("/")
+  for _ in 0..moves { advance(second) }
+  wait(5s)
+  for label in ["Hint", "House"] { first.click(label) }
+  expect chosen(first, "Kite")[1] == kept
+  expect first.texts(css("#goal")) == ["For gold, use 2 folds and no help."]
+}
+
+fn sheet_with(creases: [Str]) -> List<u8> {
+  concat([`{"was_helped":false,"creases":[`, creases.join(","), "]}"])
+}
+
+const middle = `{"normal":{"x":1,"y":0},"offset":0}`
+
+fn damages() -> List<List<u8>> {
+  [
+    concat(["nonsense"]),
+    [255, 0],
+    [],
+    concat([`{"creases":[`, middle, "]}"]),
+    sheet_with([middle])[..40].map(byte => byte),
+    sheet_with([]),
+    sheet_with([middle, middle]),
+    sheet_with([middle, `{"normal":{"x":0,"y":3},"offset":0}`]),
+    sheet_with([`{"normal":{"x":1e999,"y":0},"offset":0}`]),
+    sheet_with(List.filled(5000, middle)),
+    concat([`{"deep":`, "[".repeat(100_000)]),
+  ]
+}
+
+test "a damaged sheet gives a flat one, and costs no other sheet or medal" {
+  set_time_limit(120s)
+  tab = open_tab("/")
+  tab.click("Gem")
+  for _ in 0..4 {
+    for key in ["h", "enter"] { tab.press(key) }
+  }
+
+  for title in ["Kite", "House"] {
+    tab.click(title)
+    advance(tab)
+  }
+
+  for damage in damages() {
+    expect tab.stored_file(record("house")) is not none
+    tab.store_file(record("house"), damage)
+    tab.reload()
+    expect card(tab) == ["Kite", "1 of 3", "2"] and shelved(tab) == ["Gem silver"]
+    expect chosen(tab, "House") == ["House", "0 of 4", "5"] and coaching(tab) == flat_words
+    advance(tab)
+    tab.reload()
+    expect chosen(tab, "House") == ["House", "1 of 4", "3"]
+  }
+
+  // What most of those were made from can be read.
+  tab.store_file(record("star"), sheet_with([middle]))
+  tab.reload()
+  expect chosen(tab, "Star")[1] == "1 of 5"
+}
+
+test "with storage full, sheets last until a reload" {
+  tab = open_tab("/")
+  tab.click("Gem")
+  advance(tab)
+  tab.set_storage_full(true)
+  tab.click("New sheet")
+  tab.click("Kite")
+  advance(tab)
+  wait(1m)
+  expect chosen(tab, "Gem")[1] == "0 of 4"
+  expect chosen(tab, "Kite") == ["Kite", "1 of 3", "2"] and coaching(tab) == welcome
+  tab.reload()
+  expect card(tab) == ["Kite", "0 of 3", "4"]
+}
