@@ -60,7 +60,7 @@ view Drawn(design: Design, name: Name) {
 
     // A win keeps the shape too, so the button goes at any snip, or it would tell which that was.
     if collection.name_of(design.outline) is none and not game.is_unfolding {
-      <button class="small primary" on.click={collection.keep(design, name)}>"Keep"</button>
+      <button class="small primary" on.click={game.keep_shape()}>"Keep"</button>
     }
   </div>
 }

@@ -4,9 +4,13 @@ import ./design { Design }
 import ./listings { label_for, listings_of }
 import ./names { Name }
 import ./outline { Outline }
+import ./sheets
 import ./vault
 
 pub live all = listings_of(vault.shapes)
+
+// It's true once the list has been read, and has every shape that was saved meanwhile.
+pub live is_ready = not vault.is_loading and not save.running and not keep.running
 
 pub fn name_of(outline: Outline) -> Name? { vault.shapes.get(outline.code())?.name }
 
@@ -15,6 +19,9 @@ pub action save(design: Design, name: Name) {
   queue if running
 
   await until not vault.is_loading
+
+  // A sheet can outlast its shape, if another tab folded it just as that was deleted.
+  if name_of(design.outline) is none { vault.drop_sheet(sheets.drawn_key(design.outline)) }
   vault.save_shape(design, label_for(design.outline, name, vault.shapes))
 }
 
@@ -37,5 +44,6 @@ pub action delete(outline: Outline, name: Name) {
     is_destructive: true,
   ) {
     vault.delete_shape(outline)
+    vault.drop_sheet(sheets.drawn_key(outline))
   }
 }

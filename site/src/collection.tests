@@ -1,7 +1,7 @@
 import test_tabs { BrowserTab, becomes_true, css, in_row, open_tab, wait }
 import ./drawings { arrow, cross, diamond, lozenge, oblong, outline_of, square }
 import ./player { card, coaching, corners, drag, draw, draw_by_keys, listed, save_as, shelved }
-import ./player { slide, snip_diamond, tally, win_diamond }
+import ./player { answer_delete, slide, snip_diamond, tally, win_diamond }
 
 with test_tabs
 
@@ -74,13 +74,6 @@ test "saving a listed outline only renames it" {
   expect tab.is_visible("You have this shape already, as “Diamond”. Saving renames it.")
   save_as(tab, "Lozenge")
   expect card(tab) == ["Lozenge", "0 of 3", "4"] and listed(tab) == ["Lozenge Gold, 4 edges"]
-}
-
-fn answer_delete(tab: BrowserTab, row: Int, answer: Str) {
-  tab.click("My shapes")
-  tab.click(css("dialog li:nth-child({row}) button", text: "Delete"))
-  tab.click(css("dialog.confirm button", text: answer))
-  tab.click("Close")
 }
 
 test "a copy leaves the original, and a shape that's deleted and drawn again has its medal" {

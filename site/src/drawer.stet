@@ -1,22 +1,42 @@
 // The unfinished sheets, which are kept in the browser.
+import ./collection
 import ./session { Session }
-import ./sheets { key_of, sheet_of }
+import ./sheets { Sheet, key_of, sheet_of }
 import ./target { Target }
 import ./vault
 
-pub fn resumed(target: Target) -> Session? {
-  (try vault.sheets.get(key_of(target))).resumed(target)
+// It's true once the records have been read, and every save that waited for them has been made.
+pub live is_ready = collection.is_ready and not save_if_listed.running
+
+pub fn resumed(target: Target) -> Session? { (try kept_for(target)).resumed(target) }
+
+pub fn kept_for(target: Target) -> Sheet? {
+  if can_keep(target) { vault.sheets.get(key_of(target)) } else { none }
+}
+
+fn can_keep(target: Target) -> Bool {
+  match target {
+    :supplied(_) => true
+    :drawn(design, _) => collection.name_of(design.outline) is not none
+  }
 }
 
 // The player has changed this sheet, so it replaces whatever was kept for its shape.
 pub fn save(session: Session) {
-  if session.attempt.target is :supplied(_) { write(session) }
+  if session.attempt.target is :supplied(_) { write(session) } else { save_if_listed(session) }
+}
+
+action save_if_listed(session: Session) {
+  queue if running
+
+  await until collection.is_ready
+  if can_keep(session.attempt.target) { write(session) }
 }
 
 // Help changes no fold, so it mustn't replace what another tab has done since.
 pub fn note_help(session: Session) {
   sheet = sheet_of(session) else return
-  if vault.sheets.get(key_of(session.attempt.target))?.creases == sheet.creases { save(session) }
+  if not @is_ready or kept_for(session.attempt.target)?.creases == sheet.creases { save(session) }
 }
 
 fn write(session: Session) {

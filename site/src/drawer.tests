@@ -1,4 +1,6 @@
 import test_tabs { BrowserTab, becomes_true, css, open_tab, wait }
+import ./drawings { diamond }
+import ./player { answer_delete, draw_by_keys, listed, save_as }
 import ./player { card, coaching, drag, halve_kite, line_up_kite, path, shelved, snip_kite, tally }
 
 with test_tabs
@@ -183,4 +185,89 @@ test "with storage full, sheets last until a reload" {
   expect chosen(tab, "Kite") == ["Kite", "1 of 3", "2"] and coaching(tab) == welcome
   tab.reload()
   expect card(tab) == ["Kite", "0 of 3", "4"]
+}
+
+const diamond_link = "/#shape=0,-60_40,0_0,60&name=Diamond&end"
+const diamond_key = "drawn-0,-60_40,0_0,60"
+
+fn tab_with_folded_diamond() -> BrowserTab {
+  tab = open_tab("/")
+  draw_by_keys(tab, diamond)
+  save_as(tab, "Diamond")
+  advance(tab)
+  tab
+}
+
+test "a saved shape's folds come back by a link, by Play and by a renaming, until it's deleted" {
+  set_time_limit(120s)
+  tab = tab_with_folded_diamond()
+  linked = open_tab(diamond_link)
+  expect card(linked) == ["Diamond", "1 of 3", "2"] and coaching(linked) == welcome
+  for label in ["Kite", "My shapes", "Play"] { tab.click(label) }
+  expect card(tab) == ["Diamond", "1 of 3", "2"] and coaching(tab) == welcome
+  for label in ["My shapes", "Edit a copy"] { tab.click(label) }
+  wait(1s)
+  save_as(tab, "Lozenge")
+  expect card(tab) == ["Lozenge", "1 of 3", "2"] and coaching(tab) == welcome
+
+  tab.click("Kite")
+  answer_delete(tab, 1, "Cancel")
+  expect tab.stored_file(record(diamond_key)) is not none
+  answer_delete(tab, 1, "Delete")
+  expect tab.stored_file(record(diamond_key)) is none
+  draw_by_keys(tab, diamond)
+  save_as(tab, "Lozenge")
+  expect card(tab) == ["Lozenge", "0 of 3", "4"]
+}
+
+test "a linked shape keeps nothing until Keep, which keeps its folds too" {
+  tab = open_tab(diamond_link)
+  advance(tab)
+  tab.reload()
+  expect card(tab) == ["Diamond", "0 of 3", "4"] and listed(tab).is_empty()
+  expect tab.stored_file(record(diamond_key)) is none
+  advance(tab)
+  for label in ["Hint", "Keep"] { tab.click(label) }
+  tab.reload()
+  expect card(tab) == ["Diamond", "1 of 3", "2"] and tab.count(css(".helped")) == 1
+}
+
+test "a shape that's deleted on the mat stays folded, but keeps nothing in any tab" {
+  tab = tab_with_folded_diamond()
+  other = open_tab(diamond_link)
+  answer_delete(tab, 1, "Delete")
+  expect becomes_true(5s, () => other.is_visible("Keep"))
+  for each_tab in [tab, other] {
+    advance(each_tab)
+    expect card(each_tab) == ["Diamond", "2 of 3", "1"]
+  }
+
+  expect tab.stored_file(record(diamond_key)) is none
+}
+
+test "a sheet that has outlasted its shape doesn't come back" {
+  tab = open_tab("/")
+  tab.store_file(record(diamond_key), sheet_with([middle]))
+  tab.visit(diamond_link)
+  expect card(tab) == ["Diamond", "0 of 3", "4"]
+  draw_by_keys(tab, diamond)
+  save_as(tab, "Diamond")
+  expect card(tab) == ["Diamond", "0 of 3", "4"]
+  expect card(open_tab(diamond_link)) == ["Diamond", "0 of 3", "4"]
+}
+
+test "a drawn shape's damaged sheet leaves it listed and playable" {
+  tab = tab_with_folded_diamond()
+  tab.store_file(record(diamond_key), "nonsense".bytes)
+  tab.reload()
+  for label in ["My shapes", "Play"] { tab.click(label) }
+  expect card(tab) == ["Diamond", "0 of 3", "4"] and listed(tab) == ["Diamond 4 edges"]
+}
+
+test "a drawn shape called kite has a sheet of its own" {
+  tab = open_tab("/")
+  draw_by_keys(tab, diamond)
+  save_as(tab, "kite")
+  advance(tab)
+  expect chosen(tab, "Kite") == ["Kite", "0 of 3", "4"]
 }

@@ -60,17 +60,19 @@ fn first_session() -> Session { Session(first_to_do()) }
 
 pub fn first_to_do() -> Target { :supplied(progress.earned.first_to_do() else :kite) }
 
-// The medals are read a moment after the page opens. If the player has begun by then, or has
-// followed a link, they go on.
-task open_first_to_do {
+// The medals and the sheets are read a moment after the page opens. A player who has begun a sheet
+// by then goes on with it. One who has only settled on a shape gets that shape's folds.
+task catch_up {
   untouched = @current
-  await until not vault.is_loading
+  await until drawer.is_ready
+  if not @attempt.paper.folds.is_empty() or @attempt.is_cut() or @was_helped { return }
   is_busy = hand.drag is not none or hand.chosen is not none or studio.is_open
-  if @current != untouched or is_busy or @attempt.target is :drawn(_, _) { return }
+  has_settled = @current != untouched or is_busy or @attempt.target is :drawn(_, _)
+  if has_settled and drawer.kept_for(@attempt.target) is none { return }
 
   // What was said of a bad link still applies.
   notice = hand.notice
-  choose(first_to_do())
+  lay_out(if has_settled { @attempt.target } else { first_to_do() })
   if notice is some(words) { hand.remark(words) }
 }
 
@@ -121,6 +123,15 @@ pub fn redo_fold() {
 pub fn note_help() {
   @current.note_help()
   drawer.note_help(@current)
+}
+
+// Adds a drawn shape to My shapes, with the folds that it has so far.
+pub fn keep_shape() {
+  :drawn(design, name) = @attempt.target else return
+  collection.keep(design, name)
+
+  // If the list is late, the shape may be on it already, with folds that a flat sheet would drop.
+  if not @attempt.paper.folds.is_empty() { drawer.save(@current) }
 }
 
 pub fn pick_up(chosen: Tool) {

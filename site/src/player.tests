@@ -126,3 +126,10 @@ pub fn listed(tab: BrowserTab) -> List<Text> {
   tab.click("Close")
   entries
 }
+
+pub fn answer_delete(tab: BrowserTab, row: Int, answer: Str) {
+  tab.click("My shapes")
+  tab.click(css("dialog li:nth-child({row}) button", text: "Delete"))
+  tab.click(css("dialog.confirm button", text: answer))
+  tab.click("Close")
+}

@@ -79,7 +79,7 @@ test "a link that's cut short or rewritten is refused, and the page opens as usu
   }
 }
 
-test "a link gives a new sheet each time, and leaves the address when another shape is chosen" {
+test "an unlisted shape's link gives a new sheet each time, and leaves the address when another shape is chosen" {
   tab = open_tab("/")
   tab.click("Draw your own")
   for _ in 0..2 {
