@@ -1,7 +1,7 @@
 // The unfinished sheets, which are kept in the browser.
 import ./collection
 import ./session { Session }
-import ./sheets { Sheet, key_of, sheet_of }
+import ./sheets { Sheet, key_of, sheet_of, target_with }
 import ./target { Target }
 import ./vault
 
@@ -21,9 +21,25 @@ fn can_keep(target: Target) -> Bool {
   }
 }
 
+// The shape that was last on the mat, in any tab.
+pub fn last_on_mat() -> Target? { target_with(try vault.last_sheet_key, collection.all) }
+
+// A shape with no kept sheet is noted as none, so looking through flat ones writes nothing.
+pub action note_on_mat(target: Target) {
+  restart if running
+
+  await until @is_ready
+  if kept_for(target) is not none {
+    vault.save_last_sheet_key(key_of(target))
+  } else if vault.last_sheet_key is not none {
+    vault.drop_last_sheet_key()
+  }
+}
+
 // The player has changed this sheet, so it replaces whatever was kept for its shape.
 pub fn save(session: Session) {
   if session.attempt.target is :supplied(_) { write(session) } else { save_if_listed(session) }
+  note_on_mat(session.attempt.target)
 }
 
 action save_if_listed(session: Session) {

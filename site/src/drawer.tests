@@ -163,7 +163,7 @@ test "a damaged sheet gives a flat one, and costs no other sheet or medal" {
     expect chosen(tab, "House") == ["House", "0 of 4", "5"] and coaching(tab) == flat_words
     advance(tab)
     tab.reload()
-    expect chosen(tab, "House") == ["House", "1 of 4", "3"]
+    expect card(tab) == ["House", "1 of 4", "3"]
   }
 
   // What most of those were made from can be read.
@@ -201,6 +201,8 @@ fn tab_with_folded_diamond() -> BrowserTab {
 test "a saved shape's folds come back by a link, by Play and by a renaming, until it's deleted" {
   set_time_limit(120s)
   tab = tab_with_folded_diamond()
+  tab.reload()
+  expect card(tab) == ["Diamond", "1 of 3", "2"] and coaching(tab) == welcome
   linked = open_tab(diamond_link)
   expect card(linked) == ["Diamond", "1 of 3", "2"] and coaching(linked) == welcome
   for label in ["Kite", "My shapes", "Play"] { tab.click(label) }
@@ -260,6 +262,7 @@ test "a drawn shape's damaged sheet leaves it listed and playable" {
   tab = tab_with_folded_diamond()
   tab.store_file(record(diamond_key), "nonsense".bytes)
   tab.reload()
+  expect card(tab)[0] == "Kite"
   for label in ["My shapes", "Play"] { tab.click(label) }
   expect card(tab) == ["Diamond", "0 of 3", "4"] and listed(tab) == ["Diamond 4 edges"]
 }
@@ -270,4 +273,61 @@ test "a drawn shape called kite has a sheet of its own" {
   save_as(tab, "kite")
   advance(tab)
   expect chosen(tab, "Kite") == ["Kite", "0 of 3", "4"]
+}
+
+test "the page opens on the last shape if that has folds, and otherwise on the first to do" {
+  tab = open_tab("/")
+  advance(tab)
+  tab.click("House")
+  advance(tab)
+  tab.reload()
+  expect card(tab) == ["House", "1 of 4", "3"] and coaching(tab) == welcome
+  tab.click("New sheet")
+  tab.reload()
+  expect card(tab) == ["Kite", "1 of 3", "2"] and chosen(tab, "House")[1] == "0 of 4"
+  for label in ["Kite", "Undo"] { tab.click(label) }
+  tab.reload()
+  expect card(tab) == ["Kite", "0 of 3", "4"] and coaching(tab) == flat_words
+}
+
+test "the last shape is the one last chosen, and not the one last folded" {
+  tab = open_tab("/")
+  for title in ["House", "Gem"] {
+    tab.click(title)
+    advance(tab)
+  }
+
+  tab.click("House")
+  tab.close()
+  later = open_tab("/")
+  expect card(later) == ["House", "1 of 4", "3"]
+  later.click("Star")
+  later.reload()
+  expect card(later) == ["Kite", "0 of 3", "4"]
+}
+
+test "a good link opens its own shape, and a bad one says so over the usual shape's folds" {
+  tab = open_tab("/")
+  tab.click("House")
+  advance(tab)
+  fresh = open_tab("/#shape=")
+  tab.visit("/#shape=")
+  for opened in [fresh, tab] {
+    expect card(opened) == ["House", "1 of 4", "3"]
+    expect coaching(opened) == "This link doesn't hold a shape that can be cut."
+  }
+
+  expect card(open_tab("/"))[0] == "House"
+  expect card(open_tab(diamond_link)) == ["Diamond", "0 of 3", "4"]
+  expect card(open_tab("/"))[0] == "Kite" and chosen(fresh, "House")[1] == "1 of 4"
+}
+
+test "a damaged note of the last shape costs no sheet" {
+  damage = each("nonsense", `"castle"`, `"drawn-0,0"`, "7")
+  tab = open_tab("/")
+  tab.click("House")
+  advance(tab)
+  tab.store_file("one-straight-snip-mat/last", damage.bytes)
+  tab.reload()
+  expect card(tab)[0] == "Kite" and chosen(tab, "House")[1] == "1 of 4"
 }

@@ -26,6 +26,7 @@ var earlier_medals = Medals {}
 var earlier_drawn_medal: Medal? = none
 
 pub live attempt = @current.attempt
+live is_flat = @attempt.paper.folds.is_empty()
 pub live was_helped = @current.was_helped
 pub live shortfalls = shortfalls_of(@attempt, @was_helped)
 pub live tracks = ink.tracks_of(@attempt.paper)
@@ -58,34 +59,46 @@ tested claim @can_undo == (not @attempt.is_cut() and not @attempt.paper.folds.is
 // This is only for the first value of `current`. To a claim, whoever reads that var uses it.
 fn first_session() -> Session { Session(first_to_do()) }
 
-pub fn first_to_do() -> Target { :supplied(progress.earned.first_to_do() else :kite) }
+fn first_to_do() -> Target { :supplied(progress.earned.first_to_do() else :kite) }
 
 // The medals and the sheets are read a moment after the page opens. A player who has begun a sheet
 // by then goes on with it. One who has only settled on a shape gets that shape's folds.
 task catch_up {
   untouched = @current
   await until drawer.is_ready
-  if not @attempt.paper.folds.is_empty() or @attempt.is_cut() or @was_helped { return }
+  if not @is_flat or @attempt.is_cut() or @was_helped { return }
   is_busy = hand.drag is not none or hand.chosen is not none or studio.is_open
   has_settled = @current != untouched or is_busy or @attempt.target is :drawn(_, _)
   if has_settled and drawer.kept_for(@attempt.target) is none { return }
 
   // What was said of a bad link still applies.
   notice = hand.notice
-  lay_out(if has_settled { @attempt.target } else { first_to_do() })
+  if has_settled { lay_out(@attempt.target) } else { open_as_usual() }
   if notice is some(words) { hand.remark(words) }
+}
+
+// The last shape is passed over unless its folds come back.
+pub fn open_as_usual() {
+  studio.close()
+  if drawer.last_on_mat() is some(last) {
+    lay_out(last)
+    if not @is_flat { return }
+  }
+
+  lay_out(first_to_do())
 }
 
 pub fn choose(target: Target) {
   studio.close()
   lay_out(target)
+  drawer.note_on_mat(target)
 }
 
 // Puts the shape's kept sheet on the mat, or else a flat one.
 fn lay_out(target: Target) {
   @current = drawer.resumed(target) else Session(target)
   settle()
-  if not @attempt.paper.folds.is_empty() { hand.remark("Your folds are as you left them.") }
+  if not @is_flat { hand.remark("Your folds are as you left them.") }
 }
 
 pub fn take_new_sheet() {
@@ -131,7 +144,7 @@ pub fn keep_shape() {
   collection.keep(design, name)
 
   // If the list is late, the shape may be on it already, with folds that a flat sheet would drop.
-  if not @attempt.paper.folds.is_empty() { drawer.save(@current) }
+  if not @is_flat { drawer.save(@current) }
 }
 
 pub fn pick_up(chosen: Tool) {

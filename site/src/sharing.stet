@@ -9,6 +9,7 @@ import ./links
 import ./names { Name }
 import ./outline { Outline }
 import ./target { Target }
+import ./vault
 
 // The shape that the address holds. That's kept for a reload, until another shape is chosen.
 var linked: Target? = none
@@ -22,14 +23,15 @@ task follow_links {
 }
 
 fn open(fragment: Str) {
-  claim never uses Storage.set
+  // It saves nothing, except which shape is on the mat.
+  claim never uses Storage.set except [vault.save_last_sheet_key, vault.drop_last_sheet_key]
 
   if links.shape_in(fragment) is some((design, name)) {
     @linked = :drawn(design, name)
     game.choose(:drawn(design, name))
   } else {
     forget_link()
-    game.choose(game.first_to_do())
+    game.open_as_usual()
     hand.remark("This link doesn't hold a shape that can be cut.")
   }
 }

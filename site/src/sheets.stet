@@ -1,9 +1,12 @@
 // What's kept of an unfinished sheet. Each shape's has a record of its own, so no save or damage
 // can reach another.
 import json { Json }
+import ./design { Design }
 import ./geometry { Line }
+import ./listings { Listing }
 import ./outline { Outline }
 import ./session { Session }
+import ./shapes { Shape }
 import ./target { Target }
 
 // Help is kept too, or a reload would turn silver into gold.
@@ -18,6 +21,13 @@ pub fn key_of(target: Target) -> Text {
 }
 
 pub fn drawn_key(outline: Outline) -> Text { "drawn-{outline.code()}" }
+
+// The one of the twelve, or of My shapes, whose sheet has this key.
+pub fn target_with(key: Str, listings: [Listing]) -> Target? {
+  if Shape.from_name(key) is some(shape) { return :supplied(shape) }
+  listing = try listings.first_where(listing => drawn_key(listing.outline) == key)
+  :drawn(try Design.of(listing.outline), listing.name)
+}
 
 // There's nothing to keep of a sheet that's flat, or has been cut.
 pub fn sheet_of(session: Session) -> Sheet? {
