@@ -101,6 +101,26 @@ export async function click(tab, selector) {
   await tab(wanted => document.querySelector(wanted).click(), selector);
 }
 
+export function texts(tab, selector) {
+  return tab(wanted => [...document.querySelectorAll(wanted)].map(it => it.innerText), selector);
+}
+
+// A tab spins until its moment, since a timer is less exact than the race that's wanted.
+export function press(tab, label, moment = 0) {
+  return tab((label, moment) => {
+    const button = [...document.querySelectorAll("button")].find(it => it.innerText.trim() === label);
+    while (Date.now() < moment);
+    button.click();
+  }, label, moment);
+}
+
+// It's a tab's `setUp`.
+export function refuseStorage() {
+  for (const name of ["indexedDB", "localStorage"]) {
+    Object.defineProperty(window, name, { get() { throw new DOMException("", "SecurityError"); } });
+  }
+}
+
 // A transaction that's kept open stalls every other tab's reading, until the result is called.
 export async function stallStorage(tab) {
   await tab(async () => {

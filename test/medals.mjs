@@ -3,7 +3,7 @@
 // refuses or stalls its storage.
 import assert from "node:assert/strict";
 import { setTimeout as sleep } from "node:timers/promises";
-import { click, inBrowser, loaded, stallStorage, waitFor } from "./browser.mjs";
+import { click, inBrowser, loaded, press, refuseStorage, stallStorage, waitFor } from "./browser.mjs";
 
 // The key that aims each move, and the number of folds. H asks for a hint.
 const ways = { "Kite gold": ["ArrowRight", 2], "Kite silver": ["h", 2], "House silver": ["h", 3] };
@@ -13,6 +13,7 @@ async function aboutToWin(browser, award, options) {
   const tab = await browser.openTab(options);
   const [key, folds] = ways[award];
   await click(tab, `[aria-label=${award.split(" ")[0]}]`);
+  await press(tab, "New sheet"); // Another tab's folds may have come back.
   for (let move = 0; move <= folds; move++) {
     await tab(key => document.querySelector(".app")
       .dispatchEvent(new KeyboardEvent("keydown", { key, bubbles: true })), key);
@@ -58,12 +59,7 @@ for (const [first, second, kept] of [
 }
 
 inBrowser("storage that's refused is reported", async browser => {
-  const setUp = () => {
-    for (const name of ["indexedDB", "localStorage"]) {
-      Object.defineProperty(window, name, { get() { throw new DOMException("", "SecurityError"); } });
-    }
-  };
-  const tab = await aboutToWin(browser, "Kite gold", { setUp });
+  const tab = await aboutToWin(browser, "Kite gold", { setUp: refuseStorage });
   await snipAt(tab, Date.now());
   await sleep(1000);
   assert.match(await tab(() => document.body.innerText), /couldn't be saved on this device/);

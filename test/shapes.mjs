@@ -3,7 +3,7 @@
 // stalls, a clipboard that refuses, and real workers on the slowest drawing that's known.
 import assert from "node:assert/strict";
 import { setTimeout as sleep } from "node:timers/promises";
-import { inBrowser, loaded, outage, stallStorage, waitFor } from "./browser.mjs";
+import { inBrowser, loaded, outage, press, stallStorage, texts, waitFor } from "./browser.mjs";
 
 const diamond = [[0, -60], [40, 0], [0, 60]];
 const oblong = [[40, -60], [40, 60]];
@@ -16,21 +16,8 @@ const slowest = [[15, -90], [45, -70], [75, 0], [50, -35], [15, -25], [65, -5], 
 
 const linkTo = (corners, name) => `#shape=${corners.join("_")}&name=${name}&end`;
 
-function texts(tab, selector) {
-  return tab(wanted => [...document.querySelectorAll(wanted)].map(it => it.innerText), selector);
-}
-
 async function waitForWords(tab, start) {
   while (!(await texts(tab, ".coach"))[0].startsWith(start)) await sleep(10);
-}
-
-// A tab spins until its moment, since a timer is less exact than the race that's wanted.
-function press(tab, label, moment = 0) {
-  return tab((label, moment) => {
-    const button = [...document.querySelectorAll("button")].find(it => it.innerText.trim() === label);
-    while (Date.now() < moment);
-    button.click();
-  }, label, moment);
 }
 
 function type(tab, keys) {
