@@ -7,6 +7,7 @@ import ./card { Card }
 import ./coach
 import ./collection
 import ./design { Design }
+import ./drawer
 import ./easel { DrawingCard, Easel }
 import ./film
 import ./gallery { Gallery }
@@ -37,6 +38,10 @@ claim never uses vault.save_medal except [progress.award]
 
 // Only the action that asks first deletes a shape.
 claim never uses vault.delete_shape except [collection.delete]
+
+// A sheet is only saved as it's changed, and only dropped then, or with its shape's listing.
+claim never uses vault.save_sheet except [drawer.write]
+claim never uses vault.drop_sheet except [drawer.write, collection.save, collection.delete]
 
 // Only files are saved, as records are. A crash or another tab's save can undo a slot's text.
 claim never uses Storage.set except [Storage.set_file]

@@ -56,6 +56,18 @@ pub fn note_help(session: Session) {
 }
 
 fn write(session: Session) {
+  // Only this shape's record is touched, and it gets just these folds.
+  claim before vault.save_sheet(saved_key, saved) {
+    saved_key == key_of(session.attempt.target) and saved.is_of(session)
+  }
+
+  claim before vault.drop_sheet(dropped_key) { dropped_key == key_of(session.attempt.target) }
+  claim if sheet_of(session) is none {
+    vault.drop_sheet called
+  } else {
+    vault.drop_sheet never called and vault.save_sheet called
+  }
+
   key = key_of(session.attempt.target)
   if sheet_of(session) is some(sheet) {
     vault.save_sheet(key, sheet)

@@ -96,6 +96,9 @@ pub fn choose(target: Target) {
 
 // Puts the shape's kept sheet on the mat, or else a flat one.
 fn lay_out(target: Target) {
+  // Whatever a record holds, reading it changes nothing that's saved.
+  claim never uses Storage.set
+
   @current = drawer.resumed(target) else Session(target)
   settle()
   if not @is_flat { hand.remark("Your folds are as you left them.") }

@@ -122,7 +122,7 @@ pub proof fn keys_differ(target: Target, medal: Medal, other: Target, other_meda
   }
 }
 
-spec fn is_same_shape(target: Target, other: Target) -> Bool {
+pub spec fn is_same_shape(target: Target, other: Target) -> Bool {
   match (target, other) {
     (:supplied(shape), :supplied(other_shape)) => shape == other_shape
     (:drawn(design, _), :drawn(other_design, _)) => design.outline == other_design.outline
