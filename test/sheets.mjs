@@ -138,3 +138,36 @@ inBrowser("what's changed before the sheets come is kept, and costs no other", a
   assert.deepEqual(await card(linked), ["Diamond", "2 of 3"]);
   assert.equal((await texts(linked, ".helped")).length, 1);
 });
+
+inBrowser("a sheet that there's no room for costs no medal and no shape", async browser => {
+  const setUp = () => {
+    const put = IDBObjectStore.prototype.put;
+    IDBObjectStore.prototype.put = function (...values) {
+      const request = put.apply(this, values);
+      if (JSON.stringify(values).includes("-sheets/")) request.onsuccess = () => this.transaction.abort();
+      return request;
+    };
+  };
+  const tab = await browser.openTab({ setUp });
+  await choose(tab, "House");
+  await fold(tab);
+  await tab(fragment => location.hash = fragment, diamond);
+  await waitFor(tab, "#best");
+  await fold(tab);
+  await press(tab, "Keep");
+  await sleep(500);
+  await choose(tab, "Kite");
+  await fold(tab);
+  await fold(tab);
+  await aim(tab);
+  await sleep(500);
+  await press(tab, "Snip here");
+  await sleep(1000);
+  const later = await browser.openTab();
+  await press(later, "My shapes");
+  await waitFor(later, "dialog");
+  assert.deepEqual(
+    await texts(later, "aside h2, #folds, #total, dialog h3"),
+    ["House", "0 of 4", "1 of 12 shapes cut out", "Diamond"],
+  );
+});
