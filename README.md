@@ -2,7 +2,7 @@
 
 Fold a sheet until every edge of a drawn shape lies along one line, then cut once and unfold it.
 There are twelve shapes, from a kite in two folds to a cottage with a window in six.
-Players can draw more, and share them by a link.
+Players can draw more, and share them by a link. A half-folded sheet is kept for next time.
 
 It's a web page written in Stet, whose pages are experimental. It has only been tried in Chromium.
 
@@ -119,7 +119,9 @@ What the ticket left open:
   the next change.
 - A sheet can't be read if any of its folds is one that the player couldn't have made there. None of
   it comes back then.
-- The page doesn't say when a sheet couldn't be saved, as it does for a medal or a shape.
+- The sentence goes when the player does something with the sheet or the tools, or leaves the shape.
+  Opening a dialog or copying a link leaves it.
+- The page says when a medal or a shape couldn't be saved, but not a sheet.
 
 These must always hold:
 
@@ -137,7 +139,7 @@ These must always hold:
 | A win cuts the outline, and nothing else | The judge passes just when the piece that it picks is clear of the sheet's edge and has the outline, every edge is cut, and no piece has a stray, all to 0.8 mm. A win never has an uncut edge or a stray hole in its tally. | Picking the right piece, and the measuring: what's within 0.8 mm, and what's on the sheet's edge. |
 | A losing cut is never called right | With one line left, the forecast is a win just when the judge would pass a cut along that line. | That the words follow the forecast, and where the red goes. |
 | One cut, and a limit on folds | An attempt never has more folds than its limit. Until it's cut, it takes any fold within the limit that crosses the paper, and any cut that meets it. Then nothing changes it, not even undo or redo, until a new sheet is taken. | That undo and redo bring back the right paper, which controls take a new sheet, and what they say. |
-| Help leaves the paper alone | A hint or a demonstration never folds, cuts, undoes, redoes or replaces the player's paper. A demonstration counts as help, and only starting again forgets help. | That a hint counts as help. |
+| Help leaves the paper alone | A hint or a demonstration never folds, cuts, undoes, redoes or replaces the player's paper. A demonstration counts as help, and a sheet on the mat never loses its help. | That a hint counts as help, and that help reaches the kept sheet. |
 | Medals are earned | A medal is due just when the judge passes the cut, and it's gold just when that took no more than par and no help. The reasons for silver are just those that apply, with the real numbers. Only a snip leads to an award, and each award is what its attempt is due. | That a medal that's due is awarded. What the card and the verdict say of it. |
 | Only an award saves a medal | No file but `vault` uses the browser's storage. Nothing but an award calls its `save_medal`, and each award calls that with its own medal and its own shape's key, and no other. | That `save_medal` stores what it's given, and that nothing else in `vault` or the storage library changes a medal. See below. |
 | A medal is never lost or lowered | No two different awards share a record, whether their shapes are supplied or drawn, and whatever they're called. Each shape or outline gets the better of its own two records, whatever has become of the others. Joining those with an earlier page's medals keeps the better for each shape. Nothing is saved in the browser's text storage, which a crash can undo. | Saving and reading: with damaged or older medals, with full, refused or slow storage, in two tabs at once, and when the browser is killed a second after the snip. That deleting a shape leaves its medal, and that each medal is drawn on its own shape. |
@@ -145,7 +147,9 @@ These must always hold:
 | A shape is its outline | An outline is made from a drawing just when no flaw is found in it. | Finding the flaws, against a plain model. That two drawings of one shape give one outline, and that it's the shape that was drawn. |
 | A near one is playable | Any that's found moves one corner by no more than 15 mm, to a shape that can be cut. | That one is found if there is one, and that it's the nearest, with the fewest folds. |
 | My shapes | A listed outline keeps its number when it's renamed, and a new one is numbered no lower than any other. Only the Delete action removes a shape. | That Delete asks first, the order that's shown, and saving and reading, as for medals. |
-| A link gives the same puzzle | A link's code and name read back as they were written, and so do the corners in a code. Opening a link saves nothing. | That those then give the same outline, name, par and limit, and that a link that's cut short is refused. |
+| A link gives the same puzzle | A link's code and name read back as they were written, and so do the corners in a code. Opening a link saves nothing but which shape is on the mat. | That those then give the same outline, name, par and limit, and that a link that's cut short is refused. |
+| A sheet comes back as it was left | What's saved of a sheet is just its folds, in order, and its help, under its own shape's key. Saving a flat or a cut one drops that record. Any sheet that's made from a record has just the record's folds, in order, and its help, and is uncut and on the shape that was asked for. | That every change is saved, that the right record is read, and that its numbers read back exactly. That a good sheet is never refused, that Undo works on it, and which shape the page opens on. |
+| A kept sheet costs nothing else | No two shapes share a sheet's record, and saving a sheet touches no other sheet's. Only that, or saving or deleting a shape, drops one. Laying a sheet out writes nothing, whatever its record holds, and never gives more folds than the limit. | That saving or deleting a shape drops only its own sheet. That the page goes on, and keeps the rest, with damaged records, with full, refused or slow storage, in two tabs at once, and when the browser is killed. |
 
 **Where the proofs stop.**
 
@@ -157,25 +161,30 @@ These must always hold:
   `tested claim`s in `game`, which the page tests check after each event. Those tests also play long
   random games against a model, and read back the paper and the medals after each move.
 - No claim can name the storage library's `set` or `remove`, or let off the writing that it does by
-  itself. So the claims about saving stop at `vault`, whose three functions that write are a line
+  itself. So the claims about saving stop at `vault`, whose functions that write are a line
   each. "No file but `vault`" is a limit in package.stet, which `stet prove` enforces.
 - Snapping, the hints' search and all that the page draws or says are tested, and not proved.
 
 **Where saving stops.**
 
-- A medal or a shape takes a moment to reach the disk, and a crash in that moment loses it. A power cut hasn't
-  been tried.
+- A medal, a shape or a fold takes a moment to reach the disk, and a crash in that moment loses it.
+  A power cut hasn't been tried.
 - If storage is full or refused, the page says so at the snip, ahead of the verdict. That medal lasts
   only until the tab is closed or reloaded, unless a later win there can be saved.
-- The page waits up to a second for its medals. Then it opens without them, and when they come it
-  moves to the first shape without one, unless the player has begun or followed a link. A shape
-  that's saved meanwhile is only written once the list has been read.
+- While storage is full, a reload brings back the last sheet that could be saved. A change that
+  failed is tried again with that tab's next, so it can then replace a later one from another tab.
+- The page waits up to a second for its records. Then it opens without them, and when they come it
+  moves to its usual shape. A player who has chosen one, followed a link or begun to aim or draw
+  stays, and gets that shape's folds. One who has folded, cut or had help goes on with that sheet,
+  and a change to it replaces the kept one. A shape that's saved meanwhile, or a drawn shape's sheet,
+  is only written once the list has been read.
 - A page from before the records, even one that's still open, doesn't see the medals in them.
 
 **How long the searches take.** While a player draws, they run as Wasm in a worker. The slowest drawing
 that's known was checked in 0.2 s on a 4-core server, and finding that it has no near one took 13 s,
 where the letter T takes 0.2 s. No phone has been timed. A link, and a drawing whose worker can't be
 loaded, are checked on the page's own thread, which that slowest one holds up for about a second.
+So is a drawn shape that the page opens on, which added half a second for one with seven folds.
 
 ## The code
 
@@ -184,10 +193,10 @@ It's all in site/src.
 | | |
 |-|-|
 | Paper | `geometry`, `polygon`, `layer`, `paper`, `pieces`, `verdict` |
-| The game's rules | `ink`, `snapping`, `drag`, `solver`, `puzzle`, `shapes`, `target`, `attempt`, `session`, `medals` |
+| The game's rules | `ink`, `snapping`, `drag`, `solver`, `puzzle`, `shapes`, `target`, `attempt`, `session`, `sheets`, `medals` |
 | Drawn shapes' rules | `grid`, `flaws`, `outline`, `design`, `searches`, `names`, `listings`, `links` |
 | Working out pictures | `camera`, `film`, `paths` |
-| State | `game`, `hand`, `helper`, `keys`, `projector`, `progress`, `coach`, `studio`, `pencil`, `collection`, `sharing`, `vault` |
+| State | `game`, `hand`, `helper`, `keys`, `projector`, `progress`, `coach`, `studio`, `pencil`, `collection`, `sharing`, `drawer`, `vault` |
 | Views | `app`, `mat`, `pile`, `aiming`, `footage`, `outcome`, `card`, `shelf`, `toolbar`, `lessons`, `easel`, `gallery` |
 
 To add a shape, give it a row and a drawing in `shapes`. The build finds its solution, or fails.
