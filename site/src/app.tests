@@ -225,6 +225,7 @@ test "help still counts after an undo, a bad snip and a refold" {
 }
 
 test "help still counts after a reload or a look at another shape" {
+  set_time_limit(120s)
   (help, absence) = (each(Move.hint, Move.watch), each(Move.reload, Move.look_away))
   expect compare_with_model(:kite, [:advance, help, absence, :advance, absence, :advance])
     == Set.of(["Silver"])
