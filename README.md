@@ -130,39 +130,46 @@ These must always hold:
 
 ## The rules, and how they're checked
 
+The *judge* is the code that calls a cut a win or a loss. An *attempt* is one try on one sheet, a
+*patch* is a flat part of the paper between creases and cuts, and a *record* is one item that's saved
+in the browser.
+
 | Rule | Proved | Only tested |
 |-|-|-|
 | A fold takes every layer | Each layer's part in front of the crease is mirrored, marked as turned and put on top. Its part behind stays put, and nothing else is left. No corner that's off the crease is lost. | Where an edge meets the crease, trimming the ink, and the order within the flap and the base. |
 | The cut passes through every layer | Each layer, however deep, is replaced by one part on each side of the blade that it reaches. A part has a slit just when it has an edge along the blade. | Where an edge meets the blade. |
-| Unfolding reverses the folds in exact order | Each fold is added to the end of the record. Unfolding keeps every layer, and carries its corners and its slit back through the folds that turned it, last first. The animation is given those same stages. | That mirroring twice puts a point back, so that the paper ends up where it began. |
+| Unfolding reverses the folds in exact order | Each fold is added to the end of the list of folds. Unfolding keeps every layer, and carries its corners and its slit back through the folds that turned it, last first. The animation is given those same stages. | That mirroring twice puts a point back, so that the paper ends up where it began. |
 | Success is judged from the unfolded pieces | An attempt's paper is its shape's sheet, with just the recorded folds and cut. Its verdict is the judge's, on that paper's pieces and that shape's drawing. Each unfolded patch is in exactly one piece, and the verdict has each piece once. | Which patches hang together. |
-| A win cuts the outline, and nothing else | The judge passes just when the piece that it picks is clear of the sheet's edge and has the outline, every edge is cut, and no piece has a stray, all to 0.8 mm. A win never has an uncut edge or a stray hole in its tally. | Picking the right piece, and the measuring: what's within 0.8 mm, and what's on the sheet's edge. |
-| A losing cut is never called right | With one line left, the forecast is a win just when the judge would pass a cut along that line. | That the words follow the forecast, and where the red goes. |
+| A win cuts the outline, and nothing else | The judge passes just when every edge is cut, nothing else is, and the piece that it picks is clear of the sheet's edge and was cut along the whole outline, all to 0.8 mm. A win never has an uncut edge or a stray hole in its tally. | That the piece it picks is the shape, which isn't always so (see below). The measuring: what's within 0.8 mm, and what's on the sheet's edge. |
+| A losing cut is never called right | With one line left, the page expects a win just when the judge would pass a cut along that line. | That the words above the mat say so, and where the red goes. |
 | One cut, and a limit on folds | An attempt never has more folds than its limit. Until it's cut, it takes any fold within the limit that crosses the paper, and any cut that meets it. Then nothing changes it, not even undo or redo, until a new sheet is taken. | That undo and redo bring back the right paper, which controls take a new sheet, and what they say. |
-| Help leaves the paper alone | A hint or a demonstration never folds, cuts, undoes, redoes or replaces the player's paper. A demonstration counts as help, and a sheet on the mat never loses its help. | That a hint counts as help, and that help reaches the kept sheet. |
-| Medals are earned | A medal is due just when the judge passes the cut, and it's gold just when that took no more than par and no help. The reasons for silver are just those that apply, with the real numbers. Only a snip leads to an award, and each award is what its attempt is due. | That a medal that's due is awarded. What the card and the verdict say of it. |
-| Only an award saves a medal | No file but `vault` uses the browser's storage. Nothing but an award calls its `save_medal`, and each award calls that with its own medal and its own shape's key, and no other. | That `save_medal` stores what it's given, and that nothing else in `vault` or the storage library changes a medal. See below. |
-| A medal is never lost or lowered | No two different awards share a record, whether their shapes are supplied or drawn, and whatever they're called. Each shape or outline gets the better of its own two records, whatever has become of the others. Joining those with an earlier page's medals keeps the better for each shape. Nothing is saved in the browser's text storage, which a crash can undo. | Saving and reading: with damaged or older medals, with full, refused or slow storage, in two tabs at once, and when the browser is killed a second after the snip. That deleting a shape leaves its medal, and that each medal is drawn on its own shape. |
+| Help leaves the paper alone | A hint or a demonstration never folds, cuts, undoes, redoes or replaces the player's paper. A demonstration counts as help, and no fold, cut, undo, redo or refold takes help away. | That a hint counts as help, and that help reaches the kept sheet. |
+| Medals are earned | A medal is due just when the judge passes the cut, and it's gold just when that took no more than par and no help. The reasons for silver are just those that apply, with the real numbers. Only a snip awards a medal, and only the one that's due. | That a medal that's due is awarded. What the card and the verdict say of it. |
+| Only an award saves a medal | Only an award asks for a medal to be saved, and it asks for just that medal, on its own shape. No file but `vault` uses the browser's storage. | That the medal is stored as asked, and that nothing else in `vault` or the storage library changes one. |
+| A medal is never lost or lowered | No two different awards share a record, whether their shapes are supplied or drawn, and whatever they're called. Each shape or outline gets the better of its own two records, whatever has become of the others. Joining those with an earlier page's medals keeps the better for each shape. No medal is saved in the browser's local storage, where a crash can undo a save. | Saving and reading: with damaged or older medals, with full, refused or slow storage, in two tabs at once, and when the browser is killed a second after the snip. That deleting a shape leaves its medal, and that each medal is drawn on its own shape. |
 | Every shape has a solution within its limit | A puzzle can't be made without one that the judge passes. Every attempt has a puzzle, and takes its limit from that. The twelve are checked as the page is built, and a drawn shape each time that it's opened. A drawn shape's puzzle has just its outline, a par of at most 7, and a limit of one more. | That its limit is the one on the card, that a separate model of folding agrees, and that each solution can be played. That the twelve's can be reached by drags. |
 | A shape is its outline | An outline is made from a drawing just when no flaw is found in it. | Finding the flaws, against a plain model. That two drawings of one shape give one outline, and that it's the shape that was drawn. |
 | A near one is playable | Any that's found moves one corner by no more than 15 mm, to a shape that can be cut. | That one is found if there is one, and that it's the nearest, with the fewest folds. |
-| My shapes | A listed outline keeps its number when it's renamed, and a new one is numbered no lower than any other. Only the Delete action removes a shape. | That Delete asks first, the order that's shown, and saving and reading, as for medals. |
-| A link gives the same puzzle | A link's code and name read back as they were written, and so do the corners in a code. Opening a link saves nothing but which shape is on the mat. | That those then give the same outline, name, par and limit, and that a link that's cut short is refused. |
+| My shapes | Only Delete removes a shape. The list is ordered by a number, which renaming leaves alone, and a new shape's is no lower than any other's. | That Delete asks first and removes the right shape, the order that's shown, and saving and reading, as for medals. |
+| A link gives the same puzzle | The corners and the name in a link read back as they were written. Opening a link asks to save nothing but which shape is on the mat. | That those then give the same outline, name, par and limit, and that a link that's cut short is refused. |
 | A sheet comes back as it was left | What's saved of a sheet is just its folds, in order, and its help, under its own shape's key. Saving a flat or a cut one drops that record. Any sheet that's made from a record has just the record's folds, in order, and its help, and is uncut and on the shape that was asked for. | That every change is saved, that the right record is read, and that its numbers read back exactly. That a good sheet is never refused, that Undo works on it, and which shape the page opens on. |
-| A kept sheet costs nothing else | No two shapes share a sheet's record, and saving a sheet touches no other sheet's. Only that, or saving or deleting a shape, drops one. Laying a sheet out writes nothing, whatever its record holds, and never gives more folds than the limit. | That saving or deleting a shape drops only its own sheet. That the page goes on, and keeps the rest, with damaged records, with full, refused or slow storage, in two tabs at once, and when the browser is killed. |
+| A kept sheet costs nothing else | No two shapes share a sheet's record, and saving a sheet asks to change only its own. A sheet is only dropped as it's saved flat or cut, or as a shape is saved or deleted. Bringing one back saves nothing, however damaged it is, and never gives more folds than the limit. | That saving or deleting a shape drops only its own sheet. That the page goes on, and keeps the rest, with damaged records, with full, refused or slow storage, in two tabs at once, and when the browser is killed. After a failed save, the rule can break (see "Where saving stops"). |
 
 **Where the proofs stop.**
 
+- The rules about wins, warnings, medals and solutions take the judge's word, and it isn't proved that
+  a win frees the shape. On a small drawn shape, a crease almost along the line can free just a sliver
+  round the outline. The judge passes that, and gives a medal. REVIEWS.md has the case.
 - The geometry is in floating point. The claims say which points are mirrored, trimmed and measured,
   but they call the code's own arithmetic, and none of that is proved. It's tested on generated folds
   and cuts, against plain models that follow single points.
 - A claim is about calls that return. Nothing proves that the page never panics.
-- The claims about the handlers limit what they can call. Three rules about the page's vars are
-  `tested claim`s in `game`, which the page tests check after each event. Those tests also play long
-  random games against a model, and read back the paper and the medals after each move.
-- No claim can name the storage library's `set` or `remove`, or let off the writing that it does by
-  itself. So the claims about saving stop at `vault`, whose functions that write are a line
-  each. "No file but `vault`" is a limit in package.stet, which `stet prove` enforces.
+- For the buttons, keys and drags, what's proved is what they can't do. What they do is tested, by
+  long random games against a model, which read back the paper and the medals after each move. The
+  page tests also check the three `tested claim`s in `game` after each event.
+- The claims about saving cover what the page asks `vault` to save. They don't cover what the storage
+  library then writes, or when, and it retries a failed save along with a later one. "No file but
+  `vault`" is a limit in package.stet, which `stet prove` enforces.
 - Snapping, the hints' search and all that the page draws or says are tested, and not proved.
 
 **Where saving stops.**
@@ -172,7 +179,9 @@ These must always hold:
 - If storage is full or refused, the page says so at the snip, ahead of the verdict. That medal lasts
   only until the tab is closed or reloaded, unless a later win there can be saved.
 - While storage is full, a reload brings back the last sheet that could be saved. A change that
-  failed is tried again with that tab's next, so it can then replace a later one from another tab.
+  failed is tried again with that tab's next change to any sheet. So it can keep that one from being
+  saved, even if that's New sheet, or replace later folds that another tab has made.
+- If the kept sheets can't be read as the page opens, they show as flat, and a fold replaces one.
 - The page waits up to a second for its records. Then it opens without them, and when they come it
   moves to its usual shape. A player who has chosen one, followed a link or begun to aim or draw
   stays, and gets that shape's folds. One who has folded, cut or had help goes on with that sheet,
