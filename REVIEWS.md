@@ -61,3 +61,50 @@ The first three lose folds with no warning. README.md has all four, under "Where
   slow, and solutions with either side turned over, which all still won in par.
 - Three planted slips, which the claims all refused: a write as a sheet is brought back, a link that
   lists its shape, and a demonstration that replaces the sheet.
+
+## 2027-01-09, a second review of the same code
+
+No new bug was found. This one looked at snapped folds, the drawing tools, touch, and longer play in
+two tabs. The bug and the four gaps above still stand, since no code has changed.
+
+### For the owner to decide
+
+All were seen on the built page, in Chromium.
+
+1. **Pressing Next twice can throw away the next shape's folds.** Fold the House twice, win the Kite,
+   and tap "Next: House" twice, 0.6 s apart. New sheet has taken that button's place, at 390 and at
+   1280 pixels wide, so the House has "0 of 4". Nothing asks first, and neither Undo nor a reload
+   brings the folds back. A quick double click or tap is safe.
+2. **The hint gives up on a House that wins gold.** On the House, press the right arrow and Enter three
+   times. Each fold snaps, and the last two halve a corner, as the card advises. Hint says "No way to
+   finish from here was found. Undo a fold, and ask again", as it does after two of them. Now press S,
+   the right arrow and Enter. The page says "This cut follows only one of the 2 lines", and then gives
+   Gold. The second line is 0.78 mm long. README.md only warns that the search misses freehand folds.
+   A search of the other eleven found no such way. A drawn shape's par can be a fold too high in the
+   same manner: `/#shape=20,-30_60,-20&name=Hat&end` has a par of 6, and its first five hints are enough.
+3. **Choosing the shape that's already on the mat doesn't fetch its folds.** Leave a tab on the flat
+   Kite. Fold the Kite twice in a second tab, and close that. Click the Kite on the first tab's shelf.
+   It stays flat, and one fold replaces the two. The ticket says that each tab goes on with its sheet,
+   but also that the folds come back however the shape is next chosen. Nor does that click count as
+   the shape last chosen, for a reload.
+4. **A shape that couldn't be saved isn't tried again with its folds.** With storage full, open a link
+   and press Keep. Free some room, fold twice, and reload. My shapes is empty, and the sheet is flat.
+   The page does say that the save failed, and asks before the reload. But the Keep button has gone, so
+   there's no plain way to try again.
+
+### What else was tried, with nothing found
+
+- On the rules alone, 570,000 snapped cuts after random snapped folds, on the twelve and on generated
+  shapes. The number of pieces always matched a separate count, and each win freed about the right area.
+- 208,000 creases almost along the line on the twelve, 120,000 of them on the Cottage. None won with a
+  sliver for the shape, or with the window still in it.
+- 500 random drawings on the page, of which 270 were saved, 103 by Find a near one. Each had the same
+  limit by its link, and was won by hints. With 269 shapes listed, the page still loaded in half a second.
+- A hill-climbing search for slow drawings. The worst was checked in 0.2 s, and had no near one after 14 s.
+  Edits stopped that search at once.
+- 2,400 random steps in two tabs, with links, Keep, Delete, snips, hints and reloads. All 493 sheets that
+  came back matched a model, and so did My shapes.
+- Double clicks on Next, Refold, Keep and Delete. Enter held down through a snip. Editing keys in the
+  name field. A resize and a right click during a drag. A link opened over the Delete question.
+- A 10 mm shape folded by touch, screens of 320 by 568 and 667 by 375, a page served by plain HTTP, and
+  site data cleared during play.
