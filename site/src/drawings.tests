@@ -13,6 +13,7 @@ pub const oblong: Places = [(40, -60), (40, 60)]
 pub const square: Places = [(50, -50), (50, 50)]
 pub const cross: Places = [(20, -60), (20, -20), (60, -20), (60, 20), (20, 20), (20, 60)]
 pub const bell: Places = [(15, -65), (35, -35), (40, 20), (65, 55)]
+pub const roof: Places = [(0, -30), (30, 0)]
 pub const arrow: Places = [(0, -70), (50, -10), (20, -10), (20, 70)]
 pub const letter_t: Places = [(60, -60), (60, -30), (15, -30), (15, 60)]
 

@@ -1,4 +1,5 @@
-import test_tabs { css, open_tab, wait }
+import test_tabs { BrowserTab, css, open_tab, wait }
+import ./player { listed, win_diamond }
 import ./player { coaching, counts, drag, halve_kite, hold, line_up_kite, path, snip_kite, tally }
 
 with test_tabs
@@ -122,4 +123,32 @@ test "a shape that's whole but still hangs on some waste isn't said to have been
   for key in ["right", "enter", "escape"] { tab.press(key) }
   expect tally(tab) == ["0 of 4", "0", "84 mm", "2"]
   expect coaching(tab) == "Every edge was cut, but some waste still hangs on the shape."
+}
+
+// Moves the pointer to a pixel of the window.
+fn point_at_pixel(tab: BrowserTab, x: F64, y: F64) { tab.point_at(css("html"), x, y) }
+
+test "a small shape that's left in the sheet loses, though a sliver all round it comes loose" {
+  set_time_limit(120s)
+  tab = open_tab("/#shape=0,-30_30,0&name=Roof&end")
+  tab.resize(1280, 813)
+  for key in ["right", "enter", "right", "enter", "f"] { tab.press(key) }
+  wait(2s)
+
+  // This crease is almost along the line.
+  point_at_pixel(tab, 230, 425)
+  tab.pointer_down()
+  point_at_pixel(tab, 400, 598)
+  tab.pointer_up()
+  expect counts(tab) == ["3 of 3", "1"]
+  expect coaching(tab) == "A cut along the line would lose. Undo, or snip and see."
+  for key in ["right", "enter", "escape"] { tab.press(key) }
+  expect coaching(tab) == "Every edge was cut, but the shape still hangs on the sheet."
+  expect tally(tab) == ["0 of 3", "0", "0 mm", "2"] and not tab.is_visible("Your shape")
+  tab.reload()
+  expect tab.texts(css("#best")) == ["A player drew this one."] and listed(tab).is_empty()
+
+  // Without that fold, the same snip wins.
+  win_diamond(tab)
+  expect tab.texts(css(".award")) == ["Gold"]
 }

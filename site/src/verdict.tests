@@ -1,3 +1,4 @@
+import ./drawings { design_of, roof }
 import ./geometry { Line, Point, heading, point }
 import ./helpers { AnyFolds, AnyLine, below, box, carried, fold_all, right_of, scattered }
 import ./paper { Paper }
@@ -56,6 +57,16 @@ test "a hole that's in the drawing isn't a stray one" {
   verdict = judge(pieces_of(paper.cut(right_of(-40))), frame)
   expect verdict.is_success() and verdict.holes.is_empty() and verdict.offcuts.size == 2
   expect verdict.freed.area().is_near(6000.0, 1e-6)
+}
+
+test "a sliver that runs all round the outline isn't the shape" {
+  puzzle = design_of(roof).puzzle
+  normal = point(-0.7132641072219613, 0.7008953654782278)
+  paper = Paper.along(puzzle.solution.creases, puzzle.drawing)
+    .folded(Line { normal, offset: -21.027703565810334 })
+  verdict = judge(pieces_of(paper.cut(puzzle.solution.blade)), puzzle.drawing)
+  expect verdict.uncut.is_empty() and verdict.strays.is_empty() and verdict.offcuts.size == 1
+  expect not verdict.is_success() and verdict.freed.reaches_rim()
 }
 
 test "an edge that's called cut was under the blade" (folds: AnyFolds, any_blade: AnyLine) {
