@@ -1,18 +1,9 @@
-import ./geometry { Line, Point, Segment, heading, uncovered }
+import ./geometry { Line, heading, uncovered }
+import ./helpers { is_within }
 import ./ink { tracks_of }
 import ./pieces { pieces_of }
 import ./shapes { Shape }
 import ./verdict { judge }
-
-// Seen from inside, an outline goes once all the way round.
-fn is_within(spot: Point, edges: [Segment]) -> Bool {
-  turned = edges.sum(edge => {
-    (from, to) = (edge.from - spot, edge.to - spot)
-    (from.x * to.y - from.y * to.x).atan2(from.dot(to))
-  })
-
-  turned.abs() > 3.0
-}
 
 // Creases that pass close to the ends of the paper's one line, some of them almost along it.
 fn spare_creases(paper: Paper) -> List<Line> {

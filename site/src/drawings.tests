@@ -43,3 +43,10 @@ pub fn flawless_scribble(edit dice: random.Rng) -> Half {
     if flaw_of(half) is none { return half }
   }
 }
+
+pub fn playable_scribble(edit dice: random.Rng) -> Design {
+  loop {
+    outline = Outline.of(scribble(edit dice)) else continue
+    if Design.of(outline) is some(design) { return design }
+  }
+}

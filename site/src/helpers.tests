@@ -57,3 +57,13 @@ pub fn carried(start: Point, folds: [Line]) -> Point {
 pub fn scattered() -> List<Point> {
   List.filled_by(144, i => point(F64(i % 12) * 16.713 - 93.371, F64(i / 12) * 16.529 - 91.937))
 }
+
+// Seen from inside, an outline goes once all the way round.
+pub fn is_within(spot: Point, edges: [Segment]) -> Bool {
+  turned = edges.sum(edge => {
+    (from, to) = (edge.from - spot, edge.to - spot)
+    (from.x * to.y - from.y * to.x).atan2(from.dot(to))
+  })
+
+  turned.abs() > 3.0
+}

@@ -1,8 +1,14 @@
-import ./drawings { design_of, roof }
+import random
+import ./drawings { design_of, playable_scribble, roof }
 import ./geometry { Line, Point, heading, point }
-import ./helpers { AnyFolds, AnyLine, below, box, carried, fold_all, right_of, scattered }
+import ./helpers {
+  AnyFolds, AnyLine, below, box, carried, fold_all, is_within, right_of, scattered,
+}
+import ./ink { strokes_of }
 import ./paper { Paper }
 import ./pieces { pieces_of }
+import ./puzzle { Puzzle }
+import ./shapes { Shape }
 
 fn square() -> List<Polygon> { [box(-40, -40, 40, 40)] }
 fn diagonal(degrees: F64) -> Line { Line { normal: heading(degrees), offset: 0.0 } }
@@ -67,6 +73,65 @@ test "a sliver that runs all round the outline isn't the shape" {
   verdict = judge(pieces_of(paper.cut(puzzle.solution.blade)), puzzle.drawing)
   expect verdict.uncut.is_empty() and verdict.strays.is_empty() and verdict.offcuts.size == 1
   expect not verdict.is_success() and verdict.freed.reaches_rim()
+}
+
+test "a window that hangs on by a thread hasn't been opened" {
+  frame = [box(-40, -40, 40, 40), box(-10, -10, 10, 10).mirrored(below(0))]
+
+  // This crease is almost along the window's edges, and crosses them just short of a corner.
+  slip = Line.facing(heading(-0.5), point(-10, -9.7))
+  paper = Paper.along([diagonal(45), diagonal(-45), slip, right_of(-25)], frame)
+  verdict = judge(pieces_of(paper.cut(right_of(-40))), frame)
+  expect verdict.uncut.is_empty() and verdict.strays.is_empty() and verdict.freed.area() > 6300.0
+  expect not verdict.is_success()
+}
+
+// Points that are too far from the outline for any forgiven cut to reach, each with whether it's
+// in the shape.
+fn clear_spots(edges: [Segment]) -> List<(Point, Bool)> {
+  near =
+    edges.flat_map(edge => List.filled_by(8, i => edge.middle() + heading(45.0 * F64(i)) * 1.7))
+  (near + scattered())
+    .filter(spot => edges.all(edge => edge.distance_to(spot) > 1.2))
+    .map(spot => (spot, is_within(spot, edges)))
+}
+
+// Adds creases that run almost along the blade and cross it near a corner, which leaves slivers and
+// threads.
+fn expect_only_the_shape_to_win(puzzle: Puzzle, edit dice: random.Rng) {
+  (edges, blade) = (puzzle.drawing.flat_map(ring => ring.edges()), puzzle.solution.blade)
+  lined_up = Paper.along(puzzle.solution.creases, puzzle.drawing)
+  (strokes, spots) = (strokes_of(lined_up), clear_spots(edges))
+  expect spots.any(((_, is_in_shape)) => is_in_shape)
+  for _ in 0..60 {
+    stroke = strokes[dice.below(strokes.size)]
+    (near, far) = [(stroke.from, stroke.to), (stroke.to, stroke.from)][dice.below(2)]
+    crossing = near + blade.direction() * (3.0 * dice.float() - 1.5)
+    crease = Line.through(crossing, far + blade.normal * (dice.float() - 0.5)) else continue
+    pieces = pieces_of((copy lined_up).folded(crease).cut(blade))
+    shape = pieces.first_where(piece => {
+      not piece.reaches_rim() and spots.all(((spot, is_in_shape)) => {
+        piece.outlines().any(patch => patch.is_near(spot, 0.0)) == is_in_shape
+      })
+    })
+
+    is_unshaved = shape is some(loose) and uncovered(edges, loose.slits(), 0.8).is_empty()
+    verdict = judge(pieces, puzzle.drawing)
+    expect verdict.is_success() == (is_unshaved and verdict.strays.is_empty())
+    if verdict.is_success() { expect verdict.freed == shape }
+  }
+}
+
+test "a drawn shape wins just when it comes loose itself, however small it is" {
+  set_time_limit(120s)
+  var dice = random.new(u64(each(0..200)))
+  expect_only_the_shape_to_win(playable_scribble(edit dice).puzzle, edit dice)
+}
+
+test "so does each of the twelve" {
+  set_time_limit(120s)
+  var dice = random.new(1)
+  expect_only_the_shape_to_win(each(Shape.all).puzzle(), edit dice)
 }
 
 test "an edge that's called cut was under the blade" (folds: AnyFolds, any_blade: AnyLine) {
