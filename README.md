@@ -29,8 +29,9 @@ It's a web page written in Stet, whose pages are experimental. It has only been 
 - The sheet is 200 mm square. A fold turns every layer on one side of a straight crease onto the top.
 - A cut is an endless line, however short the drag. One along a crease parts the paper there, and
   one that misses the paper doesn't count.
-- To win, one piece has to have the target's outline, and nothing else may be cut, even in the
-  waste. A cut is on the outline if it's within 0.8 mm, measured along it and across it.
+- To win, the shape itself has to come loose, with the target's outline and any window open, and
+  nothing else may be cut, even in the waste. A sliver that runs round the outline isn't the shape.
+  A cut is on the outline if it's within 0.8 mm, measured along it and across it.
 - So a cut can lose with a clean tally, if a crease almost along the line shaves the shape or leaves
   it hanging by a thread. The line above the mat says which. There's a warning beforehand, though
   nothing need be red.
@@ -140,7 +141,7 @@ in the browser.
 | The cut passes through every layer | Each layer, however deep, is replaced by one part on each side of the blade that it reaches. A part has a slit just when it has an edge along the blade. | Where an edge meets the blade. |
 | Unfolding reverses the folds in exact order | Each fold is added to the end of the list of folds. Unfolding keeps every layer, and carries its corners and its slit back through the folds that turned it, last first. The animation is given those same stages. | That mirroring twice puts a point back, so that the paper ends up where it began. |
 | Success is judged from the unfolded pieces | An attempt's paper is its shape's sheet, with just the recorded folds and cut. Its verdict is the judge's, on that paper's pieces and that shape's drawing. Each unfolded patch is in exactly one piece, and the verdict has each piece once. | Which patches hang together. |
-| A win cuts the outline, and nothing else | The judge passes just when every edge is cut, nothing else is, and the piece that it picks is clear of the sheet's edge and was cut along the whole outline, all to 0.8 mm. A win never has an uncut edge or a stray hole in its tally. | That the piece it picks is the shape, which isn't always so (see below). The measuring: what's within 0.8 mm, and what's on the sheet's edge. |
+| A win frees the shape, and cuts nothing else | The judge passes just when every edge is cut, nothing else is, and the piece that it picks is clear of the sheet's edge and was cut along the whole outline, all to 0.8 mm. Of some points on both sides of the edges, that piece also has to hold just those that are inside the shape. A win never has an uncut edge or a stray hole in its tally. | That those points are enough to tell the shape from a sliver, and that a shape that's loose is the piece that's picked. The measuring: what's within 0.8 mm, what's inside, and what's on the sheet's edge. |
 | A losing cut is never called right | With one line left, the page expects a win just when the judge would pass a cut along that line. | That the words above the mat say so, and where the red goes. |
 | One cut, and a limit on folds | An attempt never has more folds than its limit. Until it's cut, it takes any fold within the limit that crosses the paper, and any cut that meets it. Then nothing changes it, not even undo or redo, until a new sheet is taken. | That undo and redo bring back the right paper, which controls take a new sheet, and what they say. |
 | Help leaves the paper alone | A hint or a demonstration never folds, cuts, undoes, redoes or replaces the player's paper. A demonstration counts as help, and no fold, cut, undo, redo or refold takes help away. | That a hint counts as help, and that help reaches the kept sheet. |
@@ -157,9 +158,7 @@ in the browser.
 
 **Where the proofs stop.**
 
-- The rules about wins, warnings, medals and solutions take the judge's word, and it isn't proved that
-  a win frees the shape. On a small drawn shape, a crease almost along the line can free just a sliver
-  round the outline. The judge passes that, and gives a medal. REVIEWS.md has the case.
+- The rules about warnings, medals and solutions take the judge's word.
 - The geometry is in floating point. The claims say which points are mirrored, trimmed and measured,
   but they call the code's own arithmetic, and none of that is proved. It's tested on generated folds
   and cuts, against plain models that follow single points.

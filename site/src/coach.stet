@@ -41,7 +41,11 @@ fn about_verdict(verdict: Verdict) -> Text {
 fn about_damage(verdict: Verdict) -> Str {
   if verdict.is_cut_into {
     "the scissors strayed into the shape"
-  } else if verdict.freed.reaches_rim() or not verdict.freed.share_of(verdict.strays).is_empty() {
+  } else if verdict.freed.reaches_rim() and verdict.strays.is_empty() {
+    "the shape still hangs on the sheet"
+  } else if verdict.freed.reaches_rim()
+      or verdict.has_waste
+      or not verdict.freed.share_of(verdict.strays).is_empty() {
     "some waste still hangs on the shape"
   } else {
     "a double cut shaved a sliver off the shape"

@@ -12,7 +12,7 @@ fn spare_creases(paper: Paper) -> List<Line> {
   var creases = List<Line>()
   for degrees in [0.1, 0.4, -0.4, 30.0, 120.0, 179.6, 180.1, 180.4, 240.0, 330.0] {
     for end in [track.strokes[0].from, track.strokes[0].to] {
-      for shift in [-20.0, -0.3, 0.0, 0.3] {
+      for shift in [-20.0, -0.3, -0.001, 0.0, 0.001, 0.3] {
         normal = heading(facing + degrees)
         creases.push(Line.facing(normal, end + normal * shift))
       }
@@ -42,6 +42,7 @@ test "what's said of a cut is true of its pieces" {
       if said.contains("strayed into the shape") { expect is_cut_into }
       if said.contains("into the rest") { expect not verdict.strays.is_empty() and not is_cut_into }
       if said.contains("waste still hangs") { expect has_waste }
+      if said.contains("hangs on the sheet") { expect verdict.freed.reaches_rim() }
       if said.contains("sliver") {
         expect not uncovered(edges, verdict.freed.slits(), 0.8).is_empty()
       }
@@ -50,6 +51,6 @@ test "what's said of a cut is true of its pieces" {
     }
   }
 
-  // The sweep has a win, and each of the four ways to cut every edge and lose.
-  expect heard.size == 5
+  // The sweep has a win, and each of the five ways to cut every edge and lose.
+  expect heard.size == 6
 }

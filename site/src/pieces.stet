@@ -1,5 +1,5 @@
 // The separate pieces that a sheet falls into, once it has been cut and unfolded.
-import ./geometry { Segment }
+import ./geometry { Point, Segment }
 import ./layer { Layer }
 import ./paper { Paper, half_sheet }
 import ./polygon { Polygon }
@@ -30,6 +30,10 @@ pub fn Piece.slits(self) -> List<Segment> {
 
 // Whether it has some of the sheet's own edge.
 pub fn Piece.reaches_rim(self) -> Bool { @patches.any(patch => patch.outline.edges().any(is_rim)) }
+
+pub fn Piece.holds(self, spot: Point) -> Bool {
+  @patches.any(patch => patch.outline.is_near(spot, 0.0))
+}
 
 // The parts of the marks that are on this piece, or along its edges.
 pub fn Piece.share_of(self, marks: [Segment]) -> List<Segment> {

@@ -6,8 +6,11 @@ import ./polygon { Polygon }
 // A cut is on the outline if it's within this many millimeters of it, about the width of the pen.
 pub const tolerance = 0.8
 
+// A point this far from the outline is out of reach of any such cut, even at a slant.
+const clear_of_outline = 1.5 * tolerance
+
 pub data Verdict {
-  // The piece that's most like the drawing.
+  // The piece that's most like the drawing, leaving out slivers.
   freed: Piece,
   // Every other piece.
   offcuts: List<Piece>,
@@ -24,6 +27,8 @@ pub data Verdict {
   is_shape_free: Bool,
   // Whether any of the strays is inside the drawing.
   is_cut_into: Bool,
+  // Whether `freed` has paper from just outside the drawing, or from one of its windows.
+  has_waste: Bool,
 }
 
 pub fn Verdict.is_success(self) -> Bool {
@@ -48,16 +53,24 @@ pub fn judge(take pieces: List<Piece>, drawing: [Polygon]) -> Verdict {
   // Paper that still hangs on the sheet's edge is never passed off as the shape.
   claim if result.is_success() { not result.freed.reaches_rim() }
 
-  // It passes just when the freed piece is loose and has the outline, and nothing else was cut.
-  // The 0.8 mm is written out, so that the claims don't follow a change to `tolerance`.
+  // Nor is a piece that only has the right edges. It has the shape's own paper, and no other.
   spec outline = drawing.flat_map(ring => ring.edges())
+  spec is_the_shape = every spot in spots_beside(drawing) {
+    result.freed.holds(spot) == is_inside(spot, outline)
+  }
+
+  claim if result.is_success() { is_the_shape }
+
+  // It passes just when that piece is loose and has the outline, and nothing else was cut.
+  // The 0.8 mm is written out, so that the claims don't follow a change to `tolerance`.
   spec cuts = (old pieces).flat_map(piece => piece.slits())
   claim result.is_success()
     == (result.is_shape_free
       and are_covered(outline, cuts, 0.8)
       and are_covered(cuts, outline, 0.8))
   claim result.is_shape_free
-    == (not result.freed.reaches_rim()
+    == (is_the_shape
+      and not result.freed.reaches_rim()
       and are_covered(outline, result.freed.slits(), 0.8)
       and are_covered(result.freed.slits(), outline, 0.8))
   claim result.uncut.is_empty() == are_covered(outline, cuts, 0.8)
@@ -81,9 +94,15 @@ pub fn judge(take pieces: List<Piece>, drawing: [Polygon]) -> Verdict {
     every piece in pieces { are_covered(piece.slits(), edges, tolerance) }
   }
 
+  spots = spots_beside(drawing)
   spec given = pieces
   var offcuts = pieces
-  offcuts.sort_by(piece => likeness(piece, area))
+  offcuts.sort_by(piece => if is_sliver(piece, edges, spots) {
+    -1.0
+  } else {
+    likeness(piece, area)
+  })
+
   freed = offcuts.pop() else panic("a sheet has at least one piece")
   prove every offcut in offcuts {
     any piece in given { identical(piece, offcut) }
@@ -91,8 +110,10 @@ pub fn judge(take pieces: List<Piece>, drawing: [Polygon]) -> Verdict {
 
   strays = without_twins(uncovered(slits, edges, tolerance))
   Verdict {
-    is_shape_free: has_outline(freed, edges),
+    is_shape_free: has_outline(freed, edges)
+      and spots.all(spot => freed.holds(spot) == is_inside(spot, edges)),
     is_cut_into: strays.any(stray => is_inside(stray.middle(), edges)),
+    has_waste: spots.any(spot => freed.holds(spot) and not is_inside(spot, edges)),
     holes: offcuts.filter(piece => not piece.reaches_rim() and not covers(edges, piece.slits())),
     freed,
     offcuts,
@@ -109,7 +130,25 @@ fn likeness(piece: Piece, drawing_area: F64) -> F64 {
   shared / (piece.area() + drawing_area - shared)
 }
 
-// Only two pieces could be bounded by the whole outline, and the other is the rest of the sheet.
+// Points on both sides of the edges. If every cut is on the outline, the paper that's clear of it
+// stays whole, so a piece that holds one of these has all of the shape, a window or the waste.
+fn spots_beside(drawing: [Polygon]) -> List<Point> {
+  edges = drawing.flat_map(ring => ring.edges())
+  spots = edges.flat_map(edge => {
+    step = (edge.line() else return []).normal * (2.0 * tolerance)
+    [edge.middle() + step, edge.middle() - step]
+  })
+
+  spots.filter(spot => edges.all(edge => edge.distance_to(spot) > clear_of_outline))
+}
+
+// A double cut can free a strip that runs along the outline, or even all the way round it.
+fn is_sliver(piece: Piece, edges: [Segment], spots: [Point]) -> Bool {
+  not piece.reaches_rim()
+    and not spots.any(spot => piece.holds(spot))
+    and covers(edges, piece.slits())
+}
+
 fn has_outline(piece: Piece, edges: [Segment]) -> Bool {
   slits = piece.slits()
   not piece.reaches_rim() and covers(slits, edges) and covers(edges, slits)
