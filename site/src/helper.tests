@@ -1,5 +1,5 @@
-import test_tabs { becomes_true, css, open_tab, wait }
-import ./player { coaching, counts, drag, halve_kite, hold, line_up_kite, tally }
+import test_tabs { BrowserTab, becomes_true, css, open_tab, wait }
+import ./player { coaching, counts, drag, halve_kite, hold, line_up_kite, path, tally }
 import ./shapes { Shape }
 
 with test_tabs
@@ -78,4 +78,51 @@ test "a demonstration can't be touched, and leaves the player's folds alone" {
   expect becomes_true(15s, () => coaching(tab) == "That's one way. Your turn!")
   wait(3s)
   expect counts(tab) == ["1 of 3", "2"] and tab.count(css(".layer")) == 2
+}
+
+fn house_after(folds: Int) -> BrowserTab {
+  tab = open_tab("/")
+  tab.click("House")
+  for _ in 0..folds {
+    for key in ["right", "enter"] { tab.press(key) }
+  }
+
+  tab
+}
+
+// Halving its corners leaves 0.78 mm of the roof off the line, which the judge forgives.
+test "a House whose corners have been halved is ready, and wins gold" {
+  is_helped = each(false, true)
+  tab = house_after(2)
+  tab.press("right")
+  expect coaching(tab) == "Line on line: that leaves 1 line to cut." and path(tab, ".clash") == ""
+  tab.press("enter")
+  wait(1s)
+  expect counts(tab) == ["3 of 4", "1"] and path(tab, ".clash") == ""
+  expect coaching(tab) == "Every edge is on one line. Drag the scissors along it!"
+  tab.press(if is_helped { "h" } else { "left" })
+  expect coaching(tab) == "Right on the line."
+  for label in ["Snip here", "Skip"] { tab.click(label) }
+  expect tally(tab) == ["0 of 5", "0", "0 mm", "2"]
+  expect tab.texts(css(".award")) == [if is_helped { "Silver" } else { "Gold" }]
+}
+
+// Returns the card's count of folds.
+fn win_by_hints(tab: BrowserTab) -> Text {
+  while not tab.is_visible("Skip") {
+    for label in ["Hint", css("#confirm")] { tab.click(label) }
+  }
+
+  tab.click("Skip")
+  expect tab.texts(css(".award")) == ["Silver"]
+  counts(tab)[0]
+}
+
+test "hints lead on from a House with one corner halved" {
+  expect win_by_hints(house_after(2)) == "3 of 4"
+}
+
+test "hints finish the Hat in five folds, which is its par" {
+  tab = open_tab("/#shape=20,-30_60,-20&name=Hat&end")
+  expect win_by_hints(tab) == "5 of 6" and tally(tab) == ["0 of 4", "0", "0 mm", "2"]
 }
