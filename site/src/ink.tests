@@ -1,5 +1,8 @@
+import random
+import ./drawings { playable_scribble }
 import ./geometry { Point, heading, point, total_length }
 import ./helpers { AnyLine, below, box, fold_all, right_of }
+import ./puzzle { Puzzle }
 import ./shapes { Shape }
 
 fn drawing() -> List<Polygon> { [box(-40, -40, 40, 40)] }
@@ -84,4 +87,37 @@ test "a losing line is marked wherever it crosses bare paper, and nowhere else" 
   }
 
   expect marked > 100
+}
+
+// Makes the solution's folds, the last of them a little askew. Returns how many lines each paper
+// that was ready had.
+fn expect_ready_just_when_a_cut_wins(puzzle: Puzzle, edit dice: random.Rng) -> List<Size> {
+  (creases, last) = (puzzle.solution.creases, puzzle.par() - 1)
+  nearly = Paper.along(creases[..last], puzzle.drawing)
+  var counts = List<Size>()
+  for _ in 0..10 {
+    normal = creases[last].normal + creases[last].direction() * (dice.float() - 0.5) * 0.02
+    offset = creases[last].offset + dice.float() - 0.5
+    paper = (copy nearly).folded(Line { normal: normal / normal.length(), offset })
+    would_win = tracks_of(paper).any(track => {
+      judge(pieces_of((copy paper).cut(track.line)), puzzle.drawing).is_success()
+    })
+
+    expect is_lined_up(paper, puzzle.drawing) == would_win
+    if would_win { counts.push(tracks_of(paper).size) }
+  }
+
+  counts
+}
+
+test "the paper is ready just when a cut along one of its lines would win" {
+  set_time_limit(120s)
+  var dice = random.new(u64(each(0..5)))
+  drawn = List.filled_by(20, _ => playable_scribble(edit dice).puzzle)
+  var counts = List<Size>()
+  for puzzle in Shape.all.map(shape => copy shape.puzzle()) + drawn {
+    counts.append(expect_ready_just_when_a_cut_wins(puzzle, edit dice))
+  }
+
+  expect counts.has(1) and counts.has(2)
 }

@@ -1,7 +1,10 @@
+import random
+import ./drawings { playable_scribble }
 import ./geometry { Point, heading, point }
 import ./helpers { box, right_of }
 import ./pieces { pieces_of }
 import ./polygon { Polygon }
+import ./shapes { Shape }
 import ./verdict { judge }
 
 fn drawing() -> List<Polygon> { [box(-40, -40, 40, 40)] }
@@ -51,3 +54,37 @@ test "with one line left, a hint says to cut just when that cut would win" {
 }
 
 fn slanted(degrees: F64, through: Point) -> Line { Line.facing(heading(degrees), through) }
+
+// Tries every fold that snaps and every cut along a line, with no short cuts.
+fn can_win(paper: Paper, outline: [Polygon], folds_left: Int) -> Bool {
+  tracks_of(paper)
+      .any(track => judge(pieces_of((copy paper).cut(track.line)), outline).is_success())
+    or (folds_left > 0 and guides_of(paper).any(guide => {
+      can_win((copy paper).folded(guide.crease), outline, folds_left - 1)
+    }))
+}
+
+// Looks at each fold that snaps, all along the solution.
+fn expect_no_false_dead_end(outline: [Polygon], creases: [Line]) {
+  for made in 0..creases.size {
+    before = Paper.along(creases[..made], outline)
+    for guide in guides_of(before) {
+      paper = (copy before).folded(guide.crease)
+      if tracks_of(paper).size > 4 { continue }
+      expect (solve(paper, outline, 1) is not none) == can_win(paper, outline, 1)
+    }
+  }
+}
+
+test "on the twelve, a hint is found whenever one more fold that snaps would do" {
+  set_time_limit(120s)
+  puzzle = each(Shape.all).puzzle()
+  expect_no_false_dead_end(puzzle.drawing, puzzle.solution.creases)
+}
+
+test "so it is on drawn shapes" {
+  set_time_limit(120s)
+  var dice = random.new(u64(each(0..60)))
+  puzzle = playable_scribble(edit dice).puzzle
+  expect_no_false_dead_end(puzzle.drawing, puzzle.solution.creases)
+}
