@@ -7,7 +7,7 @@ import ./polygon { Polygon }
 pub const tolerance = 0.8
 
 // A point this far from the outline is out of reach of any such cut, even at a slant.
-const clear_of_outline = 1.5 * tolerance
+pub const clear_of_outline = 1.5 * tolerance
 
 pub data Verdict {
   // The piece that's most like the drawing, leaving out slivers.
@@ -130,16 +130,16 @@ fn likeness(piece: Piece, drawing_area: F64) -> F64 {
   shared / (piece.area() + drawing_area - shared)
 }
 
-// Points on both sides of the edges. If every cut is on the outline, the paper that's clear of it
-// stays whole, so a piece that holds one of these has all of the shape, a window or the waste.
+// Points on both sides of the edges, where no forgiven cut can reach. If every cut is forgiven, a
+// piece that holds one of them has all of the shape, all of a window, or all of the waste.
 fn spots_beside(drawing: [Polygon]) -> List<Point> {
   edges = drawing.flat_map(ring => ring.edges())
-  spots = edges.flat_map(edge => {
-    step = (edge.line() else return []).normal * (2.0 * tolerance)
-    [edge.middle() + step, edge.middle() - step]
+  flanks = edges.flat_map(edge => {
+    step = (edge.line() else return []).normal * clear_of_outline
+    [step, -step].map(shift => Segment { from: edge.from + shift, to: edge.to + shift })
   })
 
-  spots.filter(spot => edges.all(edge => edge.distance_to(spot) > clear_of_outline))
+  uncovered(flanks, edges, tolerance).map(stretch => stretch.middle())
 }
 
 // A double cut can free a strip that runs along the outline, or even all the way round it.
