@@ -104,15 +104,16 @@ fn Model.fold(edit self, tab: BrowserTab, index: Int) {
   @undone.clear()
 }
 
-// Cuts along the first line, by the keys.
+// Cuts along the first line that the keys offer, which wins if any would.
 fn Model.snip(edit self, tab: BrowserTab) {
   for key in ["s", "right"] { tab.press(key) }
   expect tab.is_visible("Snip here") == not @is_cut
   if @is_cut { return }
   tab.press("enter")
   @is_cut = true
-  pieces = pieces_of(@paper().cut(tracks_of(@paper())[0].line))
-  if judge(pieces, @shape.puzzle().drawing).is_success() {
+  verdicts = tracks_of(@paper())
+    .map(track => judge(pieces_of(@paper().cut(track.line)), @shape.puzzle().drawing))
+  if verdicts.any(verdict => verdict.is_success()) {
     @award = if @was_helped or @made.size == @shape.limit { "Silver" } else { "Gold" }
   }
 }

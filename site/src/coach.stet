@@ -56,7 +56,7 @@ fn about_cut(aim: Aim) -> Text {
   if not aim.is_snapped { return "This cut is off the outline." }
   match game.prospect {
     :too_soon => "This cut follows only one of the {game.tracks.size} lines."
-    :wins => "Right on the line."
+    :wins(_) => "Right on the line."
     :loses(bare) => "This cut {would_lose(bare)}."
   }
 }
@@ -67,11 +67,11 @@ fn would_lose(bare: [Segment]) -> Str {
 }
 
 fn about_fold(aim: Aim, folded: Paper) -> Text {
-  lines = ink.tracks_of(folded).size.with_noun("line", "lines")
+  lines = hand.prospect.tracks_on(folded).size.with_noun("line", "lines")
   kind = if aim.is_snapped { "Line on line" } else { "A freehand fold" }
   if hand.prospect is :loses(_) {
     "{kind}: that leaves 1 line, but a cut along it would lose."
-  } else if ink.clashes_of(folded).is_empty() {
+  } else if hand.prospect.warnings_on(folded).is_empty() {
     "{kind}: that leaves {lines} to cut."
   } else {
     "{kind}, but the red edges would meet bare paper."
@@ -81,7 +81,7 @@ fn about_fold(aim: Aim, folded: Paper) -> Text {
 fn about_paper() -> Text {
   paper = game.attempt.paper
   lines = game.tracks.size.with_noun("line", "lines")
-  if game.prospect is :wins {
+  if game.prospect is :wins(_) {
     if game.tool == :snip {
       "Every edge is on one line. Drag the scissors along it!"
     } else {

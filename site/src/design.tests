@@ -13,6 +13,10 @@ expect par_and_limit(oblong) == some((3, 4))
 expect par_and_limit(square) == some((2, 3))
 expect par_and_limit(cross) == some((4, 5))
 expect par_and_limit(bell) == some((7, 8))
+expect par_and_limit([(20, -30), (60, -20)]) == some((5, 6))
+
+// This chevron is under 3 mm wide for half its length, which leaves the judge little to look at.
+expect par_and_limit([(0, -30), (50, 60), (0, -20)]) == some((2, 3))
 expect par_and_limit(arrow) is none
 expect par_and_limit(letter_t) is none
 

@@ -267,6 +267,16 @@ test "a drawn shape's damaged sheet leaves it listed and playable" {
   expect card(tab) == ["Diamond", "0 of 3", "4"] and listed(tab) == ["Diamond 4 edges"]
 }
 
+test "a sheet from when its shape's limit was higher starts flat, if it's over the new one" {
+  (folds, shown) = each((6, "6 of 6"), (7, "0 of 6"))
+  tab = open_tab("/#shape=20,-30_60,-20&name=Hat&end")
+  tab.click("Keep")
+  creases = List.filled_by(folds, i => `{"normal":{"x":1,"y":0},"offset":` + "{95 - 5 * i}}")
+  tab.store_file(record("drawn-20,-30_60,-20"), sheet_with(creases.map(crease => crease[..])))
+  tab.reload()
+  expect card(tab)[..2] == ["Hat", shown]
+}
+
 test "a drawn shape called kite has a sheet of its own" {
   tab = open_tab("/")
   draw_by_keys(tab, diamond)

@@ -29,8 +29,8 @@ pub live attempt = @current.attempt
 live is_flat = @attempt.paper.folds.is_empty()
 pub live was_helped = @current.was_helped
 pub live shortfalls = shortfalls_of(@attempt, @was_helped)
-pub live tracks = ink.tracks_of(@attempt.paper)
 pub live prospect = ink.prospect_of(@attempt.paper, @attempt.target.puzzle().drawing)
+pub live tracks = @prospect.tracks_on(@attempt.paper)
 pub live guides = snapping.guides_of(@attempt.paper)
 
 // The verdict is held back until the paper has been unfolded.
@@ -193,5 +193,5 @@ fn save_and_settle() {
 fn settle() {
   hand.let_go()
   projector.stop()
-  @tool = if @attempt.folds_left() == 0 or @prospect is :wins { :snip } else { :fold }
+  @tool = if @attempt.folds_left() == 0 or @prospect is :wins(_) { :snip } else { :fold }
 }

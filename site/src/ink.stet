@@ -3,7 +3,7 @@ import ./geometry { Line, Segment, uncovered }
 import ./paper { Paper }
 import ./pieces { pieces_of }
 import ./polygon { Polygon }
-import ./verdict { judge, tolerance }
+import ./verdict { clear_of_outline, judge, tolerance }
 
 // Ink that's this close together counts as one line. It's well inside what the judge allows.
 pub const blur = tolerance / 2.0
@@ -52,12 +52,12 @@ pub fn strokes_of(paper: Paper) -> List<Segment> {
 
 // The stretches of outline that have bare paper above or below them. Layers never part again, so
 // no later fold can mend these.
-pub fn clashes_of(paper: Paper) -> List<Segment> {
+pub fn clashes_of(paper: Paper, margin: F64 = blur) -> List<Segment> {
   strokes = strokes_of(paper)
   var clashes = List<Segment>()
   for layer in paper.layers {
     fences = layer.outline.fences()
-    bare = uncovered(strokes.filter_map(stroke => stroke.inside(fences)), layer.ink, blur)
+    bare = uncovered(strokes.filter_map(stroke => stroke.inside(fences)), layer.ink, margin)
     clashes.append(uncovered(bare, clashes, blur))
   }
 
@@ -65,23 +65,69 @@ pub fn clashes_of(paper: Paper) -> List<Segment> {
 }
 
 // What a cut along the outline would come to. `bare` is where it would cut paper that has no ink.
-pub type Prospect = too_soon | wins | loses(bare: List<Segment>)
+pub type Prospect = too_soon | wins(Track) | loses(bare: List<Segment>)
 
-// Ink can be a little off its line, so only the judge can tell.
+// Ink can be a little off its line, and a second line can be too short or too close to matter. So
+// only the judge can tell.
 pub fn prospect_of(paper: Paper, drawing: [Polygon]) -> Prospect {
-  claim (result is :too_soon) == (tracks_of(paper).size != 1)
-  claim if tracks_of(paper) is [only] {
-    (result is :wins) == judge(pieces_of(paper.cut(only.line)), drawing).is_success()
+  spec all = tracks_of(paper)
+  claim if result is :wins(ready) {
+    (any track in all { identical(track, ready) }) and would_win(paper, ready.line, drawing)
+  } else {
+    every track in all {
+      if all.size == 1 or has_all_ink_near(paper, track.line) {
+        not would_win(paper, track.line, drawing)
+      }
+    }
   }
 
-  [track] = tracks_of(paper) else return :too_soon
-  verdict = judge(pieces_of(paper.cut(track.line)), drawing)
-  if verdict.is_success() { return :wins }
-  :loses(merged(verdict.strays.map(stray => refolded(stray, paper.folds)), track.line))
+  claim (result is :loses(_)) == (all.size == 1 and result is not :wins(_))
+
+  tracks = tracks_of(paper)
+  if tracks is [only] {
+    verdict = judge(pieces_of(paper.cut(only.line)), drawing)
+    if verdict.is_success() { return :wins(only) }
+    return :loses(merged(verdict.strays.map(stray => refolded(stray, paper.folds)), only.line))
+  }
+
+  for track in tracks {
+    if not has_all_ink_near(paper, track.line) { continue }
+    if judge(pieces_of((copy paper).cut(track.line)), drawing).is_success() { return :wins(track) }
+  }
+
+  :too_soon
+}
+
+spec fn would_win(paper: Paper, blade: Line, drawing: [Polygon]) -> Bool {
+  judge(pieces_of(paper.cut(blade)), drawing).is_success()
+}
+
+// Folding never moves two points apart, so a cut along any other line leaves some edge uncut. That
+// spares the judge, which is too slow to ask about every line while the paper is pulled.
+fn has_all_ink_near(paper: Paper, line: Line) -> Bool {
+  paper.layers.all(layer => layer.ink.all(edge => edge.lies_along(line, clear_of_outline)))
 }
 
 pub fn is_lined_up(paper: Paper, drawing: [Polygon]) -> Bool {
-  prospect_of(paper, drawing) is :wins
+  prospect_of(paper, drawing) is :wins(_)
+}
+
+// The lines that are left to cut. Paper that's ready has just the one that wins.
+pub fn Prospect.tracks_on(self, paper: Paper) -> List<Track> {
+  claim if self is :wins(ready) { result is [only] and identical(only, ready) }
+
+  if self is :wins(track) { [track] } else { tracks_of(paper) }
+}
+
+// What's marked in red.
+pub fn Prospect.warnings_on(self, paper: Paper) -> List<Segment> {
+  claim if self is :wins(_) { result.is_empty() }
+
+  match self {
+    :too_soon => clashes_of(paper)
+    :wins(_) => []
+    :loses(bare) => clashes_of(paper) + bare
+  }
 }
 
 // Where a slit in the flat sheet lies in the pile. It's all in one layer, so no crease crosses it.

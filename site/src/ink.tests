@@ -45,7 +45,8 @@ test "waste beyond the end of the line isn't a clash, and can be folded away" {
   crease = Line.between(point(-100, 100), point(-30, 60)) else panic("the points are apart")
   spoiled = paper.folded(crease)
   expect prospect_of(spoiled, drawing()) is :loses([_]) and clashes_of(spoiled).is_empty()
-  expect prospect_of(spoiled.folded(Line.facing(heading(60), point(-40, 44))), drawing()) is :wins
+  expect prospect_of(spoiled.folded(Line.facing(heading(60), point(-40, 44))), drawing())
+    is :wins(_)
 }
 
 // Every point of the flat sheet that the folds bring to this spot. It knows nothing of layers.

@@ -3,7 +3,6 @@ import ./aiming { Aiming }
 import ./footage { Footage }
 import ./game
 import ./hand
-import ./ink
 import ./lessons { Nudge }
 import ./paths
 import ./pile { Pile }
@@ -30,8 +29,7 @@ pub view Mat() {
 view Workpiece() {
   // Paper that's being pulled follows the pointer.
   live paper = (if hand.is_pulling { hand.preview } else { none }) else game.attempt.paper
-  live clashes = ink.clashes_of(hand.preview else game.attempt.paper)
-  live red = if hand.prospect is :loses(bare) { @clashes + bare } else { @clashes }
+  live red = hand.prospect.warnings_on(hand.preview else game.attempt.paper)
 
   <g class="paper"><Pile layers={@paper.layers}/></g>
   <Aiming/>

@@ -1,6 +1,6 @@
 // A shape to cut out, with its limit and a way to do it.
 import ./geometry { Line }
-import ./ink { tracks_of }
+import ./ink { prospect_of }
 import ./paper { Paper }
 import ./pieces { pieces_of }
 import ./polygon { Polygon }
@@ -29,7 +29,7 @@ pub fn Puzzle.of(take drawing: List<Polygon>, limit: Size) -> Puzzle? {
 pub fn Puzzle.along(take creases: List<Line>, take drawing: List<Polygon>, limit: Size) -> Puzzle? {
   claim if result is some(puzzle) { identical(puzzle.drawing, drawing) and puzzle.limit == limit }
 
-  track = try tracks_of(Paper.along(creases, drawing)).first()
+  :wins(track) = prospect_of(Paper.along(creases, drawing), drawing) else return none
   solution = Solution { creases, blade: track.line }
   if solution.creases.size > limit or not works(solution, drawing) { return none }
   Puzzle { drawing, limit, solution }
