@@ -1,5 +1,5 @@
-import test_tabs { BrowserTab, becomes_true, css, open_tab }
-import ./player { counts }
+import test_tabs { BrowserTab, becomes_true, css, open_tab, wait }
+import ./player { card, counts }
 
 with test_tabs
 
@@ -39,4 +39,40 @@ test "no button takes Skip's place, after any film and on any screen" {
   tab.click("Refold and try again")
   for key in ["right", "enter", "right", "enter"] { tab.press(key) }
   expect leaves_skips_place_empty(tab) and tab.is_visible("Next: House")
+}
+
+fn advance(tab: BrowserTab, moves: Int) {
+  for _ in 0..moves {
+    for key in ["right", "enter"] { tab.press(key) }
+  }
+}
+
+// Taps a button, this far from its left edge to its right, and then taps the same place again.
+fn tap_twice(tab: BrowserTab, label: Str, across: F64, pause: Duration) {
+  button = tab.bounding_box(css(".toolbar button", text: label))
+  for delay in [pause, 0s] {
+    page = tab.bounding_box(css("html"))
+    tab.point_at(css("html"), button.x + across * button.width, button.y + 20.0 - page.y)
+    tab.pointer_down()
+    tab.pointer_up()
+    wait(delay)
+  }
+}
+
+test "a second tap on Next leaves the next shape's folds alone" {
+  set_time_limit(120s)
+  tab = open_tab("/")
+  tab.resize(each(390, 1280), 813)
+  tab.click("House")
+  advance(tab, 2)
+  tab.click("Kite")
+  advance(tab, 3)
+  tab.click("Skip")
+  tap_twice(tab, "Next: House", 0.3, 600ms)
+  expect card(tab)[..2] == ["House", "2 of 4"] and tab.count(css(".helped")) == 0
+  other = open_tab("/")
+  expect card(other)[..2] == ["House", "2 of 4"] and other.count(css(".helped")) == 0
+  wait(2s)
+  tab.click("New sheet")
+  expect card(tab)[..2] == ["House", "0 of 4"]
 }
