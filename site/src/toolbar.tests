@@ -1,5 +1,6 @@
 import test_tabs { BrowserTab, becomes_true, css, open_tab, wait }
 import ./player { card, counts }
+import ./shapes { Shape }
 
 with test_tabs
 
@@ -75,4 +76,45 @@ test "a second tap on Next leaves the next shape's folds alone" {
   wait(2s)
   tab.click("New sheet")
   expect card(tab)[..2] == ["House", "0 of 4"]
+}
+
+// The shape, its folds, and whether it has had help.
+fn sheet(tab: BrowserTab) -> List<Text> { tab.texts(css("aside h2, #folds, .helped")) }
+
+test "after any button under a verdict, a second tap costs no fold and isn't help" {
+  set_time_limit(180s)
+  (width, height) = each((320, 640), (390, 844), (844, 390), (1280, 800))
+  tab = open_tab("/")
+  tab.resize(width, height)
+  tab.set_reduced_motion(true)
+  for shape in Shape.all {
+    tab.store_file("one-straight-snip-medals/{shape.name}-gold", `"gold"`.bytes)
+  }
+
+  tab.click("House")
+  advance(tab, 2)
+  cases: List<(Str, Bool, List<Text>)> = [
+    ("Next: House", true, ["House", "2 of 4"]),
+    ("New sheet", true, ["Kite", "0 of 3"]),
+    ("New sheet", false, ["Kite", "0 of 3"]),
+    ("Refold and try again", false, ["Kite", "1 of 3"]),
+  ]
+  for (label, is_won, expected) in cases {
+    for across in [0.1, 0.5, 0.9] {
+      tab.click("Kite")
+      if counts(tab)[0] != "0 of 3" { tab.click("New sheet") }
+      if is_won { advance(tab, 3) } else { snip_too_soon(tab) }
+      tap_twice(tab, label, across, 1s)
+      expect sheet(tab) == expected
+      wait(1s)
+    }
+  }
+
+  tab.click("Cottage")
+  for _ in 0..7 {
+    for key in ["h", "enter"] { tab.press(key) }
+  }
+
+  tap_twice(tab, "Draw your own", 0.5, 1s)
+  expect sheet(tab) == ["Draw your own"] and tab.count(css(".corner")) == 0
 }
