@@ -36,6 +36,8 @@ It's a web page written in Stet, whose pages are experimental. It has only been 
   it hanging by a thread. The line above the mat says which. There's a warning beforehand, though
   nothing need be red.
 - Folds can be undone, and a cut can't. After a bad one, a new sheet can be given the same folds.
+- After a tap on a button under a verdict, its place takes no other for a second and a quarter, so a
+  second tap costs no fold and isn't help. The keys and the rest of the page work meanwhile.
 - Each limit is one more than par, the fewest folds that the hints' search found. Par earns gold if
   that sheet had no hint or demonstration, and any other win earns silver. Medals are kept in the
   browser.

@@ -25,7 +25,7 @@ import ./shelf { Shelf }
 import ./solver
 import ./studio
 import ./target { drawn_color }
-import ./toolbar { Skip, Toolbar }
+import ./toolbar { Shield, Skip, Toolbar }
 import ./vault
 
 const config = site.Config { wasm: ["site/src/searches"] }
@@ -103,6 +103,7 @@ view Page() {
       <Toolbar/>
     </main>
     if studio.is_open { <DrawingCard/> } else { <Card/> }
+    <Shield/>
     <Gallery/>
     <dialog.ConfirmDialog/>
     <tooltips.Tooltips/>

@@ -30,6 +30,9 @@ button[aria-pressed="true"], button[aria-pressed="true"]:hover:enabled,
 
 .skip { position: absolute; top: 12px; right: 12px; box-shadow: 0 1px 4px rgb(0 0 0 / 0.4); }
 
+/* It reaches a little beyond the button, since a finger doesn't land twice on one spot. */
+.shield { position: fixed; z-index: 1; box-sizing: content-box; margin: -10px; padding: 10px; user-select: none; }
+
 .tools { display: flex; gap: 2px; padding: 3px; border-radius: 13px; background: rgb(0 0 0 / 0.28); }
 
 /* Where the mat is narrow, each tool's name goes under its icon. */

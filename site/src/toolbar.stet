@@ -1,4 +1,4 @@
-// The buttons under the mat, and the one that skips a film.
+// The buttons under the mat, the one that skips a film, and what guards against a second tap.
 import icons { Icon }
 import ./game
 import ./helper
@@ -102,21 +102,63 @@ view Action(label: Str, icon: icons.Drawing, ...button) {
 }
 
 view Afterward(is_won: Bool) {
+  // A tap under a new verdict is a first one, however soon it comes.
+  task uncover { @shielded = none }
+
   if not is_won and not game.attempt.paper.folds.is_empty() {
-    <button class="bright" autofocus on.click={game.refold()}>
+    <WayOn class="bright" autofocus on.choose={game.refold()}>
       <Icon name={icons.origami}/>
       "Refold and try again"
-    </button>
+    </WayOn>
   }
-  <button on.click={game.take_new_sheet()}><Icon name={icons.file}/>"New sheet"</button>
+  <WayOn on.choose={game.take_new_sheet()}><Icon name={icons.file}/>"New sheet"</WayOn>
   if is_won and game.shown_medals.next_after(game.attempt.target) is some(next) {
-    <button class="bright" autofocus on.click={game.choose(:supplied(next))}>
+    <WayOn class="bright" autofocus on.choose={game.choose(:supplied(next))}>
       "Next: {next.title}"
       <Icon name={icons.arrow_right}/>
-    </button>
+    </WayOn>
   } else if is_won {
-    <button class="bright" autofocus on.click={studio.open()}>
+    <WayOn class="bright" autofocus on.choose={studio.open()}>
       <Icon name={icons.pencil}/>"Draw your own"
-    </button>
+    </WayOn>
+  }
+}
+
+// A tool takes this button's place as soon as it's pressed, and mustn't get a second tap.
+view WayOn(children: view(), on.choose, ...button) {
+  <button
+    on.click={
+      if event.click_count > 0 { shield(event) }
+      on.choose()
+    }
+    ...
+  >
+    children()
+  </button>
+}
+
+// The tap on a button whose place is being covered.
+var shielded: PointerEvent? = none
+
+action shield(tap: PointerEvent) {
+  restart if running
+
+  @shielded = tap
+
+  // A tap that begins within a second takes a moment more to end.
+  await sleep(1250ms)
+  @shielded = none
+}
+
+// It can't be seen, and leaves the keys and the rest of the page working.
+pub view Shield() {
+  if @shielded is some(tap) {
+    <div
+      class="shield"
+      style.left="{tap.client_x - tap.x}px"
+      style.top="{tap.client_y - tap.y}px"
+      style.width="{tap.width}px"
+      style.height="{tap.height}px"
+    ></div>
   }
 }
