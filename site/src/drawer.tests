@@ -187,6 +187,26 @@ test "with storage full, sheets last until a reload" {
   expect card(tab) == ["Kite", "0 of 3", "4"]
 }
 
+test "a fold that couldn't be saved doesn't replace five later ones" {
+  set_time_limit(120s)
+  first = open_tab("/")
+  first.set_storage_full(true)
+  first.click("Fox")
+  advance(first)
+  first.set_storage_full(false)
+  second = open_tab("/")
+  second.click("Fox")
+  for _ in 0..5 {
+    for key in ["h", "enter"] { second.press(key) }
+  }
+
+  first.click("Kite")
+  advance(first)
+  for tab in [open_tab("/"), first] {
+    expect chosen(tab, "Fox")[1] == "5 of 7" and chosen(tab, "Kite")[1] == "1 of 3"
+  }
+}
+
 const diamond_link = "/#shape=0,-60_40,0_0,60&name=Diamond&end"
 const diamond_key = "drawn-0,-60_40,0_0,60"
 
