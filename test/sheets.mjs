@@ -58,6 +58,22 @@ inBrowser("two tabs fold a shape each at the same instant", async browser => {
   assert.deepEqual(await kept(browser, ["Kite", "House"]), ["1 of 3", "1 of 4"]);
 });
 
+// Storage is stalled while the tabs make these numbers of folds in the Fox, taking turns.
+for (const turns of [[4, 1], [1, 4], [2, 1, 1], [1, 1, 2, 1]]) {
+  inBrowser(`slow storage keeps the latest of ${turns} folds in two tabs`, async browser => {
+    const tabs = [await browser.openTab(), await browser.openTab()];
+    for (const tab of tabs) await choose(tab, "Fox");
+    const release = await stallStorage(await browser.openTab());
+    for (const [turn, folds] of turns.entries()) {
+      for (let made = 0; made < folds; made++) await fold(tabs[turn % 2], "h");
+      await sleep(200);
+    }
+    await release();
+    await sleep(1500);
+    assert.deepEqual(await kept(browser, ["Fox"]), await texts(tabs[(turns.length - 1) % 2], "#folds"));
+  });
+}
+
 inBrowser("with storage refused, sheets last as long as the tab", async browser => {
   const tab = await browser.openTab({ setUp: refuseStorage, fragment: diamond });
   await press(tab, "Keep");

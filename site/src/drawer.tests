@@ -1,3 +1,5 @@
+import json
+import random
 import test_tabs { BrowserTab, becomes_true, css, open_tab, wait }
 import ./drawings { diamond }
 import ./player { answer_delete, draw_by_keys, listed, save_as }
@@ -204,6 +206,38 @@ test "a fold that couldn't be saved doesn't replace five later ones" {
   advance(first)
   for tab in [open_tab("/"), first] {
     expect chosen(tab, "Fox")[1] == "5 of 7" and chosen(tab, "Kite")[1] == "1 of 3"
+  }
+}
+
+fn folds_on_mat(tab: BrowserTab) -> Int { card(tab)[1].cut(' ').0.to_int() else panic("no count") }
+
+fn folds_on_disk(tab: BrowserTab, title: Str) -> Int {
+  file = tab.stored_file(record(title.lower_ascii())) else return 0
+  (json.try_decode<Sheet>(file.text()) else panic("{title}'s record is damaged")).creases.size
+}
+
+test "however tabs take turns, and storage fills, no change replaces a later one" {
+  set_time_limit(180s)
+  var dice = random.new(u64(each(0..4)))
+  (tabs, titles) = ([open_tab("/"), open_tab("/")], ["Kite", "House", "Gem"])
+
+  // For each shape, the folds of the latest change that had room, and of each change since.
+  var allowed: List<List<Int>> = [[0], [0], [0]]
+  for _ in 0..40 {
+    (tab, index, is_full) = (tabs[dice.below(2)], dice.below(3), dice.below(3) == 0)
+    for each_tab in tabs { each_tab.set_storage_full(is_full) }
+    tab.click(titles[index])
+    made = folds_on_mat(tab)
+    match if made == 0 { 0 } else { dice.below(4) } {
+      0 | 1 if made < 2 => advance(tab)
+      2 => tab.click("Undo")
+      else => tab.click("New sheet")
+    }
+
+    wait(1s)
+    if not is_full { allowed[index].clear() }
+    allowed[index].push(folds_on_mat(tab))
+    for i, title in titles { expect allowed[i].has(folds_on_disk(tab, title)) }
   }
 }
 
