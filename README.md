@@ -114,6 +114,7 @@ These must always hold:
   first without a medal. A good link opens its own shape. A bad one opens the usual shape, with any
   folds, and says that it's bad.
 - Two tabs each go on with the sheet on their mat. If both change one shape's, the later change is kept.
+- Choosing the shape that's already on the mat changes nothing, even if another tab has folded it.
 - A kept sheet that can't be read gives a flat one. If storage is full or refused, sheets last until
   the tab is closed or reloaded.
 
@@ -135,6 +136,7 @@ What the ticket left open:
 These must always hold:
 
 - A sheet comes back with exactly the player's folds, in their order, on the shape they were made on.
+- Kept folds are never replaced by an older change.
 - No kept sheet, even a damaged one, costs another sheet, a saved shape or a medal.
 
 ## The rules, and how they're checked
@@ -162,7 +164,8 @@ in the browser.
 | My shapes | Only Delete removes a shape. The list is ordered by a number, which renaming leaves alone, and a new shape's is no lower than any other's. | That Delete asks first and removes the right shape, the order that's shown, and saving and reading, as for medals. |
 | A link gives the same puzzle | The corners and the name in a link read back as they were written. Opening a link asks to save nothing but which shape is on the mat. | That those then give the same outline, name, par and limit, and that a link that's cut short is refused. |
 | A sheet comes back as it was left | What's saved of a sheet is just its folds, in order, and its help, under its own shape's key. Saving a flat or a cut one drops that record. Any sheet that's made from a record has just the record's folds, in order, and its help, and is uncut and on the shape that was asked for. | That every change is saved, that the right record is read, and that its numbers read back exactly. That a good sheet is never refused, that Undo works on it, and which shape the page opens on. |
-| A kept sheet costs nothing else | No two shapes share a sheet's record, and saving a sheet asks to change only its own. A sheet is only dropped as it's saved flat or cut, or as a shape is saved or deleted. Bringing one back saves nothing, however damaged it is, and never gives more folds than the limit. | That saving or deleting a shape drops only its own sheet. That the page goes on, and keeps the rest, with damaged records, with full, refused or slow storage, in two tabs at once, and when the browser is killed. After a failed save, the rule can break (see "Where saving stops"). |
+| A kept sheet costs nothing else | No two shapes share a sheet's record, and saving a sheet asks to change only its own. A sheet is only dropped as it's saved flat or cut, or as a shape is saved or deleted. Bringing one back saves nothing, however damaged it is, and never gives more folds than the limit. | That saving or deleting a shape drops only its own sheet. That the page goes on, and keeps the rest, with damaged records, with full, refused or slow storage, in two tabs at once, and when the browser is killed. |
+| Kept folds are never replaced by an older change | A sheet's write makes at most one try, at its own record. | That nothing writes a change twice, and that changes land in order, in two tabs with full or stalled storage. |
 
 **Where the proofs stop.**
 
@@ -174,9 +177,9 @@ in the browser.
 - For the buttons, keys and drags, what's proved is what they can't do. What they do is tested, by
   long random games against a model, which read back the paper and the medals after each move. The
   page tests also check the three `tested claim`s in `game` after each event.
-- The claims about saving cover what the page asks `vault` to save. They don't cover what the storage
-  library then writes, or when, and it retries a failed save along with a later one. "No file but
-  `vault`" is a limit in package.stet, which `stet prove` enforces.
+- The claims about saving cover what the page asks `vault` to save. For medals and shapes, they don't
+  cover what the storage library then writes, or when, and it retries a failed save along with a later
+  one. "No file but `vault`" is a limit in package.stet, which `stet prove` enforces.
 - Snapping, the hints' search and all that the page draws or says are tested, and not proved.
 
 **Where saving stops.**
@@ -185,9 +188,12 @@ in the browser.
   A power cut hasn't been tried.
 - If storage is full or refused, the page says so at the snip, ahead of the verdict. That medal lasts
   only until the tab is closed or reloaded, unless a later win there can be saved.
-- While storage is full, a reload brings back the last sheet that could be saved. A change that
-  failed is tried again with that tab's next change to any sheet. So it can keep that one from being
-  saved, even if that's New sheet, or replace later folds that another tab has made.
+- While storage is full, a reload brings back the last sheet that could be saved. A change to a sheet
+  that failed isn't tried again. It lasts in its own tab, until another tab changes that sheet.
+- Tabs' changes to sheets reach the disk in the order that they were made, by a lock that the browser
+  only gives on HTTPS or localhost. On plain HTTP, if two tabs change one shape's sheet while storage
+  is stalled, the earlier change can land last.
+- A Keep that failed isn't tried again with that shape's folds. The page says that it failed.
 - If the kept sheets can't be read as the page opens, they show as flat, and a fold replaces one.
 - The page waits up to a second for its records. Then it opens without them, and when they come it
   moves to its usual shape. A player who has chosen one, followed a link or begun to aim or draw

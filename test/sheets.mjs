@@ -74,6 +74,29 @@ for (const turns of [[4, 1], [1, 4], [2, 1, 1], [1, 1, 2, 1]]) {
   });
 }
 
+inBrowser("a page with no locks, as on plain HTTP, still keeps its sheets", async browser => {
+  const tab = await browser.openTab({ setUp: () => delete Navigator.prototype.locks });
+  await fold(tab);
+  await fold(tab);
+  await sleep(1000);
+  assert.deepEqual(await kept(browser, ["Kite"]), ["2 of 3"]);
+});
+
+inBrowser("the browser asks before it leaves a fold that isn't on disk yet", async browser => {
+  const asks = () => !window.dispatchEvent(new Event("beforeunload", { cancelable: true }));
+  const tab = await browser.openTab();
+  await fold(tab);
+  await sleep(1000);
+  const release = await stallStorage(await browser.openTab());
+  assert.equal(await tab(asks), false);
+  await fold(tab);
+  await sleep(200);
+  assert.equal(await tab(asks), true);
+  await release();
+  await sleep(1000);
+  assert.equal(await tab(asks), false);
+});
+
 inBrowser("with storage refused, sheets last as long as the tab", async browser => {
   const tab = await browser.openTab({ setUp: refuseStorage, fragment: diamond });
   await press(tab, "Keep");

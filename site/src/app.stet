@@ -44,7 +44,8 @@ claim never uses vault.save_sheet except [drawer.write]
 claim never uses vault.drop_sheet except [drawer.write, collection.save, collection.delete]
 
 // Only files are saved, as records are. A crash or another tab's save can undo a slot's text.
-claim never uses Storage.set except [Storage.set_file]
+// To a claim, the lock that `in_turn` takes could be any use of storage.
+claim never uses Storage.set except [Storage.set_file, vault.in_turn]
 
 // The search and the demonstration only reach the player as help, which rules out gold. The search
 // also finds a drawn shape's par, from a flat sheet.

@@ -11,7 +11,7 @@ pub live is_ready = collection.is_ready and not save_if_listed.running
 pub fn resumed(target: Target) -> Session? { (try kept_for(target)).resumed(target) }
 
 pub fn kept_for(target: Target) -> Sheet? {
-  if can_keep(target) { vault.sheets.get(key_of(target)) } else { none }
+  if can_keep(target) { vault.sheet(key_of(target)) } else { none }
 }
 
 fn can_keep(target: Target) -> Bool {

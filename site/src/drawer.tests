@@ -189,6 +189,18 @@ test "with storage full, sheets last until a reload" {
   expect card(tab) == ["Kite", "0 of 3", "4"]
 }
 
+test "a change that failed doesn't stop New sheet from dropping another shape's folds" {
+  tab = open_tab("/")
+  tab.click("Gem")
+  advance(tab)
+  tab.set_storage_full(true)
+  tab.click("House")
+  advance(tab)
+  for label in ["Gem", "New sheet"] { tab.click(label) }
+  tab.reload()
+  expect chosen(tab, "Gem")[1] == "0 of 4"
+}
+
 test "a fold that couldn't be saved doesn't replace five later ones" {
   set_time_limit(120s)
   first = open_tab("/")

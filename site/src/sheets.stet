@@ -12,7 +12,7 @@ import ./target { Target }
 
 // Help is kept too, or a reload would turn silver into gold.
 pub data Sheet { creases: List<Line>, was_helped: Bool }
-pub Sheet is Json
+pub Sheet is Json { is_saved = true }
 
 pub fn key_of(target: Target) -> Text {
   match target {

@@ -2,6 +2,9 @@
 //
 // A claim can't name the storage library's `set` or `remove`. So each use of those is a function of
 // its own here, with nothing else in it, and the claims in app.stet say who may call that.
+import browser
+import json
+import router
 import storage
 import ./design { Design }
 import ./listings { Label }
@@ -13,7 +16,6 @@ live medal_records = storage.records<Medal>("one-straight-snip-medals")
 live shape_records = storage.records<Label>("one-straight-snip-shapes")
 
 // A notice at every fold would get in the way of play.
-live sheet_records = storage.records<Sheet>("one-straight-snip-sheets", shows_notice: false)
 live mat_records = storage.records<Text>("one-straight-snip-mat", shows_notice: false)
 
 // Earlier pages kept all the medals in one text, and put it aside if they couldn't read it.
@@ -22,14 +24,13 @@ live set_aside = storage.slot("one-straight-snip.unread", Medals {}, from_text: 
 
 pub live medals = @medal_records.all
 pub live shapes = @shape_records.all
-pub live sheets = @sheet_records.all
 pub live last_sheet_key = @mat_records.all.get("last")
 pub live older_medals = @older.value.joined(@set_aside.value)
 
 // It's true for a moment after the page opens, and some records may be missing until then.
 pub live is_loading = @medal_records.is_loading
   or @shape_records.is_loading
-  or @sheet_records.is_loading
+  or @are_sheets_loading
   or @mat_records.is_loading
 
 fn salvage(text: Str) -> Medals? { Medals.salvaged(text) }
@@ -41,8 +42,92 @@ pub fn save_shape(design: Design, label: Label) { @shape_records.set(design.outl
 
 pub fn delete_shape(outline: Outline) { @shape_records.remove(outline.code()) }
 
-pub fn save_sheet(key: Str, sheet: Sheet) { @sheet_records.set(key, sheet) }
-pub fn drop_sheet(key: Str) { @sheet_records.remove(key) }
-
 pub fn save_last_sheet_key(key: Str) { @mat_records.set("last", key) }
 pub fn drop_last_sheet_key() { @mat_records.remove("last") }
+
+// The sheets are files like any other record, but aren't left to the library. It tries a failed
+// save again, by when another tab may have saved later folds.
+const sheet_folder = "one-straight-snip-sheets/"
+
+// A sheet that's none is to be dropped.
+data Change { sheet: Sheet?, number: Int, has_failed: Bool = false }
+
+// What's on disk, and this tab's latest change to each sheet if that isn't.
+var stored = Map<Text, Sheet>()
+var unsaved = Map<Text, Change>()
+var changes_made = 0
+var are_sheets_loading = true
+
+live other_tabs = storage.watch(sheet_folder, on.outside_change: read_sheets())
+
+task read_at_first { read_sheets() }
+
+task ask_before_leaving {
+  run while not @unsaved.is_empty()
+
+  await router.ask_before_leaving("Your folds haven't been saved. Leave anyway?")
+}
+
+pub fn sheet(key: Str) -> Sheet? {
+  if @unsaved.get(key) is some(change) { change.sheet } else { @stored.get(key) }
+}
+
+pub fn save_sheet(key: Str, take sheet: Sheet) { change_sheet(key, sheet) }
+pub fn drop_sheet(key: Str) { change_sheet(key, none) }
+
+action change_sheet(key: Text, sheet: Sheet?) {
+  overlap if running
+
+  @changes_made += 1
+  change = Change { sheet, number: @changes_made }
+  @unsaved[key] = change
+  await in_turn(() => await write_sheet(key, change))
+}
+
+// Every tab's changes wait in one line, so however slow storage is, the latest lands last. A page
+// that's served by plain HTTP has no locks, and nor has one that's refused storage.
+fn in_turn(work: fn()) {
+  _ = await window.navigator.locks.request(sheet_folder, _ => await work()) catch _ {
+    await work()
+    none
+  }
+}
+
+fn write_sheet(key: Str, change: Change) {
+  // It makes one try, at this sheet's own file.
+  claim never uses Storage.set except [Storage.set_file]
+  claim Storage.set_file.calls.size <= 1
+  claim before Storage.set_file(path, _) { path == sheet_folder + key }
+
+  if @unsaved.get(key) != change { return }
+  file = change.sheet.map(sheet => Files.from_bytes("", "", json.encode(sheet)))
+  is_saved = await Storage.set_file(sheet_folder + key, file)
+  if is_saved {
+    if change.sheet is some(sheet) { @stored[key] = sheet } else { _ = @stored.swap_remove(key) }
+
+    // What's being read is from before this.
+    if read_sheets.running { read_sheets() }
+  }
+
+  if @unsaved.get(key) != change { return }
+  if is_saved { _ = @unsaved.swap_remove(key) } else { @unsaved[key].has_failed = true }
+}
+
+action read_sheets() {
+  restart if running
+
+  if await Storage.files(sheet_folder) is some(files) {
+    var found = Map<Text, Sheet>()
+    for (path, file) in files {
+      if await sheet_in(file) is some(sheet) { found[path[sheet_folder.size..]] = sheet }
+    }
+
+    // A change that failed gives way to what another tab has saved since.
+    earlier = replace(edit @stored, copy found)
+    @unsaved.retain((key, change) => not change.has_failed or found.get(key) == earlier.get(key))
+  }
+
+  @are_sheets_loading = false
+}
+
+fn sheet_in(file: File) -> Sheet? { json.try_decode<Sheet>(try await Files.read_text(file)) }
