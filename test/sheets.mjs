@@ -178,6 +178,51 @@ inBrowser("what's changed before the sheets come is kept, and costs no other", a
   assert.equal((await texts(linked, ".helped")).length, 1);
 });
 
+// Keeps this many folds in one shape, and opens a tab that can't read them until it's released.
+async function keepAndStall(browser, title, folds) {
+  const owner = await browser.openTab();
+  await choose(owner, title);
+  for (let made = 0; made < folds; made++) await fold(owner, title === "Fox" ? "h" : "ArrowRight");
+  await sleep(1000);
+  const release = await stallStorage(owner);
+  const tab = await browser.openTab({ until: loading });
+  return [tab, async () => {
+    await release();
+    await waitFor(tab, loaded);
+    await sleep(1000);
+  }, owner];
+}
+
+async function snip(tab) {
+  await press(tab, "Snip");
+  await aim(tab);
+  await press(tab, "Snip here");
+  await click(tab, ".skip");
+}
+
+inBrowser("kept folds that come late take the place of new ones", async browser => {
+  const [tab, release] = await keepAndStall(browser, "Fox", 5);
+  for (const title of ["Star", "Fox"]) {
+    await choose(tab, title);
+    await fold(tab);
+  }
+  await release();
+  assert.deepEqual(await texts(tab, ".coach, h2, #folds"), [welcome, "Fox", "5 of 7"]);
+  assert.deepEqual(await kept(browser, ["Fox", "Star"]), ["5 of 7", "1 of 5"]);
+});
+
+inBrowser("kept folds that come after a snip leave the verdict up, and wait", async browser => {
+  const [tab, release] = await keepAndStall(browser, "Kite", 1);
+  await fold(tab);
+  await fold(tab);
+  await snip(tab);
+  await release();
+  assert.deepEqual(await texts(tab, ".coach, .award"), ["One straight snip, and it's free!", "Gold"]);
+  const later = await browser.openTab();
+  assert.deepEqual(await card(later), ["Kite", "1 of 3"]);
+  assert.equal((await texts(later, "[aria-label=Kite] .gold")).length, 1);
+});
+
 inBrowser("a sheet that there's no room for costs no medal and no shape", async browser => {
   const setUp = () => {
     const put = IDBObjectStore.prototype.put;
