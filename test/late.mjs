@@ -1,0 +1,118 @@
+#!/usr/bin/env node
+// Plays on the built page before the kept sheets have been read.
+import assert from "node:assert/strict";
+import { setTimeout as sleep } from "node:timers/promises";
+import { click, inBrowser, loaded, press, stallStorage, texts, waitFor } from "./browser.mjs";
+import { aim, card, choose, diamond, fold, kept, welcome } from "./player.mjs";
+
+const loading = "nav[aria-busy=true]";
+
+// Leaves a fold in each of the Diamond, the Kite, the Gem and the House, and then stalls storage.
+async function foldAndStall(browser) {
+  const owner = await browser.openTab({ fragment: diamond });
+  await press(owner, "Keep");
+  await fold(owner);
+  for (const title of ["Kite", "Gem", "House"]) {
+    await choose(owner, title);
+    await fold(owner);
+  }
+  await sleep(1000);
+  return stallStorage(owner);
+}
+
+// Each is what a player does before the sheets have been read, and what's on the mat afterward.
+for (const [title, fragment, steps, expected] of [
+  ["nothing", "", async () => {}, ["House", "1 of 4"]],
+  ["a choice", "", tab => choose(tab, "Gem"), ["Gem", "1 of 4"]],
+  ["an aim", "", aim, ["Kite", "1 of 3"]],
+  ["Keep", diamond, tab => press(tab, "Keep"), ["Diamond", "1 of 3"]],
+]) {
+  inBrowser(`sheets that come late are laid out after ${title}`, async browser => {
+    const release = await foldAndStall(browser);
+    const tab = await browser.openTab({ until: loading, fragment });
+    await steps(tab);
+    await release();
+    await waitFor(tab, loaded);
+    await sleep(500);
+    assert.deepEqual(await texts(tab, ".coach, h2, #folds"), [welcome, ...expected]);
+  });
+}
+
+inBrowser("sheets that come late leave a drawing up, and wait behind it", async browser => {
+  const release = await foldAndStall(browser);
+  const tab = await browser.openTab({ until: loading });
+  await press(tab, "Draw your own");
+  await release();
+  await waitFor(tab, loaded);
+  await press(tab, "Back to folding");
+  assert.deepEqual(await card(tab), ["Kite", "1 of 3"]);
+});
+
+inBrowser("what's changed before the sheets come is kept, and costs no other", async browser => {
+  const release = await foldAndStall(browser);
+  const tab = await browser.openTab({ until: loading, fragment: diamond });
+  await fold(tab);
+  await fold(tab);
+  await press(tab, "Hint");
+  await choose(tab, "Gem");
+  await fold(tab);
+  await press(tab, "New sheet");
+  await choose(tab, "Star");
+  await fold(tab);
+  await choose(tab, "Crown");
+  await choose(tab, "Star");
+  assert.deepEqual(await card(tab), ["Star", "1 of 5"]);
+  await release();
+  await waitFor(tab, loaded);
+  await sleep(1000);
+  assert.deepEqual(await card(await browser.openTab()), ["Star", "1 of 5"]);
+  assert.deepEqual(await kept(browser, ["Kite", "House", "Gem"]), ["1 of 3", "1 of 4", "0 of 4"]);
+  const linked = await browser.openTab({ fragment: diamond });
+  assert.deepEqual(await card(linked), ["Diamond", "2 of 3"]);
+  assert.equal((await texts(linked, ".helped")).length, 1);
+});
+
+// Keeps this many folds in one shape, and opens a tab that can't read them until it's released.
+async function keepAndStall(browser, title, folds) {
+  const owner = await browser.openTab();
+  await choose(owner, title);
+  for (let made = 0; made < folds; made++) await fold(owner, title === "Fox" ? "h" : "ArrowRight");
+  await sleep(1000);
+  const release = await stallStorage(owner);
+  const tab = await browser.openTab({ until: loading });
+  return [tab, async () => {
+    await release();
+    await waitFor(tab, loaded);
+    await sleep(1000);
+  }, owner];
+}
+
+async function snip(tab) {
+  await press(tab, "Snip");
+  await aim(tab);
+  await press(tab, "Snip here");
+  await click(tab, ".skip");
+}
+
+inBrowser("kept folds that come late take the place of new ones", async browser => {
+  const [tab, release] = await keepAndStall(browser, "Fox", 5);
+  for (const title of ["Star", "Fox"]) {
+    await choose(tab, title);
+    await fold(tab);
+  }
+  await release();
+  assert.deepEqual(await texts(tab, ".coach, h2, #folds"), [welcome, "Fox", "5 of 7"]);
+  assert.deepEqual(await kept(browser, ["Fox", "Star"]), ["5 of 7", "1 of 5"]);
+});
+
+inBrowser("kept folds that come after a snip leave the verdict up, and wait", async browser => {
+  const [tab, release] = await keepAndStall(browser, "Kite", 1);
+  await fold(tab);
+  await fold(tab);
+  await snip(tab);
+  await release();
+  assert.deepEqual(await texts(tab, ".coach, .award"), ["One straight snip, and it's free!", "Gold"]);
+  const later = await browser.openTab();
+  assert.deepEqual(await card(later), ["Kite", "1 of 3"]);
+  assert.equal((await texts(later, "[aria-label=Kite] .gold")).length, 1);
+});
