@@ -114,6 +114,10 @@ These must always hold:
   first without a medal. A good link opens its own shape. A bad one opens the usual shape, with any
   folds, and says that it's bad.
 - Two tabs each go on with the sheet on their mat. If both change one shape's, the later change is kept.
+- Until the kept sheets have been read, play goes on and medals count, but nothing replaces a kept
+  sheet. If kept folds then come for the shape on the mat, they take the place of any new ones, with
+  that same sentence. After a snip, the verdict stays and they wait for next time. A shape that had
+  nothing kept keeps its new folds.
 - Choosing the shape that's already on the mat changes nothing, even if another tab has folded it.
 - A kept sheet that can't be read gives a flat one. If storage is full or refused, sheets last until
   the tab is closed or reloaded.
@@ -129,6 +133,8 @@ What the ticket left open:
   the next change.
 - A sheet can't be read if any of its folds is one that the player couldn't have made there. None of
   it comes back then. That includes one from an earlier page that's over a drawn shape's limit now.
+- If kept folds are waiting behind a verdict, New sheet and Refold don't replace them. The next change
+  to that sheet does, unless the player has left the shape and come back to them first.
 - The sentence goes when the player does something with the sheet or the tools, or leaves the shape.
   Opening a dialog or copying a link leaves it.
 - The page says when a medal or a shape couldn't be saved, but not a sheet.
@@ -136,7 +142,7 @@ What the ticket left open:
 These must always hold:
 
 - A sheet comes back with exactly the player's folds, in their order, on the shape they were made on.
-- Kept folds are never replaced by an older change.
+- Kept folds are never replaced by an older change, or by one made before they were read.
 - No kept sheet, even a damaged one, costs another sheet, a saved shape or a medal.
 
 ## The rules, and how they're checked
@@ -165,7 +171,7 @@ in the browser.
 | A link gives the same puzzle | The corners and the name in a link read back as they were written. Opening a link asks to save nothing but which shape is on the mat. | That those then give the same outline, name, par and limit, and that a link that's cut short is refused. |
 | A sheet comes back as it was left | What's saved of a sheet is just its folds, in order, and its help, under its own shape's key. Saving a flat or a cut one drops that record. Any sheet that's made from a record has just the record's folds, in order, and its help, and is uncut and on the shape that was asked for. | That every change is saved, that the right record is read, and that its numbers read back exactly. That a good sheet is never refused, that Undo works on it, and which shape the page opens on. |
 | A kept sheet costs nothing else | No two shapes share a sheet's record, and saving a sheet asks to change only its own. A sheet is only dropped as it's saved flat or cut, or as a shape is saved or deleted. Bringing one back saves nothing, however damaged it is, and never gives more folds than the limit. | That saving or deleting a shape drops only its own sheet. That the page goes on, and keeps the rest, with damaged records, with full, refused or slow storage, in two tabs at once, and when the browser is killed. |
-| Kept folds are never replaced by an older change | A sheet's write makes at most one try, at its own record. | That nothing writes a change twice, and that changes land in order, in two tabs with full or stalled storage. |
+| Kept folds are never replaced by an older change, or by one made before they were read | A sheet's write makes at most one try, at its own record. A change that was held back is only saved if no kept folds were found for its shape. | That nothing writes a change twice, and that changes land in order, in two tabs with full or stalled storage. That every early change is held back, that kept folds are found, and what's on the mat when they come. |
 
 **Where the proofs stop.**
 
@@ -194,12 +200,12 @@ in the browser.
   only gives on HTTPS or localhost. On plain HTTP, if two tabs change one shape's sheet while storage
   is stalled, the earlier change can land last.
 - A Keep that failed isn't tried again with that shape's folds. The page says that it failed.
-- If the kept sheets can't be read as the page opens, they show as flat, and a fold replaces one.
+- If storage can't be opened as the page loads, the kept sheets show as flat. Each change to a sheet
+  tries to read them again, and none is saved until that works.
 - The page waits up to a second for its records. Then it opens without them, and when they come it
   moves to its usual shape. A player who has chosen one, followed a link or begun to aim or draw
-  stays, and gets that shape's folds. One who has folded, cut or had help goes on with that sheet,
-  and a change to it replaces the kept one. A shape that's saved meanwhile, or a drawn shape's sheet,
-  is only written once the list has been read.
+  stays, as does one who has folded, cut or had help. A shape that's saved meanwhile is only written
+  once the list has been read.
 - A page from before the records, even one that's still open, doesn't see the medals in them.
 
 **How long the searches take.** While a player draws, they run as Wasm in a worker. The slowest drawing

@@ -25,6 +25,11 @@ for (const [title, fragment, steps, expected] of [
   ["nothing", "", async () => {}, ["House", "1 of 4"]],
   ["a choice", "", tab => choose(tab, "Gem"), ["Gem", "1 of 4"]],
   ["an aim", "", aim, ["Kite", "1 of 3"]],
+  ["a fold that's the same", "", fold, ["Kite", "1 of 3"]],
+  ["a hint", "", tab => press(tab, "Hint"), ["Kite", "1 of 3"]],
+  ["a look at another shape", "", async tab => {
+    for (const title of ["Gem", "Kite"]) await choose(tab, title);
+  }, ["Kite", "1 of 3"]],
   ["Keep", diamond, tab => press(tab, "Keep"), ["Diamond", "1 of 3"]],
 ]) {
   inBrowser(`sheets that come late are laid out after ${title}`, async browser => {
@@ -48,7 +53,7 @@ inBrowser("sheets that come late leave a drawing up, and wait behind it", async 
   assert.deepEqual(await card(tab), ["Kite", "1 of 3"]);
 });
 
-inBrowser("what's changed before the sheets come is kept, and costs no other", async browser => {
+inBrowser("what's changed before the sheets come is kept only if nothing else was", async browser => {
   const release = await foldAndStall(browser);
   const tab = await browser.openTab({ until: loading, fragment: diamond });
   await fold(tab);
@@ -66,10 +71,10 @@ inBrowser("what's changed before the sheets come is kept, and costs no other", a
   await waitFor(tab, loaded);
   await sleep(1000);
   assert.deepEqual(await card(await browser.openTab()), ["Star", "1 of 5"]);
-  assert.deepEqual(await kept(browser, ["Kite", "House", "Gem"]), ["1 of 3", "1 of 4", "0 of 4"]);
+  assert.deepEqual(await kept(browser, ["Kite", "House", "Gem"]), ["1 of 3", "1 of 4", "1 of 4"]);
   const linked = await browser.openTab({ fragment: diamond });
-  assert.deepEqual(await card(linked), ["Diamond", "2 of 3"]);
-  assert.equal((await texts(linked, ".helped")).length, 1);
+  assert.deepEqual(await card(linked), ["Diamond", "1 of 3"]);
+  assert.equal((await texts(linked, ".helped")).length, 0);
 });
 
 // Keeps this many folds in one shape, and opens a tab that can't read them until it's released.
@@ -115,4 +120,45 @@ inBrowser("kept folds that come after a snip leave the verdict up, and wait", as
   const later = await browser.openTab();
   assert.deepEqual(await card(later), ["Kite", "1 of 3"]);
   assert.equal((await texts(later, "[aria-label=Kite] .gold")).length, 1);
+});
+
+for (const [label, shown] of [["New sheet", "0 of 7"], ["Refold and try again", "1 of 7"]]) {
+  inBrowser(`${label} leaves the kept folds that are waiting behind a verdict`, async browser => {
+    const [tab, release] = await keepAndStall(browser, "Fox", 5);
+    await choose(tab, "Fox");
+    await fold(tab);
+    await snip(tab);
+    await release();
+    await press(tab, label);
+    await sleep(500);
+    assert.deepEqual(await card(tab), ["Fox", shown]);
+    assert.deepEqual(await kept(browser, ["Fox"]), ["5 of 7"]);
+  });
+}
+
+inBrowser("early folds stay on the mat, but don't replace another tab's since", async browser => {
+  const [tab, release, owner] = await keepAndStall(browser, "Fox", 1);
+  for (const [each, folds] of [[tab, 1], [owner, 3]]) {
+    await choose(each, "Star");
+    for (let made = 0; made < folds; made++) await fold(each, "h");
+  }
+  await release();
+  assert.deepEqual(await card(tab), ["Star", "1 of 5"]);
+  assert.deepEqual(await kept(browser, ["Star"]), ["3 of 5"]);
+});
+
+inBrowser("a drawn shape that had nothing kept gets its early folds back", async browser => {
+  const owner = await browser.openTab({ fragment: diamond });
+  await press(owner, "Keep");
+  await sleep(1000);
+  const release = await stallStorage(owner);
+  const tab = await browser.openTab({ until: loading, fragment: diamond });
+  await fold(tab);
+  await choose(tab, "Kite");
+  await tab(fragment => location.hash = fragment, diamond);
+  await waitFor(tab, "#best");
+  await release();
+  await waitFor(tab, loaded);
+  await sleep(500);
+  assert.deepEqual(await card(tab), ["Diamond", "1 of 3"]);
 });

@@ -3,7 +3,7 @@
 // refused or stalls.
 import assert from "node:assert/strict";
 import { setTimeout as sleep } from "node:timers/promises";
-import { inBrowser, press, refuseStorage, stallStorage, texts, waitFor } from "./browser.mjs";
+import { click, inBrowser, press, refuseStorage, stallStorage, texts, waitFor } from "./browser.mjs";
 import { aim, card, choose, diamond, fold, kept, welcome } from "./player.mjs";
 
 inBrowser("six folds outlast a browser that's killed a second after the last", async browser => {
@@ -80,6 +80,22 @@ inBrowser("with storage refused, sheets last as long as the tab", async browser 
   await waitFor(tab, "dialog");
   await press(tab, "Play");
   assert.deepEqual(await card(tab), ["Diamond", "1 of 3"]);
+
+  // Deleting a shape still drops its sheet.
+  await choose(tab, "Kite");
+  await press(tab, "My shapes");
+  await waitFor(tab, "dialog");
+  await press(tab, "Delete");
+  await click(tab, "dialog.confirm button:last-child");
+  await sleep(200);
+  await press(tab, "Close");
+  await tab(fragment => location.hash = fragment, diamond);
+  await waitFor(tab, "#best");
+  await press(tab, "Keep");
+  await choose(tab, "Kite");
+  await tab(fragment => location.hash = fragment, diamond);
+  await waitFor(tab, "#best");
+  assert.deepEqual(await card(tab), ["Diamond", "0 of 3"]);
 });
 
 inBrowser("a sheet that there's no room for costs no medal and no shape", async browser => {

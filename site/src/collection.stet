@@ -1,6 +1,7 @@
 // My shapes, which are kept in the browser.
 import widgets/dialog
 import ./design { Design }
+import ./drawer
 import ./listings { label_for, listings_of }
 import ./names { Name }
 import ./outline { Outline }
@@ -21,7 +22,10 @@ pub action save(design: Design, name: Name) {
   await until not vault.is_loading
 
   // A sheet can outlast its shape, if another tab folded it just as that was deleted.
-  if name_of(design.outline) is none { vault.drop_sheet(sheets.drawn_key(design.outline)) }
+  if name_of(design.outline) is none and not vault.is_list_unavailable {
+    vault.drop_sheet(sheets.drawn_key(design.outline))
+  }
+
   vault.save_shape(design, label_for(design.outline, name, vault.shapes))
 }
 
@@ -44,6 +48,6 @@ pub action delete(outline: Outline, name: Name) {
     is_destructive: true,
   ) {
     vault.delete_shape(outline)
-    vault.drop_sheet(sheets.drawn_key(outline))
+    drawer.forget(outline)
   }
 }

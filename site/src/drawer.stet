@@ -1,24 +1,74 @@
 // The unfinished sheets, which are kept in the browser.
+import router
+import ./attempt { Attempt }
 import ./collection
+import ./outline { Outline }
 import ./session { Session }
-import ./sheets { Sheet, key_of, sheet_of, target_with }
+import ./sheets { Sheet, drawn_key, key_of, sheet_of, target_with }
 import ./target { Target }
 import ./vault
 
-// It's true once the records have been read, and every save that waited for them has been made.
+// Until the kept sheets have been taken in, each shape's latest change waits here.
+var has_taken_in = false
+var early = Map<Text, Session>()
+
+// It's true once the records have been read or refused, and no save is still waiting for the list.
 pub live is_ready = collection.is_ready and not save_if_listed.running
 
 pub fn resumed(target: Target) -> Session? { (try kept_for(target)).resumed(target) }
 
-pub fn kept_for(target: Target) -> Sheet? {
-  if can_keep(target) { vault.sheet(key_of(target)) } else { none }
+fn has_folds(target: Target) -> Bool { kept_for(target)?.fits(target) == true }
+
+fn kept_for(target: Target) -> Sheet? {
+  if not can_keep(target) { return none }
+  if @has_taken_in { vault.sheet(key_of(target)) } else { sheet_of(try @early.get(key_of(target))) }
 }
 
 fn can_keep(target: Target) -> Bool {
   match target {
     :supplied(_) => true
+
+    // If the list couldn't be read, a sheet shows that its shape is on it.
     :drawn(design, _) => collection.name_of(design.outline) is not none
+      or (vault.is_list_unavailable and vault.sheet(key_of(target)) is not none)
   }
+}
+
+// The sheets have been read, so the early changes can be dealt with. Returns whether there are kept
+// folds to take the place of the sheet that's on the mat.
+pub fn take_in(on_mat: Attempt) -> Bool {
+  @has_taken_in = true
+  had_folds = has_folds(on_mat.target)
+  for _, session in replace(edit @early, Map()) { write_early(session) }
+
+  // Until the list was read, a drawn shape was laid out flat even if it had been folded here.
+  had_folds or (on_mat.paper.folds.is_empty() and has_folds(on_mat.target))
+}
+
+fn write_early(session: Session) {
+  // Only a shape with no kept folds gets these ones.
+  claim before vault.save_early_sheet(saved_key, saved) {
+    saved_key == key_of(session.attempt.target) and saved.is_of(session)
+  }
+
+  claim before vault.save_early_sheet(_, _) { has_folds(session.attempt.target) returned false }
+
+  sheet = sheet_of(session) else return
+  if not has_folds(session.attempt.target) {
+    vault.save_early_sheet(key_of(session.attempt.target), sheet)
+  }
+}
+
+task ask_before_leaving {
+  run while vault.has_unsaved_sheets or not @early.is_empty()
+
+  await router.ask_before_leaving("Your folds haven't been saved. Leave anyway?")
+}
+
+// The shape has been deleted.
+pub fn forget(outline: Outline) {
+  _ = @early.swap_remove(drawn_key(outline))
+  vault.drop_sheet(drawn_key(outline))
 }
 
 // The shape that was last on the mat, in any tab.
@@ -28,7 +78,7 @@ pub fn last_on_mat() -> Target? { target_with(try vault.last_sheet_key, collecti
 pub action note_on_mat(target: Target) {
   restart if running
 
-  await until @is_ready
+  await until @is_ready and (@has_taken_in or not vault.has_read_sheets)
   if kept_for(target) is not none {
     vault.save_last_sheet_key(key_of(target))
   } else if vault.last_sheet_key is not none {
@@ -38,7 +88,7 @@ pub action note_on_mat(target: Target) {
 
 // The player has changed this sheet, so it replaces whatever was kept for its shape.
 pub fn save(session: Session) {
-  if session.attempt.target is :supplied(_) { write(session) } else { save_if_listed(session) }
+  if session.attempt.target is :supplied(_) { put_away(session) } else { save_if_listed(session) }
   note_on_mat(session.attempt.target)
 }
 
@@ -46,7 +96,16 @@ action save_if_listed(session: Session) {
   queue if running
 
   await until collection.is_ready
-  if can_keep(session.attempt.target) { write(session) }
+  if can_keep(session.attempt.target) { put_away(session) }
+}
+
+fn put_away(session: Session) {
+  if @has_taken_in {
+    write(session)
+  } else {
+    @early[key_of(session.attempt.target)] = session
+    vault.retry_reading_sheets()
+  }
 }
 
 // Help changes no fold, so it mustn't replace what another tab has done since.

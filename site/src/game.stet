@@ -18,6 +18,12 @@ import ./vault
 var current = first_session()
 pub var tool = Tool.fold
 
+// Whether the player has chosen a shape, changed a sheet or had help.
+var has_played = false
+
+// Whether this shape's kept folds came after the snip. Leaving its verdict doesn't replace them.
+var are_folds_waiting = false
+
 // What the latest cut earned.
 pub var medal: Medal? = none
 
@@ -61,18 +67,28 @@ fn first_session() -> Session { Session(first_to_do()) }
 
 fn first_to_do() -> Target { :supplied(progress.earned.first_to_do() else :kite) }
 
-// The medals and the sheets are read a moment after the page opens. A player who has begun a sheet
-// by then goes on with it. One who has only settled on a shape gets that shape's folds.
+// The medals and the sheets are read a moment after the page opens. A player who has settled on a
+// shape by then stays, and gets any folds that were kept for it.
 task catch_up {
-  untouched = @current
   await until drawer.is_ready
-  if not @is_flat or @attempt.is_cut() or @was_helped { return }
+
+  // If reading the sheets failed, it may still work later.
+  if not vault.has_read_sheets { show_what_was_read(has_kept_folds: false) }
+  await until vault.has_read_sheets and drawer.is_ready
+  show_what_was_read(has_kept_folds: drawer.take_in(@attempt))
+}
+
+fn show_what_was_read(has_kept_folds: Bool = false) {
   is_busy = hand.drag is not none or hand.chosen is not none or studio.is_open
-  has_settled = @current != untouched or is_busy or @attempt.target is :drawn(_, _)
-  if has_settled and drawer.kept_for(@attempt.target) is none { return }
+  has_settled = @has_played or is_busy
+  if has_settled and not has_kept_folds { return }
+  if @attempt.is_cut() {
+    @are_folds_waiting = true
+    return
+  }
 
   // What was said of a bad link still applies.
-  notice = hand.notice
+  notice = if @is_flat { hand.notice } else { none }
   if has_settled { lay_out(@attempt.target) } else { open_as_usual() }
   if notice is some(words) { hand.remark(words) }
 }
@@ -89,6 +105,7 @@ pub fn open_as_usual() {
 }
 
 pub fn choose(target: Target) {
+  @has_played = true
   studio.close()
   lay_out(target)
   drawer.note_on_mat(target)
@@ -137,6 +154,7 @@ pub fn redo_fold() {
 }
 
 pub fn note_help() {
+  @has_played = true
   @current.note_help()
   drawer.note_help(@current)
 }
@@ -147,7 +165,7 @@ pub fn keep_shape() {
   collection.keep(design, name)
 
   // If the list is late, the shape may be on it already, with folds that a flat sheet would drop.
-  if not @is_flat { drawer.save(@current) }
+  if not @is_flat { save() }
 }
 
 pub fn pick_up(chosen: Tool) {
@@ -185,12 +203,18 @@ fn snip(blade: Line) {
 }
 
 fn save_and_settle() {
-  drawer.save(@current)
+  save()
   settle()
+}
+
+fn save() {
+  @has_played = true
+  if not @are_folds_waiting { drawer.save(@current) }
 }
 
 // The paper has changed, so whatever was aimed at it no longer applies.
 fn settle() {
+  @are_folds_waiting = false
   hand.let_go()
   projector.stop()
   @tool = if @attempt.folds_left() == 0 or @prospect is :wins(_) { :snip } else { :fold }

@@ -1,6 +1,7 @@
 // What's kept of an unfinished sheet. Each shape's has a record of its own, so no save or damage
 // can reach another.
 import json { Json }
+import ./attempt { Attempt }
 import ./design { Design }
 import ./geometry { Line }
 import ./listings { Listing }
@@ -72,6 +73,16 @@ pub fn Sheet.resumed(self, target: Target) -> Session? {
 
   if @was_helped { session.note_help() }
   session
+}
+
+// Whether it would come back. Only laying a sheet out may make a session, so this makes none.
+pub fn Sheet.fits(self, target: Target) -> Bool {
+  var attempt = Attempt(target)
+  for crease in @creases {
+    if not is_sound(crease) or not attempt.fold(crease) { return false }
+  }
+
+  not @creases.is_empty()
 }
 
 // It has just the session's folds, in their order, and its help.

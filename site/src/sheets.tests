@@ -19,6 +19,7 @@ fn expect_to_come_back(take session: Session) {
   }
 
   expect back.attempt == session.attempt and back.was_helped == session.was_helped
+  expect sheet_of(session)?.fits(session.attempt.target) == true
   while session.can_undo() {
     session.undo()
     back.undo()
@@ -75,7 +76,8 @@ test "a sheet with a fold that couldn't have been made doesn't come back, even i
     [middle, Line { normal: point(1e300, 1e300), offset: 0 }],
     [middle, below(1e300)],
   )
-  expect Sheet { creases, was_helped: false }.resumed(kite) is none
+  sheet = Sheet { creases, was_helped: false }
+  expect sheet.resumed(kite) is none and not sheet.fits(kite)
 }
 
 test "a drawn shape's sheet goes by its outline, and not by its name" {

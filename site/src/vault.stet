@@ -4,7 +4,6 @@
 // its own here, with nothing else in it, and the claims in app.stet say who may call that.
 import browser
 import json
-import router
 import storage
 import ./design { Design }
 import ./listings { Label }
@@ -24,6 +23,7 @@ live set_aside = storage.slot("one-straight-snip.unread", Medals {}, from_text: 
 
 pub live medals = @medal_records.all
 pub live shapes = @shape_records.all
+pub live is_list_unavailable = @shape_records.is_unavailable
 pub live last_sheet_key = @mat_records.all.get("last")
 pub live older_medals = @older.value.joined(@set_aside.value)
 
@@ -49,8 +49,14 @@ pub fn drop_last_sheet_key() { @mat_records.remove("last") }
 // save again, by when another tab may have saved later folds.
 const sheet_folder = "one-straight-snip-sheets/"
 
-// A sheet that's none is to be dropped.
-data Change { sheet: Sheet?, number: Int, has_failed: Bool = false }
+// A sheet that's none is to be dropped. An early one was folded before the sheets were read.
+data Change {
+  sheet: Sheet?,
+  number: Int,
+  is_early: Bool,
+  was_stored: Sheet?,
+  has_failed: Bool = false,
+}
 
 // What's on disk, and this tab's latest change to each sheet if that isn't.
 var stored = Map<Text, Sheet>()
@@ -58,15 +64,14 @@ var unsaved = Map<Text, Change>()
 var changes_made = 0
 var are_sheets_loading = true
 
+// It stays false while the browser refuses to read them.
+pub var has_read_sheets = false
+
 live other_tabs = storage.watch(sheet_folder, on.outside_change: read_sheets())
 
 task read_at_first { read_sheets() }
 
-task ask_before_leaving {
-  run while not @unsaved.is_empty()
-
-  await router.ask_before_leaving("Your folds haven't been saved. Leave anyway?")
-}
+pub live has_unsaved_sheets = not @unsaved.is_empty()
 
 pub fn sheet(key: Str) -> Sheet? {
   if @unsaved.get(key) is some(change) { change.sheet } else { @stored.get(key) }
@@ -75,11 +80,18 @@ pub fn sheet(key: Str) -> Sheet? {
 pub fn save_sheet(key: Str, take sheet: Sheet) { change_sheet(key, sheet) }
 pub fn drop_sheet(key: Str) { change_sheet(key, none) }
 
-action change_sheet(key: Text, sheet: Sheet?) {
+// It gives way to any folds that another tab has saved since the sheets were read.
+pub fn save_early_sheet(key: Str, take sheet: Sheet) { change_sheet(key, sheet, is_early: true) }
+
+pub fn retry_reading_sheets() {
+  if not read_sheets.running { read_sheets() }
+}
+
+action change_sheet(key: Text, sheet: Sheet?, is_early: Bool = false) {
   overlap if running
 
   @changes_made += 1
-  change = Change { sheet, number: @changes_made }
+  change = Change { sheet, number: @changes_made, is_early, was_stored: @stored.get(key) }
   @unsaved[key] = change
   await in_turn(() => await write_sheet(key, change))
 }
@@ -99,7 +111,13 @@ fn write_sheet(key: Str, change: Change) {
   claim Storage.set_file.calls.size <= 1
   claim before Storage.set_file(path, _) { path == sheet_folder + key }
 
+  is_too_late = change.is_early and await may_have_new_folds(key, change.was_stored)
   if @unsaved.get(key) != change { return }
+  if is_too_late {
+    _ = @unsaved.swap_remove(key)
+    return
+  }
+
   file = change.sheet.map(sheet => Files.from_bytes("", "", json.encode(sheet)))
   is_saved = await Storage.set_file(sheet_folder + key, file)
   if is_saved {
@@ -111,6 +129,14 @@ fn write_sheet(key: Str, change: Change) {
 
   if @unsaved.get(key) != change { return }
   if is_saved { _ = @unsaved.swap_remove(key) } else { @unsaved[key].has_failed = true }
+}
+
+fn may_have_new_folds(key: Str, known: Sheet?) -> Bool {
+  match await Storage.get_file(sheet_folder + key) {
+    :found(file) => await sheet_in(file) != known
+    :missing => false
+    :failed(_) => true
+  }
 }
 
 action read_sheets() {
@@ -125,6 +151,7 @@ action read_sheets() {
     // A change that failed gives way to what another tab has saved since.
     earlier = replace(edit @stored, copy found)
     @unsaved.retain((key, change) => not change.has_failed or found.get(key) == earlier.get(key))
+    @has_read_sheets = true
   }
 
   @are_sheets_loading = false
