@@ -43,6 +43,25 @@ for (const turns of [[4, 1], [1, 4], [2, 1, 1], [1, 1, 2, 1]]) {
   });
 }
 
+for (const [others, expected] of [[0, ["2 of 7", 1]], [3, ["4 of 7", 0]]]) {
+  inBrowser(`help on slow storage marks only its own folds, after ${others} elsewhere`, async browser => {
+    const tabs = [await browser.openTab(), await browser.openTab()];
+    await choose(tabs[0], "Fox");
+    await fold(tabs[0]);
+    await sleep(500);
+    await choose(tabs[1], "Fox");
+    const release = await stallStorage(await browser.openTab());
+    await fold(tabs[0]);
+    for (let made = 0; made < others; made++) await fold(tabs[1]);
+    await sleep(200);
+    await press(tabs[0], "Show me");
+    await release();
+    await sleep(1500);
+    const later = await browser.openTab();
+    assert.deepEqual([...await texts(later, "#folds"), (await texts(later, ".helped")).length], expected);
+  });
+}
+
 inBrowser("a page with no locks, as on plain HTTP, still keeps its sheets", async browser => {
   const tab = await browser.openTab({ setUp: () => delete Navigator.prototype.locks });
   await fold(tab);
