@@ -41,7 +41,7 @@ claim never uses vault.delete_shape except [collection.delete]
 
 // A sheet is only saved as it's changed, and only dropped then, or with its shape's listing.
 claim never uses vault.save_sheet except [drawer.write]
-claim never uses vault.save_early_sheet except [drawer.write_early]
+claim never uses vault.save_older_sheet except [drawer.write_older]
 claim never uses vault.drop_sheet except [drawer.write, collection.save, collection.delete]
 
 // Only `put_away` passes a change on, and it holds back any that's made before the sheets are read.

@@ -47,16 +47,9 @@ pub fn take_in(on_mat: Attempt) -> Bool {
 
 fn write_early(session: Session) {
   // Only a shape with no kept folds gets these ones.
-  claim before vault.save_early_sheet(saved_key, saved) {
-    saved_key == key_of(session.attempt.target) and saved.is_of(session)
-  }
+  claim before write_older(_) { has_folds(session.attempt.target) returned false }
 
-  claim before vault.save_early_sheet(_, _) { has_folds(session.attempt.target) returned false }
-
-  sheet = sheet_of(session) else return
-  if not has_folds(session.attempt.target) {
-    vault.save_early_sheet(key_of(session.attempt.target), sheet)
-  }
+  if not has_folds(session.attempt.target) { write_older(session) }
 }
 
 task ask_before_leaving {
@@ -111,7 +104,22 @@ fn put_away(session: Session) {
 // Help changes no fold, so it mustn't replace what another tab has done since.
 pub fn note_help(session: Session) {
   sheet = sheet_of(session) else return
-  if not @is_ready or kept_for(session.attempt.target)?.creases == sheet.creases { save(session) }
+  if not @is_ready or not @has_taken_in {
+    save(session)
+  } else if kept_for(session.attempt.target)?.creases == sheet.creases {
+    write_older(session)
+    note_on_mat(session.attempt.target)
+  }
+}
+
+fn write_older(session: Session) {
+  // Only this shape's record is touched, and it gets just these folds.
+  claim before vault.save_older_sheet(saved_key, saved) {
+    saved_key == key_of(session.attempt.target) and saved.is_of(session)
+  }
+
+  sheet = sheet_of(session) else return
+  vault.save_older_sheet(key_of(session.attempt.target), sheet)
 }
 
 fn write(session: Session) {

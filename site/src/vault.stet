@@ -49,12 +49,12 @@ pub fn drop_last_sheet_key() { @mat_records.remove("last") }
 // save again, by when another tab may have saved later folds.
 const sheet_folder = "one-straight-snip-sheets/"
 
-// A sheet that's none is to be dropped. An early one was folded before the sheets were read.
 data Change {
+  // It's none if the record is to be dropped.
   sheet: Sheet?,
   number: Int,
-  is_early: Bool,
-  was_stored: Sheet?,
+  // What the record has, unless another tab has changed it.
+  expected: Sheet?,
   has_failed: Bool = false,
 }
 
@@ -80,20 +80,20 @@ pub fn sheet(key: Str) -> Sheet? {
 pub fn save_sheet(key: Str, take sheet: Sheet) { change_sheet(key, sheet) }
 pub fn drop_sheet(key: Str) { change_sheet(key, none) }
 
-// It gives way to any folds that another tab has saved since the sheets were read.
-pub fn save_early_sheet(key: Str, take sheet: Sheet) { change_sheet(key, sheet, is_early: true) }
+// It's for folds that aren't new, and gives way to any change that this tab hasn't heard of.
+pub fn save_older_sheet(key: Str, take sheet: Sheet) { change_sheet(key, sheet, gives_way: true) }
 
 pub fn retry_reading_sheets() {
   if not read_sheets.running { read_sheets() }
 }
 
-action change_sheet(key: Text, sheet: Sheet?, is_early: Bool = false) {
+action change_sheet(key: Text, sheet: Sheet?, gives_way: Bool = false) {
   overlap if running
 
   @changes_made += 1
-  change = Change { sheet, number: @changes_made, is_early, was_stored: @stored.get(key) }
-  @unsaved[key] = change
-  await in_turn(() => await write_sheet(key, change))
+  number = @changes_made
+  @unsaved[key] = Change { sheet, number, expected: @stored.get(key) }
+  await in_turn(() => await write_sheet(key, number, gives_way))
 }
 
 // Every tab's changes wait in one line, so however slow storage is, the latest lands last. A page
@@ -105,37 +105,43 @@ fn in_turn(work: fn()) {
   }
 }
 
-fn write_sheet(key: Str, change: Change) {
+fn write_sheet(key: Str, number: Int, gives_way: Bool) {
   // It makes one try, at this sheet's own file.
   claim never uses Storage.set except [Storage.set_file]
   claim Storage.set_file.calls.size <= 1
   claim before Storage.set_file(path, _) { path == sheet_folder + key }
 
-  is_too_late = change.is_early and await may_have_new_folds(key, change.was_stored)
-  if @unsaved.get(key) != change { return }
-  if is_too_late {
-    _ = @unsaved.swap_remove(key)
+  change = unsaved_change(key, number) else return
+  if gives_way and not await is_on_disk(key, change.expected) {
+    if unsaved_change(key, number) is not none { _ = @unsaved.swap_remove(key) }
     return
   }
 
   file = change.sheet.map(sheet => Files.from_bytes("", "", json.encode(sheet)))
-  is_saved = await Storage.set_file(sheet_folder + key, file)
-  if is_saved {
-    if change.sheet is some(sheet) { @stored[key] = sheet } else { _ = @stored.swap_remove(key) }
-
-    // What's being read is from before this.
-    if read_sheets.running { read_sheets() }
+  if not await Storage.set_file(sheet_folder + key, file) {
+    if unsaved_change(key, number) is not none { @unsaved[key].has_failed = true }
+    return
   }
 
-  if @unsaved.get(key) != change { return }
-  if is_saved { _ = @unsaved.swap_remove(key) } else { @unsaved[key].has_failed = true }
+  if change.sheet is some(sheet) { @stored[key] = sheet } else { _ = @stored.swap_remove(key) }
+  if unsaved_change(key, number) is not none { _ = @unsaved.swap_remove(key) }
+  if edit @unsaved.get(key) is some(later) { later.expected = change.sheet }
+
+  // What's being read is from before this.
+  if read_sheets.running { read_sheets() }
 }
 
-fn may_have_new_folds(key: Str, known: Sheet?) -> Bool {
+// It's none once this tab has made a later change to that sheet.
+fn unsaved_change(key: Str, number: Int) -> Change? {
+  change = try @unsaved.get(key)
+  if change.number == number { change } else { none }
+}
+
+fn is_on_disk(key: Str, sheet: Sheet?) -> Bool {
   match await Storage.get_file(sheet_folder + key) {
-    :found(file) => await sheet_in(file) != known
-    :missing => false
-    :failed(_) => true
+    :found(file) => await sheet_in(file) == sheet
+    :missing => sheet is none
+    :failed(_) => false
   }
 }
 
