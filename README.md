@@ -9,7 +9,7 @@ It's a web page written in Stet, whose pages are experimental. It has only been 
     stet run --watch    # serves it at http://127.0.0.1:8080, and needs Node 22.15 or later
     stet prove          # proves the claims
     stet test           # runs the tests, some of them in Chromium
-    stet test --scripts # also kills Chromium after a save, races two tabs, and times a check
+    stet test --scripts # also kills Chromium after a save, stalls storage, races tabs, times a check
     stet release        # writes the site to site/dist
 
 ## How to play
@@ -209,10 +209,10 @@ in the browser.
 - A page from before the records, even one that's still open, doesn't see the medals in them.
 
 **How long the searches take.** While a player draws, they run as Wasm in a worker. The slowest drawing
-that's known was checked in 0.2 s on a 4-core server, and finding that it has no near one took 13 s,
+that's known was checked in 0.3 s on a 4-core server, and finding that another has no near one took 14 s,
 where the letter T takes 0.2 s. No phone has been timed. A link, and a drawing whose worker can't be
 loaded, are checked on the page's own thread, which that slowest one holds up for about a second.
-So is a drawn shape that the page opens on, which added half a second for one with seven folds.
+So is a drawn shape that the page opens on, which adds up to a second for one with seven folds.
 
 ## The code
 

@@ -1,5 +1,8 @@
 # Reviews
 
+All that these reviews found has since been mended, except for the second's gaps 3 and 4. The owner
+chose to keep those, and README.md gives them.
+
 ## 2027-01-09, after "Pick up where I left off"
 
 One bug was found, and four gaps are left for the owner to decide. All were seen on the built page,
