@@ -3,7 +3,7 @@ import ./geometry { heading }
 import ./design { Design }
 import ./drawings { flawless_scribble }
 import ./helpers { AnyLine, below, right_of }
-import ./ink { is_lined_up, tracks_of }
+import ./ink { prospect_of, tracks_of }
 import ./outline { Outline }
 import ./shapes { Shape }
 
@@ -84,8 +84,22 @@ test "paper that's called lined up wins, though a fold was a little off" (
     expect attempt.fold(if i == which % creases.size { wobbled } else { crease })
   }
 
-  if is_lined_up(attempt.paper, shape.puzzle().drawing) {
-    expect attempt.cut(tracks_of(attempt.paper)[0].line)
+  if prospect_of(attempt.paper, shape.puzzle().drawing) is :wins(track) {
+    expect attempt.cut(track.line)
     expect attempt.verdict()?.is_success() == true
+  }
+}
+
+test "the line that wins needn't be the longest, and is then the only one offered" {
+  var attempt = Attempt(:supplied(:fish))
+  for i, crease in Shape.fish.puzzle().solution.creases {
+    expect attempt.fold(Line { ..crease, offset: crease.offset - if i == 0 { 0.27 } else { 0.0 } })
+  }
+
+  offered = prospect_of(attempt.paper, Shape.fish.puzzle().drawing).tracks_on(attempt.paper)
+  expect offered.size == 1
+  for (track, is_won) in [(tracks_of(attempt.paper)[0], false), (offered[0], true)] {
+    var cut = copy attempt
+    expect cut.cut(track.line) and cut.verdict()?.is_success() == is_won
   }
 }
