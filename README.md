@@ -58,6 +58,11 @@ It's a web page written in Stet, whose pages are experimental. It has only been 
   miss a way by snapped folds, and a drawn shape's par may not be the fewest that can win.
 - Of two ways that are as short, hints prefer one that shows no red.
 
+These must always hold:
+
+- A player wins only if the shape itself comes loose from the sheet.
+- The page calls the paper ready just when a cut along a line of the folded outline would win.
+
 ## Shapes of your own
 
 Places are in millimeters from the sheet's center, with x to the right and y down.
@@ -133,8 +138,8 @@ What the ticket left open:
   the next change.
 - A sheet can't be read if any of its folds is one that the player couldn't have made there. None of
   it comes back then. That includes one from an earlier page that's over a drawn shape's limit now.
-- If kept folds are waiting behind a verdict, New sheet and Refold don't replace them. The next change
-  to that sheet does, unless the player has left the shape and come back to them first.
+- If kept folds are waiting behind a verdict, New sheet and Refold don't replace them. A change to the
+  sheet that those give does, as any later change would.
 - The sentence goes when the player does something with the sheet or the tools, or leaves the shape.
   Opening a dialog or copying a link leaves it.
 - The page says when a medal or a shape couldn't be saved, but not a sheet.
@@ -158,7 +163,7 @@ in the browser.
 | Unfolding reverses the folds in exact order | Each fold is added to the end of the list of folds. Unfolding keeps every layer, and carries its corners and its slit back through the folds that turned it, last first. The animation is given those same stages. | That mirroring twice puts a point back, so that the paper ends up where it began. |
 | Success is judged from the unfolded pieces | An attempt's paper is its shape's sheet, with just the recorded folds and cut. Its verdict is the judge's, on that paper's pieces and that shape's drawing. Each unfolded patch is in exactly one piece, and the verdict has each piece once. | Which patches hang together. |
 | A win frees the shape, and cuts nothing else | The judge passes just when every edge is cut, nothing else is, and the piece that it picks is clear of the sheet's edge and was cut along the whole outline, all to 0.8 mm. Of some points on both sides of the edges, that piece also has to hold just those that are inside the shape. A win never has an uncut edge or a stray hole in its tally. | That those points are enough to tell the shape from a sliver, and that a shape that's loose is the piece that's picked. The measuring: what's within 0.8 mm, what's inside, and what's on the sheet's edge. |
-| The paper is ready just when a cut along a line would win | If it's called ready, the judge passes a cut along the line that's named, which is the only one counted, and nothing is marked red. If it isn't, the judge fails the only line, or else each line that has the whole outline within 1.2 mm. | That a cut along any other line loses. That the card, the hint and the words above the mat say so, and where the red goes. |
+| The paper is ready just when a cut along a line would win | If it's called ready, the judge passes a cut along the line that's named, which is the only one counted, and nothing is marked red. If it isn't, the judge fails the only line, or else each line that has the whole outline within 1.2 mm. | Finding the lines that are that close, and that a cut along any other loses. That the card, the hint and the words above the mat say so, and where the red goes. |
 | One cut, and a limit on folds | An attempt never has more folds than its limit. Until it's cut, it takes any fold within the limit that crosses the paper, and any cut that meets it. Then nothing changes it, not even undo or redo, until a new sheet is taken. | That undo and redo bring back the right paper, which controls take a new sheet, and what they say. |
 | Help leaves the paper alone | A hint or a demonstration never folds, cuts, undoes, redoes or replaces the player's paper. A demonstration counts as help, and no fold, cut, undo, redo or refold takes help away. | That a hint counts as help, and that help reaches the kept sheet. |
 | Medals are earned | A medal is due just when the judge passes the cut, and it's gold just when that took no more than par and no help. The reasons for silver are just those that apply, with the real numbers. Only a snip awards a medal, and only the one that's due. | That a medal that's due is awarded. What the card and the verdict say of it. |
