@@ -1,5 +1,5 @@
 import test_tabs { css, open_tab }
-import ./player { drag, line_up_kite, snip_kite }
+import ./player { advance, drag, line_up_kite, snip_kite }
 
 with test_tabs
 
@@ -57,10 +57,7 @@ test "the reason has the shape's own numbers" {
   tab = open_tab("/")
   tab.click("House")
   drag(tab, (0, 98), (0, 82))
-  for _ in 0..4 {
-    for key in ["h", "enter"] { tab.press(key) }
-  }
-
+  advance(tab, moves: 4, key: "h")
   tab.click("Skip")
   expect tab.texts(css(".reason")) == ["You had help.", "That took 4 folds, and gold takes 3."]
 }

@@ -1,7 +1,7 @@
 import test_tabs { BrowserTab, becomes_true, css, in_row, open_tab, wait }
 import ./drawings { arrow, cross, diamond, lozenge, oblong, outline_of, square }
-import ./player { card, coaching, corners, drag, draw, draw_by_keys, listed, save_as, shelved }
-import ./player { answer_delete, slide, snip_diamond, tally, win_diamond }
+import ./player { advance, answer_delete, card, coaching, corners, drag, draw, draw_by_keys }
+import ./player { listed, save_as, shelved, slide, tally, win_by_hints, win_in_two_folds }
 
 with test_tabs
 
@@ -37,12 +37,7 @@ test "hints and Show me work on a drawn shape, and count as help" {
   tab.click("Show me")
   expect coaching(tab) == "Fold 1 of 4"
   for label in ["Skip", "New sheet"] { tab.click(label) }
-  for _ in 0..5 {
-    tab.click("Hint")
-    tab.click(css("#confirm"))
-  }
-
-  tab.click("Skip")
+  win_by_hints(tab, 4)
   expect tab.texts(css(".award, .reason")) == ["Silver", "You had help."]
   expect tally(tab)[0] == "0 of 12" and listed(tab) == ["My shape Silver, 12 edges"]
 }
@@ -69,7 +64,7 @@ test "saving a listed outline only renames it" {
   tab = open_tab("/")
   draw_by_keys(tab, diamond)
   save_as(tab, "Diamond")
-  win_diamond(tab)
+  win_in_two_folds(tab)
   draw_by_keys(tab, lozenge)
   expect tab.is_visible("You have this shape already, as “Diamond”. Saving renames it.")
   save_as(tab, "Lozenge")
@@ -81,7 +76,7 @@ test "a copy leaves the original, and a shape that's deleted and drawn again has
   tab = open_tab("/")
   draw(tab, lozenge)
   save_as(tab, "Lozenge")
-  win_diamond(tab)
+  win_in_two_folds(tab)
   for label in ["My shapes", "Edit a copy"] { tab.click(label) }
   expect corners(tab) == diamond and tab.value("Name") == "Lozenge" and tab.is_disabled("Undo")
   expect tab.is_focused("The sheet to draw on")
@@ -104,7 +99,7 @@ test "a drawn shape called Kite earns the supplied one nothing" {
   tab = open_tab("/")
   draw_by_keys(tab, diamond)
   save_as(tab, "Kite")
-  win_diamond(tab)
+  win_in_two_folds(tab)
   tab.reload()
   expect shelved(tab).is_empty() and listed(tab) == ["Kite Gold, 4 edges"]
 }
@@ -113,7 +108,7 @@ test "a drawn shape's medal waits for the verdict" {
   tab = open_tab("/")
   draw_by_keys(tab, diamond)
   save_as(tab, "Diamond")
-  snip_diamond(tab)
+  advance(tab, moves: 3)
   expect tab.is_visible("Skip") and tab.count(css(".medal")) == 0
   expect listed(tab) == ["Diamond Gold, 4 edges"] and tab.is_visible("The target")
   expect tab.count(css("#best .gold")) == 1

@@ -2,8 +2,8 @@ import json
 import random
 import test_tabs { BrowserTab, becomes_true, css, open_tab, wait }
 import ./drawings { diamond }
-import ./player { answer_delete, draw_by_keys, listed, save_as }
-import ./player { card, coaching, drag, halve_kite, line_up_kite, path, shelved, snip_kite, tally }
+import ./player { advance, answer_delete, card, coaching, drag, draw_by_keys, line_up_kite, listed }
+import ./player { path, save_as, shelved, snip_kite, snip_now, tally, win_in_two_folds }
 
 with test_tabs
 
@@ -13,11 +13,6 @@ const flat_words =
   "Pull the paper over to lay one line on another, or draw a crease in from the mat."
 
 fn record(key: Str) -> Text { "one-straight-snip-sheets/{key}" }
-
-// Takes the first line that the arrows offer. On a flat sheet, that's a fold along x = 0.
-fn advance(tab: BrowserTab) {
-  for key in ["right", "enter"] { tab.press(key) }
-}
 
 // Chooses the shape, and reads its card.
 fn chosen(tab: BrowserTab, title: Str) -> List<Text> {
@@ -74,7 +69,8 @@ test "after a bad snip, a shape starts flat unless it's refolded" {
   is_refolded = each(false, true)
   tab = open_tab("/")
   advance(tab)
-  for key in ["s", "right", "enter", "escape"] { tab.press(key) }
+  snip_now(tab)
+  tab.press("escape")
   if is_refolded { tab.click("Refold and try again") }
   tab.reload()
   expect card(tab) == if is_refolded { ["Kite", "1 of 3", "2"] } else { ["Kite", "0 of 3", "4"] }
@@ -85,8 +81,8 @@ test "Next brings back the next shape's folds" {
   tab.click("House")
   advance(tab)
   tab.click("Kite")
-  for _ in 0..3 { advance(tab) }
-  for label in ["Skip", "Next: House"] { tab.click(label) }
+  win_in_two_folds(tab)
+  tab.click("Next: House")
   expect card(tab) == ["House", "1 of 4", "3"] and coaching(tab) == welcome
 }
 
@@ -115,7 +111,7 @@ test "a hint, or leaving the shape, undoes nothing that another tab has done sin
   first = open_tab("/")
   advance(first)
   second = open_tab("/")
-  for _ in 0..moves { advance(second) }
+  advance(second, moves: moves)
   wait(5s)
   for label in ["Hint", "House"] { first.click(label) }
   expect chosen(first, "Kite")[1] == kept
@@ -148,10 +144,7 @@ test "a damaged sheet gives a flat one, and costs no other sheet or medal" {
   set_time_limit(120s)
   tab = open_tab("/")
   tab.click("Gem")
-  for _ in 0..4 {
-    for key in ["h", "enter"] { tab.press(key) }
-  }
-
+  advance(tab, moves: 4, key: "h")
   for title in ["Kite", "House"] {
     tab.click(title)
     advance(tab)
@@ -210,10 +203,7 @@ test "a fold that couldn't be saved doesn't replace five later ones" {
   first.set_storage_full(false)
   second = open_tab("/")
   second.click("Fox")
-  for _ in 0..5 {
-    for key in ["h", "enter"] { second.press(key) }
-  }
-
+  advance(second, moves: 5, key: "h")
   first.click("Kite")
   advance(first)
   for tab in [open_tab("/"), first] {

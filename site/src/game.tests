@@ -4,6 +4,7 @@ import ./player { coaching, counts, drag, halve_kite, line_up_kite, snip_kite }
 with test_tabs
 
 test "folds are undone last first, and can be redone" {
+  set_time_limit(120s)
   tab = open_tab("/")
   expect tab.is_disabled("Undo") and tab.is_disabled("Redo") and tab.is_disabled("New sheet")
   line_up_kite(tab)

@@ -1,5 +1,6 @@
 import test_tabs { BrowserTab, becomes_true, css, open_tab, wait }
-import ./player { coaching, counts, drag, halve_kite, hold, line_up_kite, path, tally }
+import ./player { advance, coaching, counts, drag, halve_kite, hold, line_up_kite, path, tally }
+import ./player { win_by_hints }
 import ./shapes { Shape }
 
 with test_tabs
@@ -80,20 +81,12 @@ test "a demonstration can't be touched, and leaves the player's folds alone" {
   expect counts(tab) == ["1 of 3", "2"] and tab.count(css(".layer")) == 2
 }
 
-fn house_after(folds: Int) -> BrowserTab {
-  tab = open_tab("/")
-  tab.click("House")
-  for _ in 0..folds {
-    for key in ["right", "enter"] { tab.press(key) }
-  }
-
-  tab
-}
-
 // Halving its corners leaves 0.78 mm of the roof off the line, which the judge forgives.
 test "a House whose corners have been halved is ready, and wins gold" {
   is_helped = each(false, true)
-  tab = house_after(2)
+  tab = open_tab("/")
+  tab.click("House")
+  advance(tab, moves: 2)
   tab.press("right")
   expect coaching(tab) == "Line on line: that leaves 1 line to cut." and path(tab, ".clash") == ""
   tab.press("enter")
@@ -107,22 +100,17 @@ test "a House whose corners have been halved is ready, and wins gold" {
   expect tab.texts(css(".award")) == [if is_helped { "Silver" } else { "Gold" }]
 }
 
-// Returns the card's count of folds.
-fn win_by_hints(tab: BrowserTab) -> Text {
-  while not tab.is_visible("Skip") {
-    for label in ["Hint", css("#confirm")] { tab.click(label) }
-  }
-
-  tab.click("Skip")
-  expect tab.texts(css(".award")) == ["Silver"]
-  counts(tab)[0]
-}
-
 test "hints lead on from a House with one corner halved" {
-  expect win_by_hints(house_after(2)) == "3 of 4"
+  tab = open_tab("/")
+  tab.click("House")
+  advance(tab, moves: 2)
+  win_by_hints(tab, 1)
+  expect tab.texts(css(".award, #folds")) == ["Silver", "3 of 4"]
 }
 
 test "hints finish the Hat in five folds, which is its par" {
   tab = open_tab("/#shape=20,-30_60,-20&name=Hat&end")
-  expect win_by_hints(tab) == "5 of 6" and tally(tab) == ["0 of 4", "0", "0 mm", "2"]
+  win_by_hints(tab, 5)
+  expect tab.texts(css(".award, #folds")) == ["Silver", "5 of 6"]
+  expect tally(tab) == ["0 of 4", "0", "0 mm", "2"]
 }

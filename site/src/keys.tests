@@ -1,12 +1,13 @@
 import test_tabs { BrowserTab, css, open_tab, wait }
 import ./drawings { diamond }
-import ./player { coaching, corners, counts, hold }
+import ./player { advance, coaching, corners, counts, hold, snip_now }
 
 with test_tabs
 
 test "the kite can be cut out with keys alone" {
   tab = open_tab("/")
-  for key in ["right", "enter", "right", "enter", "right", "enter", "escape"] { tab.press(key) }
+  advance(tab, moves: 3)
+  tab.press("escape")
   expect coaching(tab) == "One straight snip, and it's free!"
   tab.press("enter")
   expect counts(tab) == ["0 of 4", "5"]
@@ -25,10 +26,12 @@ test "the arrows go round the lines, both ways" {
 
 test "keys undo a fold, but not a cut" {
   tab = open_tab("/")
-  for key in ["h", "enter", "ctrl+z"] { tab.press(key) }
+  advance(tab, key: "h")
+  tab.press("ctrl+z")
   expect counts(tab) == ["0 of 3", "4"]
-  for key in ["ctrl+shift+z", "s", "right", "enter", "escape"] { tab.press(key) }
-  for key in ["ctrl+z", "f", "right", "h"] { tab.press(key) }
+  tab.press("ctrl+shift+z")
+  snip_now(tab)
+  for key in ["escape", "ctrl+z", "f", "right", "h"] { tab.press(key) }
   expect counts(tab)[0] == "1 of 3" and tab.is_visible("The target")
 }
 

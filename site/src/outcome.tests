@@ -1,6 +1,6 @@
 import test_tabs { BrowserTab, css, open_tab, wait }
-import ./player { listed, win_diamond }
-import ./player { coaching, counts, drag, halve_kite, hold, line_up_kite, path, snip_kite, tally }
+import ./player { advance, coaching, counts, drag, halve_kite, hold, line_up_kite, listed, path }
+import ./player { snip_kite, tally, win_in_two_folds }
 
 with test_tabs
 
@@ -120,7 +120,8 @@ test "a shape that's whole but still hangs on some waste isn't said to have been
 
   // This crease just clips the kite's tail, and the cut turns off from there into the waste.
   drag(tab, (-7, 32), (-28, 110))
-  for key in ["right", "enter", "escape"] { tab.press(key) }
+  advance(tab)
+  tab.press("escape")
   expect tally(tab) == ["0 of 4", "0", "84 mm", "2"]
   expect coaching(tab) == "Every edge was cut, but some waste still hangs on the shape."
 }
@@ -132,7 +133,8 @@ test "a small shape that's left in the sheet loses, though a sliver all round it
   set_time_limit(120s)
   tab = open_tab("/#shape=0,-30_30,0&name=Roof&end")
   tab.resize(1280, 813)
-  for key in ["right", "enter", "right", "enter", "f"] { tab.press(key) }
+  advance(tab, moves: 2)
+  tab.press("f")
   wait(2s)
 
   // This crease is almost along the line.
@@ -142,13 +144,14 @@ test "a small shape that's left in the sheet loses, though a sliver all round it
   tab.pointer_up()
   expect counts(tab) == ["3 of 3", "1"]
   expect coaching(tab) == "A cut along the line would lose. Undo, or snip and see."
-  for key in ["right", "enter", "escape"] { tab.press(key) }
+  advance(tab)
+  tab.press("escape")
   expect coaching(tab) == "Every edge was cut, but the shape still hangs on the sheet."
   expect tally(tab) == ["0 of 3", "0", "0 mm", "2"] and not tab.is_visible("Your shape")
   tab.reload()
   expect tab.texts(css("#best")) == ["A player drew this one."] and listed(tab).is_empty()
 
   // Without that fold, the same snip wins.
-  win_diamond(tab)
+  win_in_two_folds(tab)
   expect tab.texts(css(".award")) == ["Gold"]
 }

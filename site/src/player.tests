@@ -33,6 +33,36 @@ pub fn snip_kite(tab: BrowserTab) {
   wait(5s)
 }
 
+// Makes this many moves by the keys, each aimed by the right arrow or by "h" for a hint. A move is
+// a fold, or the snip if the scissors are in hand, as they are once the paper is ready.
+pub fn advance(tab: BrowserTab, moves: Int = 1, key: Str = "right") {
+  for _ in 0..moves {
+    tab.press(key)
+    tab.press("enter")
+  }
+}
+
+// Cuts along the first line that the arrow offers, whether or not the paper is ready.
+pub fn snip_now(tab: BrowserTab) {
+  tab.press("s")
+  advance(tab)
+}
+
+// The arrow leads to gold on the Kite, the Diamond and the Roof, whose par is 2.
+pub fn win_in_two_folds(tab: BrowserTab) {
+  advance(tab, moves: 3)
+  tab.click("Skip")
+}
+
+// Uses the buttons to follow hints for this many folds, and one for the snip.
+pub fn win_by_hints(tab: BrowserTab, folds: Int) {
+  for _ in 0..=folds {
+    for label in ["Hint", css("#confirm")] { tab.click(label) }
+  }
+
+  tab.click("Skip")
+}
+
 // The uncut edges, stray holes, stray cuts and pieces.
 pub fn tally(tab: BrowserTab) -> List<Text> { tab.texts(css("main dd")) }
 
@@ -102,18 +132,6 @@ pub fn draw_by_keys(tab: BrowserTab, places: Places) {
 pub fn save_as(tab: BrowserTab, name: Str) {
   tab.type("Name", name)
   tab.click("Save")
-}
-
-// Makes the first fold that the arrows offer, twice, and cuts. That's par for a diamond.
-pub fn snip_diamond(tab: BrowserTab) {
-  for _ in 0..3 {
-    for key in ["right", "enter"] { tab.press(key) }
-  }
-}
-
-pub fn win_diamond(tab: BrowserTab) {
-  snip_diamond(tab)
-  tab.click("Skip")
 }
 
 // The card's title, the folds that were made, and the lines to cut.

@@ -1,19 +1,11 @@
 import test_tabs { BrowserTab, becomes_true, css, open_tab }
-import ./player { drag, halve_kite, line_up_kite, shelved, snip_kite }
+import ./player { drag, halve_kite, line_up_kite, shelved, snip_kite, snip_now, win_by_hints }
+import ./player { win_in_two_folds }
 import ./shapes { Shape }
 
 with test_tabs
 
 fn standing(tab: BrowserTab) -> List<Text> { tab.texts(css(".award, #total")) }
-
-fn follow_hints(tab: BrowserTab, count: Int) {
-  for _ in 0..count {
-    tab.click("Hint")
-    tab.click(css("#confirm"))
-  }
-
-  tab.click("Skip")
-}
 
 test "par with no help earns gold, which a later try can't take away" {
   set_time_limit(120s)
@@ -26,7 +18,7 @@ test "par with no help earns gold, which a later try can't take away" {
   snip_kite(tab)
   expect standing(tab) == ["Gold", "1 of 12 shapes cut out"]
   tab.click("New sheet")
-  follow_hints(tab, 3)
+  win_by_hints(tab, 2)
   expect standing(tab) == ["Silver", "1 of 12 shapes cut out"]
   expect tab.attribute("Kite", "aria-description") == "Cut out, with a gold medal"
 }
@@ -54,17 +46,18 @@ test "watching the solution earns nothing, and counts as help" {
 
 test "a bad snip earns nothing, even after a good one" {
   tab = open_tab("/")
-  follow_hints(tab, 3)
+  win_by_hints(tab, 2)
   tab.click("Next: House")
-  for key in ["s", "right", "enter", "escape"] { tab.press(key) }
+  snip_now(tab)
+  tab.press("escape")
   expect standing(tab) == ["1 of 12 shapes cut out"] and tab.count(css("nav .medal")) == 1
 }
 
 test "two tabs add to the same medals, and a reload opens the first shape that's left" {
   (first, second) = (open_tab("/"), open_tab("/"))
   second.click("House")
-  follow_hints(first, 3)
-  follow_hints(second, 4)
+  win_by_hints(first, 2)
+  win_by_hints(second, 3)
   first.reload()
   expect first.texts(css("h2, #total")) == ["Gem", "2 of 12 shapes cut out"]
 }
@@ -86,7 +79,7 @@ test "a damaged medal hides no other, and can be won again" {
   tab.reload()
   expect tab.texts(css("h2, #total")) == ["House", "2 of 12 shapes cut out"]
   expect shelved(tab) == ["Kite gold", "Gem silver"]
-  follow_hints(tab, 4)
+  win_by_hints(tab, 3)
   tab.reload()
   expect tab.texts(css("h2, #total")) == ["Star", "3 of 12 shapes cut out"]
   expect shelved(tab) == ["Kite gold", "House silver", "Gem silver"]
@@ -138,23 +131,14 @@ test "medals that an earlier page put aside as unreadable come back, however the
 
 fn record(key: Str) -> Text { "one-straight-snip-medals/{key}" }
 
-// Cuts the kite out by the keys. H aims each move by a hint.
-fn win_kite(tab: BrowserTab, medal: Medal) {
-  for _ in 0..3 {
-    tab.press(if medal == :gold { "right" } else { "h" })
-    tab.press("enter")
-  }
-
-  tab.press("escape")
-}
-
 test "gold outranks silver in both tabs, whichever is won last" {
   set_time_limit(120s)
-  (early, late) = each((Medal.gold, Medal.silver), (Medal.silver, Medal.gold))
-  (first, second) = (open_tab("/"), open_tab("/"))
-  win_kite(first, early)
-  win_kite(second, late)
-  for tab in [first, second] {
+  (tabs, golden) = ([open_tab("/"), open_tab("/")], each(0, 1))
+  for i, tab in tabs {
+    if i == golden { win_in_two_folds(tab) } else { win_by_hints(tab, 2) }
+  }
+
+  for tab in tabs {
     expect becomes_true(5s, () => shelved(tab) == ["Kite gold"])
     tab.reload()
     expect shelved(tab) == ["Kite gold"]
@@ -170,7 +154,7 @@ test "a damaged record counts as none for its own shape, which can be won again"
   tab.store_file(record("house-silver"), `"silver"`.bytes)
   tab.reload()
   expect shelved(tab) == ["House silver"]
-  win_kite(tab, :gold)
+  win_in_two_folds(tab)
   tab.reload()
   expect shelved(tab) == ["Kite gold", "House silver"] and tab.texts(css("h2")) == ["Gem"]
 }
@@ -181,11 +165,11 @@ test "full storage is reported, and the medal is saved with the next one" {
   tab = open_tab("/")
   tab.set_storage_full(true)
   expect not tab.is_visible(notice)
-  win_kite(tab, :gold)
+  win_in_two_folds(tab)
   expect tab.is_visible(notice) and shelved(tab) == ["Kite gold"]
   tab.set_storage_full(false)
   tab.click("House")
-  follow_hints(tab, 4)
+  win_by_hints(tab, 3)
   tab.reload()
   expect shelved(tab) == ["Kite gold", "House silver"]
 }
@@ -198,7 +182,7 @@ test "with all twelve won, Next gives way to drawing your own" {
   }
 
   tab.reload()
-  follow_hints(tab, 7)
+  win_by_hints(tab, 6)
   expect tab.texts(css(".toolbar button")) == ["New sheet", "Draw your own"]
   tab.press("enter")
   expect tab.texts(css("h2")) == ["Draw your own"] and tab.count(css(".corner")) == 0
@@ -207,9 +191,9 @@ test "with all twelve won, Next gives way to drawing your own" {
 test "after the Cottage, Next offers the first shape without a medal" {
   set_time_limit(120s)
   tab = open_tab("/")
-  win_kite(tab, :gold)
+  win_in_two_folds(tab)
   tab.click("Cottage")
-  follow_hints(tab, 7)
+  win_by_hints(tab, 6)
   tab.click("Next: House")
   expect tab.texts(css("h2, #total")) == ["House", "2 of 12 shapes cut out"]
 }

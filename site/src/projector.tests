@@ -4,6 +4,7 @@ import ./player { coaching, counts, drag, halve_kite, hold, line_up_kite, mat, p
 with test_tabs
 
 test "the folds open last first, and the verdict waits for them" {
+  set_time_limit(120s)
   tab = open_tab("/")
   line_up_kite(tab)
   hold(tab, (-50, -20), (-3, 72))

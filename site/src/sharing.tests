@@ -1,7 +1,7 @@
 import test_tabs { BrowserTab, css, in_row, open_tab, wait }
 import ./drawings { arrow, cross, design_of, diamond, outline_of }
-import ./player { card, coaching, draw_by_keys, listed, save_as, shelved, snip_diamond }
-import ./player { mat, win_diamond }
+import ./player { advance, card, coaching, draw_by_keys, listed, mat, save_as, shelved }
+import ./player { win_in_two_folds }
 
 with test_tabs
 
@@ -24,7 +24,7 @@ test "a friend gets the shape and its name, without the medal, and has to keep i
   tab = open_tab("/")
   draw_by_keys(tab, diamond)
   save_as(tab, name)
-  win_diamond(tab)
+  win_in_two_folds(tab)
   expect not tab.is_visible("Keep")
   tab.click("Copy link")
   expect tab.is_visible("The link is copied.")
@@ -33,7 +33,7 @@ test "a friend gets the shape and its name, without the medal, and has to keep i
   friend.reload()
   expect card(friend) == [name, "0 of 3", "4"] and friend.count(css(".medal, h2 b")) == 0
   expect listed(friend).is_empty()
-  if is_won { win_diamond(friend) } else { friend.click("Keep") }
+  if is_won { win_in_two_folds(friend) } else { friend.click("Keep") }
   expect not friend.is_visible("Keep")
   friend.visit("/")
   expect listed(friend) == [if is_won { "{name} Gold, 4 edges" } else { "{name} 4 edges" }]
@@ -57,7 +57,7 @@ test "a listed outline keeps its name, even when its link is won" {
   save_as(tab, "Diamond")
   other = open_tab(diamond_link())
   expect card(other) == ["Diamond", "0 of 3", "4"] and not other.is_visible("Keep")
-  win_diamond(other)
+  win_in_two_folds(other)
   expect listed(other) == ["Diamond Gold, 4 edges"]
 }
 
@@ -85,7 +85,7 @@ test "an unlisted shape's link gives a new sheet each time, and leaves the addre
   for _ in 0..2 {
     tab.visit(diamond_link())
     expect card(tab) == ["From a friend", "0 of 3", "4"]
-    for key in ["right", "enter"] { tab.press(key) }
+    advance(tab)
   }
 
   expect tab.address() == diamond_link()
@@ -96,10 +96,10 @@ test "an unlisted shape's link gives a new sheet each time, and leaves the addre
 test "until the verdict, a linked shape's card reads the same after a win as after a loss" {
   set_time_limit(120s)
   winner = open_tab(diamond_link(), browser: "winner")
-  snip_diamond(winner)
+  advance(winner, moves: 3)
   after_win = winner.texts(css("aside"))
   loser = open_tab(diamond_link(), browser: "loser")
-  for key in ["right", "enter", "right", "enter"] { loser.press(key) }
+  advance(loser, moves: 2)
   wait(2s)
   loser.hover(mat())
   loser.pointer_down()

@@ -1,6 +1,7 @@
 import test_tabs { BrowserTab, becomes_true, css, open_blank_tab, open_tab, wait }
 import ./drawings { diamond }
-import ./player { card, coaching, corners, drag, easel, line_up_kite, mat, shelved }
+import ./player { advance, card, coaching, corners, drag, easel, line_up_kite, mat, shelved }
+import ./player { win_by_hints }
 import ./shapes { Shape }
 
 with test_tabs
@@ -38,7 +39,7 @@ test "silver stays on the shelf until the verdict makes it gold" {
   set_time_limit(120s)
   tab = open_tab("/")
   tab.set_frame_rate(10)
-  for key in ["h", "enter", "h", "enter", "h", "enter", "escape"] { tab.press(key) }
+  win_by_hints(tab, 2)
   tab.click("New sheet")
   wait(1s)
   snip_for_gold(tab)
@@ -57,13 +58,10 @@ fn heard_while_unfolding(shape: Shape, is_on_the_line: Bool) -> Set<Text> {
   tab = open_tab("/", browser: if is_on_the_line { "winner" } else { "loser" })
   tab.set_frame_rate(10)
   tab.click(shape.title)
-  for _ in 0..shape.limit - 1 {
-    for key in ["h", "enter"] { tab.press(key) }
-  }
-
+  advance(tab, moves: shape.limit - 1, key: "h")
   wait(2s)
   if is_on_the_line {
-    for key in ["h", "enter"] { tab.press(key) }
+    advance(tab, key: "h")
   } else {
     tab.hover(mat())
     tab.pointer_down()

@@ -1,12 +1,13 @@
 import test_tabs { BrowserTab, becomes_true, css, open_tab, wait }
-import ./player { card, counts }
+import ./player { advance, card, counts, snip_now, win_in_two_folds }
 import ./shapes { Shape }
 
 with test_tabs
 
 // Folds the kite once and cuts it too soon, which starts the unfolding.
 fn snip_too_soon(tab: BrowserTab) {
-  for key in ["right", "enter", "s", "right", "enter"] { tab.press(key) }
+  advance(tab)
+  snip_now(tab)
 }
 
 test "a tap on Skip that comes just too late leaves the verdict up, even on a phone" {
@@ -38,14 +39,8 @@ test "no button takes Skip's place, after any film and on any screen" {
   snip_too_soon(tab)
   expect leaves_skips_place_empty(tab)
   tab.click("Refold and try again")
-  for key in ["right", "enter", "right", "enter"] { tab.press(key) }
+  advance(tab, moves: 2)
   expect leaves_skips_place_empty(tab) and tab.is_visible("Next: House")
-}
-
-fn advance(tab: BrowserTab, moves: Int) {
-  for _ in 0..moves {
-    for key in ["right", "enter"] { tab.press(key) }
-  }
 }
 
 // Taps a button, this far from its left edge to its right, and then taps the same place again.
@@ -65,10 +60,9 @@ test "a second tap on Next leaves the next shape's folds alone" {
   tab = open_tab("/")
   tab.resize(each(390, 1280), 813)
   tab.click("House")
-  advance(tab, 2)
+  advance(tab, moves: 2)
   tab.click("Kite")
-  advance(tab, 3)
-  tab.click("Skip")
+  win_in_two_folds(tab)
   tap_twice(tab, "Next: House", 0.3, 600ms)
   expect card(tab)[..2] == ["House", "2 of 4"] and tab.count(css(".helped")) == 0
   other = open_tab("/")
@@ -92,7 +86,7 @@ test "after any button under a verdict, a second tap costs no fold and isn't hel
   }
 
   tab.click("House")
-  advance(tab, 2)
+  advance(tab, moves: 2)
   cases: List<(Str, Bool, List<Text>)> = [
     ("Next: House", true, ["House", "2 of 4"]),
     ("New sheet", true, ["Kite", "0 of 3"]),
@@ -103,7 +97,7 @@ test "after any button under a verdict, a second tap costs no fold and isn't hel
     for across in [0.1, 0.5, 0.9] {
       tab.click("Kite")
       if counts(tab)[0] != "0 of 3" { tab.click("New sheet") }
-      if is_won { advance(tab, 3) } else { snip_too_soon(tab) }
+      if is_won { advance(tab, moves: 3) } else { snip_too_soon(tab) }
       tap_twice(tab, label, across, 1s)
       expect sheet(tab) == expected
       wait(1s)
@@ -111,10 +105,7 @@ test "after any button under a verdict, a second tap costs no fold and isn't hel
   }
 
   tab.click("Cottage")
-  for _ in 0..7 {
-    for key in ["h", "enter"] { tab.press(key) }
-  }
-
+  advance(tab, moves: 7, key: "h")
   tap_twice(tab, "Draw your own", 0.5, 1s)
   expect sheet(tab) == ["Draw your own"] and tab.count(css(".corner")) == 0
 }
