@@ -229,7 +229,7 @@ It's all in site/src.
 | The game's rules | `ink`, `snapping`, `drag`, `solver`, `puzzle`, `shapes`, `target`, `attempt`, `session`, `sheets`, `medals` |
 | Drawn shapes' rules | `grid`, `flaws`, `outline`, `design`, `searches`, `names`, `listings`, `links` |
 | Working out pictures | `camera`, `film`, `paths` |
-| State | `game`, `hand`, `helper`, `keys`, `projector`, `progress`, `coach`, `studio`, `pencil`, `collection`, `sharing`, `drawer`, `vault` |
+| State | `game`, `hand`, `help`, `keys`, `projector`, `progress`, `coach`, `studio`, `pencil`, `collection`, `sharing`, `drawer`, `vault` |
 | Views | `app`, `mat`, `pile`, `aiming`, `footage`, `outcome`, `card`, `shelf`, `toolbar`, `lessons`, `easel`, `gallery` |
 
 To add a shape, give it a row and a drawing in `shapes`. The build finds its solution, or fails.

@@ -13,7 +13,7 @@ import ./film
 import ./gallery { Gallery }
 import ./game
 import ./hand
-import ./helper
+import ./help
 import ./keys
 import ./lessons { HowToPlay }
 import ./mat { Mat }
@@ -53,9 +53,9 @@ claim never uses Storage.set except [Storage.set_file, vault.in_turn]
 
 // The search and the demonstration only reach the player as help, which rules out gold. The search
 // also finds a drawn shape's par, from a flat sheet.
-claim never uses solver.solve except [helper.hint, design.creases_for]
+claim never uses solver.solve except [help.hint, design.creases_for]
 claim never uses Design.along except [Design.of, studio.design_in_wasm]
-claim never uses film.demonstration except [helper.demonstrate]
+claim never uses film.demonstration except [help.demonstrate]
 
 // Only a new sheet or a change of shape replaces a session, and with it the record of a cut.
 claim never uses Session.new except [game.first_session, game.take_new_sheet, game.lay_out]

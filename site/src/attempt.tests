@@ -1,8 +1,8 @@
 import random
-import ./geometry { heading }
 import ./design { Design }
 import ./drawings { flawless_scribble }
-import ./helpers { AnyLine, below, right_of }
+import ./fixtures { AnyLine, below, right_of }
+import ./geometry { heading }
 import ./ink { prospect_of, tracks_of }
 import ./outline { Outline }
 import ./shapes { Shape }

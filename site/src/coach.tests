@@ -1,5 +1,5 @@
+import ./fixtures { is_within }
 import ./geometry { Line, heading, uncovered }
-import ./helpers { is_within }
 import ./ink { tracks_of }
 import ./pieces { pieces_of }
 import ./shapes { Shape }

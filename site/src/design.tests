@@ -1,7 +1,7 @@
 import random
 import ./drawings { Places, arrow, bell, cross, diamond, flawless_scribble, half_of, letter_t }
 import ./drawings { oblong, outline_of, scribble, square }
-import ./helpers { carried }
+import ./fixtures { carried }
 
 fn par_and_limit(places: Places) -> (Size, Size)? {
   design = try Design.of(outline_of(places))

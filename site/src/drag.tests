@@ -1,6 +1,6 @@
 import ./camera { Camera }
+import ./fixtures { box, right_of }
 import ./geometry { point }
-import ./helpers { box, right_of }
 import ./ink { tracks_of }
 import ./shapes { Shape }
 import ./snapping { guides_of }

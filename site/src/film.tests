@@ -1,5 +1,5 @@
+import ./fixtures { AnyFolds, AnyLine, below, fold_all, is_close, right_of }
 import ./geometry { point }
-import ./helpers { AnyFolds, AnyLine, below, fold_all, is_close, right_of }
 
 fn corners_at(shot: Shot, share: F64) -> List<Point> {
   (still, lifted) = shot.layers(share, shot.camera())

@@ -1,7 +1,7 @@
 import random
 import ./drawings { Places, half_of, scribble }
+import ./fixtures { segment }
 import ./geometry { point }
-import ./helpers { segment }
 
 fn flaw(places: Places) -> Flaw? { flaw_of(half_of(places)) }
 

@@ -1,4 +1,4 @@
-import ./helpers { AnyLine, Offset, below, is_close, right_of, segment }
+import ./fixtures { AnyLine, Offset, below, is_close, right_of, segment }
 
 expect right_of(10).mirror(point(13, 5)) == point(7, 5)
 expect Line.through(point(1, 1), point(1, 1)) is none

@@ -1,19 +1,16 @@
 import random
 import ./drawings { playable_scribble }
+import ./fixtures { AnyLine, below, box, diagonal, fold_all, right_of, square, square_sheet }
 import ./geometry { Point, heading, point, total_length }
-import ./helpers { AnyLine, below, box, fold_all, right_of }
 import ./puzzle { Puzzle }
 import ./shapes { Shape }
 
-fn drawing() -> List<Polygon> { [box(-40, -40, 40, 40)] }
-fn square() -> Paper { Paper(drawing()) }
-fn diagonal(degrees: F64) -> Line { Line { normal: heading(degrees), offset: 0.0 } }
-
 test "each diagonal fold halves a square's tracks" {
-  once = square().folded(diagonal(45))
+  once = square_sheet().folded(diagonal(45))
   twice = once.folded(diagonal(-45))
-  expect [square(), once, twice].map(paper => tracks_of(paper).size) == [4, 2, 1]
-  expect [square(), once, twice].map(paper => is_lined_up(paper, drawing())) == [false, false, true]
+  expect [square_sheet(), once, twice].map(paper => tracks_of(paper).size) == [4, 2, 1]
+  expect [square_sheet(), once, twice].map(paper => is_lined_up(paper, square()))
+    == [false, false, true]
   expect total_length(strokes_of(twice)).is_near(80.0, 1e-6)
   expect clashes_of(twice).is_empty()
 }
@@ -24,29 +21,28 @@ test "edges on one line with a gap between them are two strokes of one track" {
 }
 
 test "a fold that's nearly right still counts" {
-  expect tracks_of(square().folded(below(0.1))).size == 3
-  expect tracks_of(square().folded(below(0.5))).size == 4
+  expect tracks_of(square_sheet().folded(below(0.1))).size == 3
+  expect tracks_of(square_sheet().folded(below(0.5))).size == 4
 }
 
 test "ink that lands on bare paper clashes" {
   // The right edge lands at x = 0, and the flap reaches x = -60, over the left half of the square.
-  clashes = clashes_of(square().folded(right_of(20)))
+  clashes = clashes_of(square_sheet().folded(right_of(20)))
   expect total_length(clashes).is_near(80.0 + 80.0 + 40.0 + 40.0, 4.0)
-  expect clashes_of(square().folded(right_of(75))).is_empty()
+  expect clashes_of(square_sheet().folded(right_of(75))).is_empty()
 }
 
 test "one track isn't enough if bare paper lies along it" {
-  paper = square().folded(diagonal(45)).folded(diagonal(-45)).folded(right_of(-65).reversed())
-  expect tracks_of(paper).size == 1 and not is_lined_up(paper, drawing())
+  paper = square_sheet().folded(diagonal(45)).folded(diagonal(-45)).folded(right_of(-65).reversed())
+  expect tracks_of(paper).size == 1 and not is_lined_up(paper, square())
 }
 
 test "waste beyond the end of the line isn't a clash, and can be folded away" {
-  paper = square().folded(diagonal(45)).folded(diagonal(-45))
+  paper = square_sheet().folded(diagonal(45)).folded(diagonal(-45))
   crease = Line.between(point(-100, 100), point(-30, 60)) else panic("the points are apart")
   spoiled = paper.folded(crease)
-  expect prospect_of(spoiled, drawing()) is :loses([_]) and clashes_of(spoiled).is_empty()
-  expect prospect_of(spoiled.folded(Line.facing(heading(60), point(-40, 44))), drawing())
-    is :wins(_)
+  expect prospect_of(spoiled, square()) is :loses([_]) and clashes_of(spoiled).is_empty()
+  expect prospect_of(spoiled.folded(Line.facing(heading(60), point(-40, 44))), square()) is :wins(_)
 }
 
 // Every point of the flat sheet that the folds bring to this spot. It knows nothing of layers.

@@ -2,7 +2,7 @@
 import widgets/shortcuts { Command }
 import ./game
 import ./hand
-import ./helper
+import ./help
 import ./pencil
 import ./projector
 import ./studio
@@ -67,7 +67,7 @@ fn press_while_folding(event: KeyEvent) {
     :snip => game.pick_up(:snip)
     :undo => game.undo_fold()
     :redo => game.redo_fold()
-    :hint => helper.hint()
+    :hint => help.hint()
     :cancel => {
       hand.let_go()
       projector.stop()

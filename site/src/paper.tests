@@ -1,5 +1,7 @@
+import ./fixtures {
+  AnyFolds, AnyLine, below, box, carried, fold_all, is_close, right_of, scattered,
+}
 import ./geometry { total_length }
-import ./helpers { AnyFolds, AnyLine, below, box, carried, fold_all, is_close, right_of, scattered }
 
 fn printed() -> Paper { Paper([box(-40, -20, 60, 30)]) }
 

@@ -1,5 +1,5 @@
+import ./fixtures { AnyFolds, AnyLine, below, carried, fold_all, right_of, scattered }
 import ./geometry { Line, heading }
-import ./helpers { AnyFolds, AnyLine, below, carried, fold_all, right_of, scattered }
 
 fn areas(paper: Paper) -> List<Int> {
   pieces_of(paper).map(piece => piece.area().round().to_int_clamped()).sorted()

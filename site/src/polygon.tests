@@ -1,5 +1,5 @@
+import ./fixtures { AnyLine, box, right_of }
 import ./geometry { point }
-import ./helpers { AnyLine, box, right_of }
 
 expect box(0, 0, 4, 3).signed_area() == 12.0
 expect box(0, 0, 4, 3).mirrored(right_of(0)).signed_area() == -12.0

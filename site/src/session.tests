@@ -1,4 +1,4 @@
-import ./helpers { below, right_of }
+import ./fixtures { below, right_of }
 
 // With few lines, most steps reach the paper. The last one always misses it.
 table Place | line: Line {

@@ -1,4 +1,4 @@
-import ./helpers { carried, scattered }
+import ./fixtures { carried, scattered }
 import ./paper { half_sheet }
 
 expect Shape.all.map(shape => shape.puzzle().par()) == [2, 3, 3, 4, 4, 4, 5, 5, 5, 6, 6, 6]

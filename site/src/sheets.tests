@@ -1,6 +1,6 @@
 import ./drawings { design_of, diamond, lozenge, oblong }
+import ./fixtures { AnyFolds, below, right_of }
 import ./geometry { point }
-import ./helpers { AnyFolds, below, right_of }
 import ./shapes { Shape }
 import ./snapping { guides_of }
 

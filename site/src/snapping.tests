@@ -1,5 +1,5 @@
+import ./fixtures { AnyFolds, AnyLine, below, box, fold_all, right_of, segment }
 import ./geometry { heading, point }
-import ./helpers { AnyFolds, AnyLine, below, box, fold_all, right_of, segment }
 import ./ink { strokes_of }
 
 const reach = 5.0

@@ -1,30 +1,28 @@
 import random
 import ./drawings { playable_scribble }
+import ./fixtures { diagonal, right_of, square, square_sheet }
 import ./geometry { Point, heading, point }
-import ./helpers { box, right_of }
 import ./pieces { pieces_of }
 import ./polygon { Polygon }
 import ./shapes { Shape }
 import ./verdict { judge }
 
-fn drawing() -> List<Polygon> { [box(-40, -40, 40, 40)] }
-fn square() -> Paper { Paper(drawing()) }
-fn fold_count(paper: Paper, folds_left: Int) -> Int? { solve(paper, drawing(), folds_left)?.size }
+fn fold_count(paper: Paper, folds_left: Int) -> Int? { solve(paper, square(), folds_left)?.size }
 
 test "a square takes two folds, however many are allowed" {
-  expect fold_count(square(), 1) is none
-  expect fold_count(square(), 2) == 2 and fold_count(square(), 6) == 2
+  expect fold_count(square_sheet(), 1) is none
+  expect fold_count(square_sheet(), 2) == 2 and fold_count(square_sheet(), 6) == 2
 }
 
 test "the search goes on from the folds that were made" {
-  diagonal = square().folded(Line { normal: heading(45), offset: 0.0 })
-  expect fold_count(diagonal, 1) == 1
-  expect fold_count(square().folded(right_of(0)), 1) is none
-  expect fold_count(square().folded(right_of(0)), 2) == 2
-  expect fold_count(diagonal.folded(Line { normal: heading(135), offset: 0.0 }), 0) == 0
+  halved = square_sheet().folded(diagonal(45))
+  expect fold_count(halved, 1) == 1
+  expect fold_count(square_sheet().folded(right_of(0)), 1) is none
+  expect fold_count(square_sheet().folded(right_of(0)), 2) == 2
+  expect fold_count(halved.folded(diagonal(135)), 0) == 0
 }
 
-expect fold_count(square().folded(right_of(20)), 6) is none
+expect fold_count(square_sheet().folded(right_of(20)), 6) is none
 
 test "a shape with no axis can't even be begun" {
   scalene = Polygon { corners: [point(-60, 50), point(-20, -60), point(70, 30)] }
@@ -34,7 +32,7 @@ test "a shape with no axis can't even be begun" {
 // The square's edges are lined up along x = -40, and then folded once more, as if by hand. The
 // creases run almost square to that line or almost along it, so many leave it just about straight.
 test "with one line left, a hint says to cut just when that cut would win" {
-  lined_up = Paper.along([45.0, -45.0].map(degrees => slanted(degrees, point(0, 0))), drawing())
+  lined_up = Paper.along([45.0, -45.0].map(degrees => slanted(degrees, point(0, 0))), square())
   var outcomes = Set<Bool>()
   for degrees in [0.0, 90.0, 180.0, 270.0] {
     for slip in [-1.0, -0.3, -0.1, -0.02, 0.0, 0.02, 0.1, 0.3, 1.0] {
@@ -42,7 +40,7 @@ test "with one line left, a hint says to cut just when that cut would win" {
         for y in [-60.0, -39.7, -25.0, 0.0, 10.0, 40.2] {
           paper = (copy lined_up).folded(slanted(degrees + slip, point(x, y)))
           [track] = tracks_of(paper) else continue
-          would_win = judge(pieces_of((copy paper).cut(track.line)), drawing()).is_success()
+          would_win = judge(pieces_of((copy paper).cut(track.line)), square()).is_success()
           expect (fold_count(paper, 0) == 0) == would_win
           outcomes.add(would_win)
         }

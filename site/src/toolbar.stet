@@ -1,7 +1,7 @@
 // The buttons under the mat, the one that skips a film, and what guards against a second tap.
 import icons { Icon }
 import ./game
-import ./helper
+import ./help
 import ./pencil
 import ./projector
 import ./studio
@@ -59,8 +59,8 @@ view Tools() {
     disabled={game.attempt.paper.folds.is_empty() and not game.was_helped}
     on.click={game.take_new_sheet()}
   />
-  <Action label="Hint" icon={icons.lightbulb} on.click={helper.hint()}/>
-  <Action label="Show me" icon={icons.play} on.click={helper.demonstrate()}/>
+  <Action label="Hint" icon={icons.lightbulb} on.click={help.hint()}/>
+  <Action label="Show me" icon={icons.play} on.click={help.demonstrate()}/>
 }
 
 view DrawingTools() {

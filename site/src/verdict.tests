@@ -1,20 +1,16 @@
 import random
 import ./drawings { design_of, playable_scribble, roof }
+import ./fixtures { AnyFolds, AnyLine, below, box, carried, diagonal, fold_all, is_within }
+import ./fixtures { right_of, scattered, square, square_sheet }
 import ./geometry { Line, Point, heading, point }
-import ./helpers {
-  AnyFolds, AnyLine, below, box, carried, fold_all, is_within, right_of, scattered,
-}
 import ./ink { strokes_of }
 import ./paper { Paper }
 import ./pieces { pieces_of }
 import ./puzzle { Puzzle }
 import ./shapes { Shape }
 
-fn square() -> List<Polygon> { [box(-40, -40, 40, 40)] }
-fn diagonal(degrees: F64) -> Line { Line { normal: heading(degrees), offset: 0.0 } }
-
 // Both diagonals are folded, which leaves the square's four edges along x = -40.
-fn lined_up() -> Paper { Paper(square()).folded(diagonal(45)).folded(diagonal(-45)) }
+fn lined_up() -> Paper { square_sheet().folded(diagonal(45)).folded(diagonal(-45)) }
 
 fn verdict_on(paper: Paper, blade: Line) -> Verdict { judge(pieces_of(paper.cut(blade)), square()) }
 
@@ -38,7 +34,7 @@ test "a square of the wrong size is no success" {
 }
 
 test "a cut through the flat sheet gets one edge, and strays at both ends" {
-  verdict = verdict_on(Paper(square()), right_of(40))
+  verdict = verdict_on(square_sheet(), right_of(40))
   expect not verdict.is_success() and verdict.edges_cut == 1
   expect verdict.stray_length().is_near(120.0 - 2.0 * tolerance, 1e-6)
   expect verdict.holes.is_empty()

@@ -1,4 +1,4 @@
-// What the tests of the rules share.
+// The shapes, lines and plain models that the tests of the rules share.
 import ./geometry { Line, Point, Segment, heading, point }
 import ./paper { Paper }
 import ./polygon { Polygon }
@@ -15,6 +15,11 @@ pub fn box(left: F64, top: F64, right: F64, bottom: F64) -> Polygon {
     corners: [point(left, top), point(right, top), point(right, bottom), point(left, bottom)],
   }
 }
+
+// A drawing whose edges two diagonal folds put on one line.
+pub fn square() -> List<Polygon> { [box(-40, -40, 40, 40)] }
+pub fn square_sheet() -> Paper { Paper(square()) }
+pub fn diagonal(degrees: F64) -> Line { Line { normal: heading(degrees), offset: 0.0 } }
 
 pub fn right_of(x: F64) -> Line { Line.facing(point(1, 0), point(x, 0)) }
 pub fn below(y: F64) -> Line { Line.facing(point(0, 1), point(0, y)) }
