@@ -30,6 +30,7 @@ const server = http.createServer((request, response) => {
 });
 await once(server.listen(0, "127.0.0.1").unref(), "listening");
 const url = `http://127.0.0.1:${server.address().port}/`;
+export const loading = "nav[aria-busy=true]";
 export const loaded = "nav:not([aria-busy=true])";
 
 // Chromium with a profile of its own, driven by the DevTools protocol over a pipe.
@@ -103,6 +104,11 @@ export async function click(tab, selector) {
 
 export function texts(tab, selector) {
   return tab(wanted => [...document.querySelectorAll(wanted)].map(it => it.innerText), selector);
+}
+
+export function type(tab, keys, selector = ".app") {
+  return tab((keys, wanted) => keys.forEach(key => document.querySelector(wanted)
+    .dispatchEvent(new KeyboardEvent("keydown", { key, bubbles: true }))), keys, selector);
 }
 
 // A tab spins until its moment, since a timer is less exact than the race that's wanted.

@@ -3,7 +3,10 @@
 // refuses or stalls its storage.
 import assert from "node:assert/strict";
 import { setTimeout as sleep } from "node:timers/promises";
-import { click, inBrowser, loaded, press, refuseStorage, stallStorage, waitFor } from "./browser.mjs";
+import {
+  inBrowser, loaded, loading, press, refuseStorage, stallStorage, waitFor,
+} from "./browser.mjs";
+import { aim, card, choose, fold } from "./player.mjs";
 
 // The key that aims each move, and the number of folds. H asks for a hint.
 const ways = { "Kite gold": ["ArrowRight", 2], "Kite silver": ["h", 2], "House silver": ["h", 3] };
@@ -11,23 +14,12 @@ const ways = { "Kite gold": ["ArrowRight", 2], "Kite silver": ["h", 2], "House s
 // Opens a tab in which the paper is folded and the cut is aimed.
 async function aboutToWin(browser, award, options) {
   const tab = await browser.openTab(options);
-  const [key, folds] = ways[award];
-  await click(tab, `[aria-label=${award.split(" ")[0]}]`);
+  const [key, times] = ways[award];
+  await choose(tab, award.split(" ")[0]);
   await press(tab, "New sheet"); // Another tab's folds may have come back.
-  for (let move = 0; move <= folds; move++) {
-    await tab(key => document.querySelector(".app")
-      .dispatchEvent(new KeyboardEvent("keydown", { key, bubbles: true })), key);
-    await (move < folds ? click : waitFor)(tab, "#confirm");
-  }
+  await fold(tab, { times, key });
+  await aim(tab, key);
   return tab;
-}
-
-// A tab spins until its moment, since a timer is less exact than the race that's wanted.
-function snipAt(tab, moment) {
-  return tab(moment => {
-    while (Date.now() < moment);
-    document.querySelector("#confirm").click();
-  }, moment);
 }
 
 async function shelved(browser) {
@@ -37,7 +29,7 @@ async function shelved(browser) {
 }
 
 inBrowser("a medal outlasts a browser that's killed a second after the snip", async browser => {
-  await snipAt(await aboutToWin(browser, "Kite gold"), Date.now());
+  await press(await aboutToWin(browser, "Kite gold"), "Snip here");
   await sleep(1000);
   await browser.kill();
   browser.start();
@@ -52,7 +44,7 @@ for (const [first, second, kept] of [
   inBrowser(`two tabs win ${first} and ${second} at the same instant`, async browser => {
     const tabs = [await aboutToWin(browser, first), await aboutToWin(browser, second)];
     const moment = Date.now() + 300;
-    await Promise.all(tabs.map((tab, index) => snipAt(tab, moment + index)));
+    await Promise.all(tabs.map((tab, index) => press(tab, "Snip here", moment + index)));
     await sleep(1000);
     assert.deepEqual(await shelved(browser), kept);
   });
@@ -60,24 +52,24 @@ for (const [first, second, kept] of [
 
 inBrowser("storage that's refused is reported", async browser => {
   const tab = await aboutToWin(browser, "Kite gold", { setUp: refuseStorage });
-  await snipAt(tab, Date.now());
+  await press(tab, "Snip here");
   await sleep(1000);
   assert.match(await tab(() => document.body.innerText), /couldn't be saved on this device/);
 });
 
 inBrowser("medals that come late move the page on, unless the player has begun", async browser => {
   const winner = await aboutToWin(browser, "Kite gold");
-  await snipAt(winner, Date.now());
+  await press(winner, "Snip here");
   await sleep(1000);
 
   const release = await stallStorage(winner);
-  const until = "nav[aria-busy=true]";
-  const tabs = [await browser.openTab({ until }), await aboutToWin(browser, "Kite gold", { until })];
+  const early = { until: loading };
+  const tabs = [await browser.openTab(early), await aboutToWin(browser, "Kite gold", early)];
   await release();
   const cards = [];
   for (const tab of tabs) {
     await waitFor(tab, loaded);
-    cards.push(await tab(() => [...document.querySelectorAll("h2, #folds")].map(it => it.innerText)));
+    cards.push(await card(tab));
   }
   assert.deepEqual(cards, [["House", "0 of 4"], ["Kite", "2 of 3"]]);
 });

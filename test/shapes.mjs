@@ -3,7 +3,9 @@
 // stalls, a clipboard that refuses, and real workers on the slowest drawing that's known.
 import assert from "node:assert/strict";
 import { setTimeout as sleep } from "node:timers/promises";
-import { inBrowser, loaded, outage, press, stallStorage, texts, waitFor } from "./browser.mjs";
+import {
+  inBrowser, loaded, loading, outage, press, stallStorage, texts, type, waitFor,
+} from "./browser.mjs";
 
 const diamond = [[0, -60], [40, 0], [0, 60]];
 const oblong = [[40, -60], [40, 60]];
@@ -20,11 +22,6 @@ async function waitForWords(tab, start) {
   while (!(await texts(tab, ".coach"))[0].startsWith(start)) await sleep(10);
 }
 
-function type(tab, keys) {
-  return tab(keys => keys.forEach(key => document.querySelector("#easel")
-    .dispatchEvent(new KeyboardEvent("keydown", { key, bubbles: true }))), keys);
-}
-
 async function draw(tab, corners) {
   await press(tab, "Draw your own");
   await waitFor(tab, "#easel");
@@ -32,7 +29,7 @@ async function draw(tab, corners) {
   for (const [index, [x, y]] of corners.entries()) {
     const [lastX, lastY] = corners[index - 1] ?? [0, 0];
     const across = steps(x - lastX, "ArrowLeft", "ArrowRight");
-    await type(tab, [...across, ...steps(y - lastY, "ArrowUp", "ArrowDown"), "Enter"]);
+    await type(tab, [...across, ...steps(y - lastY, "ArrowUp", "ArrowDown"), "Enter"], "#easel");
   }
 }
 
@@ -70,10 +67,9 @@ inBrowser("a list that comes late keeps its names, and leaves a link or a drawin
   await press(owner, "Keep");
   await sleep(1000);
   const release = await stallStorage(owner);
-  const until = "nav[aria-busy=true]";
-  const linked = await browser.openTab({ until, fragment: linkTo(diamond, "Theirs") });
-  const refused = await browser.openTab({ until, fragment: "#shape=" });
-  const drawing = await browser.openTab({ until });
+  const linked = await browser.openTab({ until: loading, fragment: linkTo(diamond, "Theirs") });
+  const refused = await browser.openTab({ until: loading, fragment: "#shape=" });
+  const drawing = await browser.openTab({ until: loading });
   await press(linked, "Keep");
   await press(drawing, "Draw your own");
   await release();
@@ -116,7 +112,7 @@ inBrowser("the page answers while it looks for a near one, and an edit stops tha
   await press(tab, "Find a near one");
   await sleep(300);
   assert.deepEqual(await texts(tab, ".coach"), ["Looking for a near one…"]);
-  await type(tab, ["n", "Delete"]);
+  await type(tab, ["n", "Delete"], "#easel");
   await waitForWords(tab, "I found no way");
   assert.equal((await texts(tab, ".corner")).length, 7);
 });

@@ -3,13 +3,15 @@
 // refused or stalls.
 import assert from "node:assert/strict";
 import { setTimeout as sleep } from "node:timers/promises";
-import { click, inBrowser, press, refuseStorage, stallStorage, texts, waitFor } from "./browser.mjs";
+import {
+  click, inBrowser, press, refuseStorage, stallStorage, texts, waitFor,
+} from "./browser.mjs";
 import { aim, card, choose, diamond, fold, kept, welcome } from "./player.mjs";
 
 inBrowser("six folds outlast a browser that's killed a second after the last", async browser => {
   const tab = await browser.openTab();
   await choose(tab, "Fox");
-  for (let made = 0; made < 6; made++) await fold(tab, "h");
+  await fold(tab, { times: 6, key: "h" });
   await sleep(1000);
   await browser.kill();
   browser.start();
@@ -33,8 +35,8 @@ for (const turns of [[4, 1], [1, 4], [2, 1, 1], [1, 1, 2, 1]]) {
     const tabs = [await browser.openTab(), await browser.openTab()];
     for (const tab of tabs) await choose(tab, "Fox");
     const release = await stallStorage(await browser.openTab());
-    for (const [turn, folds] of turns.entries()) {
-      for (let made = 0; made < folds; made++) await fold(tabs[turn % 2], "h");
+    for (const [turn, times] of turns.entries()) {
+      await fold(tabs[turn % 2], { times, key: "h" });
       await sleep(200);
     }
     await release();
@@ -52,7 +54,7 @@ for (const [others, expected] of [[0, ["2 of 7", 1]], [3, ["4 of 7", 0]]]) {
     await choose(tabs[1], "Fox");
     const release = await stallStorage(await browser.openTab());
     await fold(tabs[0]);
-    for (let made = 0; made < others; made++) await fold(tabs[1]);
+    await fold(tabs[1], { times: others });
     await sleep(200);
     await press(tabs[0], "Show me");
     await release();
@@ -64,8 +66,7 @@ for (const [others, expected] of [[0, ["2 of 7", 1]], [3, ["4 of 7", 0]]]) {
 
 inBrowser("a page with no locks, as on plain HTTP, still keeps its sheets", async browser => {
   const tab = await browser.openTab({ setUp: () => delete Navigator.prototype.locks });
-  await fold(tab);
-  await fold(tab);
+  await fold(tab, { times: 2 });
   await sleep(1000);
   assert.deepEqual(await kept(browser, ["Kite"]), ["2 of 3"]);
 });
@@ -108,12 +109,10 @@ inBrowser("with storage refused, sheets last as long as the tab", async browser 
   await click(tab, "dialog.confirm button:last-child");
   await sleep(200);
   await press(tab, "Close");
-  await tab(fragment => location.hash = fragment, diamond);
-  await waitFor(tab, "#best");
+  await choose(tab, "Diamond");
   await press(tab, "Keep");
   await choose(tab, "Kite");
-  await tab(fragment => location.hash = fragment, diamond);
-  await waitFor(tab, "#best");
+  await choose(tab, "Diamond");
   assert.deepEqual(await card(tab), ["Diamond", "0 of 3"]);
 });
 
@@ -129,14 +128,12 @@ inBrowser("a sheet that there's no room for costs no medal and no shape", async 
   const tab = await browser.openTab({ setUp });
   await choose(tab, "House");
   await fold(tab);
-  await tab(fragment => location.hash = fragment, diamond);
-  await waitFor(tab, "#best");
+  await choose(tab, "Diamond");
   await fold(tab);
   await press(tab, "Keep");
   await sleep(500);
   await choose(tab, "Kite");
-  await fold(tab);
-  await fold(tab);
+  await fold(tab, { times: 2 });
   await aim(tab);
   await sleep(500);
   await press(tab, "Snip here");

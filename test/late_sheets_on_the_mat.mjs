@@ -1,24 +1,10 @@
 #!/usr/bin/env node
-// Plays on the built page before the kept sheets have been read.
+// Stalls the built page's storage, and sees what's on the mat when the kept sheets come at last.
 import assert from "node:assert/strict";
-import { setTimeout as sleep } from "node:timers/promises";
-import { inBrowser, loaded, press, stallStorage, texts, waitFor } from "./browser.mjs";
-import { aim, card, choose, diamond, fold, kept, welcome } from "./player.mjs";
+import { inBrowser, press, texts } from "./browser.mjs";
+import { aim, card, choose, diamond, fold, keepAndStall, kept, welcome } from "./player.mjs";
 
-const loading = "nav[aria-busy=true]";
-
-// Leaves a fold in each of the Diamond, the Kite, the Gem and the House, and then stalls storage.
-async function foldAndStall(browser) {
-  const owner = await browser.openTab({ fragment: diamond });
-  await press(owner, "Keep");
-  await fold(owner);
-  for (const title of ["Kite", "Gem", "House"]) {
-    await choose(owner, title);
-    await fold(owner);
-  }
-  await sleep(1000);
-  return stallStorage(owner);
-}
+const oneFoldEach = { Diamond: 1, Kite: 1, Gem: 1, House: 1 };
 
 // Each is what a player does before the sheets have been read, and what's on the mat afterward.
 for (const [title, fragment, steps, expected] of [
@@ -33,31 +19,24 @@ for (const [title, fragment, steps, expected] of [
   ["Keep", diamond, tab => press(tab, "Keep"), ["Diamond", "1 of 3"]],
 ]) {
   inBrowser(`sheets that come late are laid out after ${title}`, async browser => {
-    const release = await foldAndStall(browser);
-    const tab = await browser.openTab({ until: loading, fragment });
+    const { tab, release } = await keepAndStall(browser, oneFoldEach, fragment);
     await steps(tab);
     await release();
-    await waitFor(tab, loaded);
-    await sleep(500);
     assert.deepEqual(await texts(tab, ".coach, h2, #folds"), [welcome, ...expected]);
   });
 }
 
 inBrowser("sheets that come late leave a drawing up, and wait behind it", async browser => {
-  const release = await foldAndStall(browser);
-  const tab = await browser.openTab({ until: loading });
+  const { tab, release } = await keepAndStall(browser, oneFoldEach);
   await press(tab, "Draw your own");
   await release();
-  await waitFor(tab, loaded);
   await press(tab, "Back to folding");
   assert.deepEqual(await card(tab), ["Kite", "1 of 3"]);
 });
 
 inBrowser("what's changed before the sheets come is kept only if nothing else was", async browser => {
-  const release = await foldAndStall(browser);
-  const tab = await browser.openTab({ until: loading, fragment: diamond });
-  await fold(tab);
-  await fold(tab);
+  const { tab, release } = await keepAndStall(browser, oneFoldEach, diamond);
+  await fold(tab, { times: 2 });
   await press(tab, "Hint");
   await choose(tab, "Gem");
   await fold(tab);
@@ -68,8 +47,6 @@ inBrowser("what's changed before the sheets come is kept only if nothing else wa
   await choose(tab, "Star");
   assert.deepEqual(await card(tab), ["Star", "1 of 5"]);
   await release();
-  await waitFor(tab, loaded);
-  await sleep(1000);
   assert.deepEqual(await card(await browser.openTab()), ["Star", "1 of 5"]);
   assert.deepEqual(await kept(browser, ["Kite", "House", "Gem"]), ["1 of 3", "1 of 4", "1 of 4"]);
   const linked = await browser.openTab({ fragment: diamond });

@@ -2,17 +2,13 @@
 // Plays at random on the built page while its storage is stalled or can't be opened.
 import assert from "node:assert/strict";
 import { setTimeout as sleep } from "node:timers/promises";
-import { inBrowser, loaded, press, stallStorage, texts, waitFor } from "./browser.mjs";
+import {
+  inBrowser, loaded, loading, press, stallStorage, texts, type, waitFor,
+} from "./browser.mjs";
 import { choose, diamond, fold } from "./player.mjs";
 
 const withFolds = ["Kite", "Gem", "Diamond"];
 const without = ["Star", "Crown"];
-
-async function turnTo(tab, title) {
-  if (title !== "Diamond") return choose(tab, title);
-  await tab(fragment => location.hash = fragment, diamond);
-  await waitFor(tab, "#best");
-}
 
 // The folds, any help, and where the creases are.
 function sheetOn(tab) {
@@ -26,7 +22,7 @@ function sheetOn(tab) {
 async function sheetsIn(tab, titles) {
   const sheets = {};
   for (const title of titles) {
-    await turnTo(tab, title);
+    await choose(tab, title);
     sheets[title] = await sheetOn(tab);
   }
   return sheets;
@@ -41,12 +37,8 @@ const moves = [
 
 async function play(tab, move) {
   for (const step of move) {
-    await tab(step => {
-      const button = [...document.querySelectorAll("button")].find(it => it.innerText.trim() === step);
-      if (button) return button.click();
-      document.querySelector(".app")
-        .dispatchEvent(new KeyboardEvent("keydown", { key: step, bubbles: true }));
-    }, step);
+    const labels = (await texts(tab, "button")).map(label => label.trim());
+    await (labels.includes(step) ? press(tab, step) : type(tab, [step]));
   }
 }
 
@@ -63,7 +55,7 @@ function failToOpen() {
 const troubles = {
   async "is stalled"(browser, owner) {
     const release = await stallStorage(owner);
-    return [await browser.openTab({ until: "nav[aria-busy=true]" }), release];
+    return [await browser.openTab({ until: loading }), release];
   },
   async "can't be opened"(browser) {
     const tab = await browser.openTab({ setUp: failToOpen });
@@ -74,7 +66,7 @@ const troubles = {
       await play(tab, ["New sheet"]);
       await sleep(200);
       await tab(() => window.isMended = true);
-      await fold(tab, "ArrowLeft");
+      await fold(tab, { key: "ArrowLeft" });
     }];
   },
 };
@@ -87,9 +79,8 @@ for (const [trouble, begin] of Object.entries(troubles)) {
       const owner = await browser.openTab({ fragment: diamond });
       await press(owner, "Keep");
       for (const title of withFolds) {
-        await turnTo(owner, title);
-        await fold(owner);
-        await fold(owner);
+        await choose(owner, title);
+        await fold(owner, { times: 2 });
       }
       await sleep(500);
       const expected = await sheetsIn(owner, [...withFolds, ...without]);
@@ -98,7 +89,7 @@ for (const [trouble, begin] of Object.entries(troubles)) {
       const [tab, mend] = await begin(browser, owner);
       for (let turn = 0; turn < 12; turn++) {
         const title = pick([...withFolds, ...without]);
-        await turnTo(tab, title);
+        await choose(tab, title);
         await play(tab, moves[0]);
         for (let count = 0; count < 3; count++) await play(tab, pick(moves));
         if (withFolds.includes(title)) continue;
