@@ -34,8 +34,8 @@ inBrowser("kept folds that come after a snip leave the verdict up, and wait", as
   assert.equal((await texts(later, "[aria-label=Kite] .gold")).length, 1);
 });
 
-for (const [label, shown] of [["New sheet", "0 of 7"], ["Refold and try again", "1 of 7"]]) {
-  inBrowser(`${label} leaves the kept folds that are waiting behind a verdict`, async browser => {
+for (const [label, made] of [["New sheet", 0], ["Refold and try again", 1]]) {
+  inBrowser(`${label} leaves kept folds waiting behind a verdict, until the next fold`, async browser => {
     const { tab, release } = await keepAndStall(browser, { Fox: 5 });
     await choose(tab, "Fox");
     await fold(tab);
@@ -43,8 +43,11 @@ for (const [label, shown] of [["New sheet", "0 of 7"], ["Refold and try again", 
     await release();
     await press(tab, label);
     await sleep(500);
-    assert.deepEqual(await card(tab), ["Fox", shown]);
+    assert.deepEqual(await card(tab), ["Fox", `${made} of 7`]);
     assert.deepEqual(await kept(browser, ["Fox"]), ["5 of 7"]);
+    await fold(tab);
+    await sleep(500);
+    assert.deepEqual(await kept(browser, ["Fox"]), [`${made + 1} of 7`]);
   });
 }
 

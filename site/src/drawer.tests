@@ -32,6 +32,16 @@ test "a fold outlasts a look at another shape, and a reload" {
   expect coaching(tab) == "There are 2 lines to cut. Fold them into one."
 }
 
+test "the words about kept folds outlast a dialog, and go when a tool is picked up" {
+  tab = open_tab("/")
+  advance(tab)
+  tab.reload()
+  for label in ["How to play", "Got it", "My shapes", "Close"] { tab.click(label) }
+  expect coaching(tab) == welcome
+  tab.press("s")
+  expect coaching(tab) == "Drag across the paper to cut it. You only get one snip."
+}
+
 test "a sheet that's lined up comes back ready to snip, can be undone, and still earns gold" {
   set_time_limit(120s)
   tab = open_tab("/")
@@ -104,6 +114,15 @@ test "two tabs each go on with their own sheet, and the later change is kept" {
   second.click("Undo")
   wait(5s)
   expect card(first)[1] == "2 of 3" and chosen(third, "Kite")[1] == "1 of 3"
+}
+
+test "choosing the shape that's on the mat doesn't fetch another tab's folds" {
+  (first, second) = (open_tab("/"), open_tab("/"))
+  advance(second, moves: 2)
+  wait(5s)
+  expect chosen(first, "Kite")[1] == "0 of 3"
+  advance(first)
+  expect card(open_tab("/"))[..2] == ["Kite", "1 of 3"]
 }
 
 test "a hint, or leaving the shape, undoes nothing that another tab has done since" {
@@ -180,6 +199,23 @@ test "with storage full, sheets last until a reload" {
   expect chosen(tab, "Kite") == ["Kite", "1 of 3", "2"] and coaching(tab) == welcome
   tab.reload()
   expect card(tab) == ["Kite", "0 of 3", "4"]
+}
+
+test "the browser asks before leaving a fold that had no room, until a later one is saved" {
+  is_folded_again = each(false, true)
+  tab = open_tab("/")
+  tab.set_storage_full(true)
+  advance(tab)
+  wait(1s)
+  if is_folded_again {
+    tab.set_storage_full(false)
+    advance(tab)
+    wait(1s)
+    expect card(open_tab("/"))[..2] == ["Kite", "2 of 3"]
+  }
+
+  tab.reload()
+  expect tab.browser_messages() == if is_folded_again { [] } else { ["Leave site?"] }
 }
 
 test "a change that failed doesn't stop New sheet from dropping another shape's folds" {
@@ -301,6 +337,17 @@ test "a shape that's deleted on the mat stays folded, but keeps nothing in any t
   }
 
   expect tab.stored_file(record(diamond_key)) is none
+}
+
+test "a shape that's deleted on the mat and kept again has its folds" {
+  tab = open_tab(diamond_link)
+  tab.click("Keep")
+  advance(tab)
+  answer_delete(tab, 1, "Delete")
+  tab.click("Keep")
+  later = open_tab("/")
+  expect card(later)[..2] == ["Diamond", "1 of 3"] and coaching(later) == welcome
+  expect listed(later) == ["Diamond 4 edges"]
 }
 
 test "a sheet that has outlasted its shape doesn't come back" {

@@ -1,6 +1,10 @@
+import json
 import test_tabs { BrowserTab, css, open_tab, wait }
+import ./drawings { design_of, roof }
+import ./geometry { Line, point }
 import ./player { advance, coaching, counts, drag, halve_kite, hold, line_up_kite, listed, path }
 import ./player { snip_kite, tally, win_in_two_folds }
+import ./sheets { Sheet }
 
 with test_tabs
 
@@ -154,4 +158,23 @@ test "a small shape that's left in the sheet loses, though a sliver all round it
   // Without that fold, the same snip wins.
   win_in_two_folds(tab)
   expect tab.texts(css(".award")) == ["Gold"]
+}
+
+test "a sliver that falls off beside the shape is counted as a piece, and the snip still wins" {
+  tab = open_tab("/#shape=0,-30_30,0&name=Roof&end")
+  tab.click("Keep")
+
+  // No drag is this exact, so the folds come as a kept sheet.
+  just_outside = Line { normal: point(0.7071067811865475, -0.7071067811865475), offset: 21.3 }
+  creases = design_of(roof).puzzle.solution.creases + [just_outside]
+  sheet = json.encode(Sheet { creases, was_helped: false })
+  tab.store_file("one-straight-snip-sheets/drawn-0,-30_30,0", sheet)
+  tab.reload()
+  tab.click("Snip")
+  expect counts(tab) == ["3 of 3", "1"]
+  expect coaching(tab) == "Every edge is on one line. Drag the scissors along it!"
+  advance(tab)
+  tab.click("Skip")
+  expect coaching(tab) == "One straight snip, and it's free!"
+  expect tally(tab) == ["0 of 3", "0", "0 mm", "3"]
 }

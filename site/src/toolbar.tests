@@ -1,5 +1,5 @@
 import test_tabs { BrowserTab, becomes_true, css, open_tab, wait }
-import ./player { advance, card, counts, snip_now, win_in_two_folds }
+import ./player { advance, card, coaching, counts, snip_now, win_in_two_folds }
 import ./shapes { Shape }
 
 with test_tabs
@@ -70,6 +70,19 @@ test "a second tap on Next leaves the next shape's folds alone" {
   wait(2s)
   tab.click("New sheet")
   expect card(tab)[..2] == ["House", "0 of 4"]
+}
+
+test "the keys and the other buttons work at once after a tap on Next" {
+  tab = open_tab("/")
+  tab.resize(1280, 813)
+  win_in_two_folds(tab)
+  tab.click("Next: House")
+  tab.press("right")
+  for label in ["Fold here", "Show me"] { tab.click(label) }
+  expect card(tab)[..2] == ["House", "1 of 4"] and coaching(tab) == "Fold 1 of 3"
+
+  // All that was done while Next's place was still covered.
+  expect tab.count(css(".shield")) == 1
 }
 
 // The shape, its folds, and whether it has had help.

@@ -71,6 +71,15 @@ test "a sliver that runs all round the outline isn't the shape" {
   expect not verdict.is_success() and verdict.freed.reaches_rim()
 }
 
+test "a sliver that falls off beside the shape, within the pen's width, doesn't spoil a win" {
+  puzzle = design_of(roof).puzzle
+  just_outside = Line { normal: point(0.7071067811865475, -0.7071067811865475), offset: 21.3 }
+  paper = Paper.along(puzzle.solution.creases + [just_outside], puzzle.drawing)
+  verdict = judge(pieces_of(paper.cut(puzzle.solution.blade)), puzzle.drawing)
+  expect verdict.is_success() and verdict.offcuts.size == 2
+  expect verdict.freed.area().is_near(900.0, 1e-6)
+}
+
 test "a window that hangs on by a thread hasn't been opened" {
   frame = [box(-40, -40, 40, 40), box(-10, -10, 10, 10).mirrored(below(0))]
 
