@@ -20,6 +20,7 @@ import ./mat { Mat }
 import ./outcome { Outcome }
 import ./progress
 import ./projector
+import ./reading
 import ./session { Session }
 import ./shelf { Shelf }
 import ./solver
@@ -71,7 +72,7 @@ view Page() {
   }
 
   // Without the medals, it would flash an empty shelf and the wrong shape.
-  if vault.is_loading and not @is_tired_of_waiting { return }
+  if reading.stage == :loading and not @is_tired_of_waiting { return }
   <div
     class="app"
     class.drafting={studio.is_open}

@@ -5,13 +5,14 @@ import ./drawer
 import ./listings { label_for, listings_of }
 import ./names { Name }
 import ./outline { Outline }
+import ./reading
 import ./sheets
 import ./vault
 
 pub live all = listings_of(vault.shapes)
 
-// It's true once the list has been read, and has every shape that was saved meanwhile.
-pub live is_ready = not vault.is_loading and not save.running and not keep.running
+// Whether a shape that's been saved or kept is still waiting to go on the list.
+pub live is_saving = save.running or keep.running
 
 pub fn name_of(outline: Outline) -> Name? { vault.shapes.get(outline.code())?.name }
 
@@ -19,7 +20,7 @@ pub fn name_of(outline: Outline) -> Name? { vault.shapes.get(outline.code())?.na
 pub action save(design: Design, name: Name) {
   queue if running
 
-  await until not vault.is_loading
+  await until reading.stage != :loading
 
   // A sheet can outlast its shape, if another tab folded it just as that was deleted.
   if name_of(design.outline) is none and not vault.is_list_unavailable {
@@ -33,7 +34,7 @@ pub action save(design: Design, name: Name) {
 pub action keep(design: Design, name: Name) {
   queue if running
 
-  await until not vault.is_loading
+  await until reading.stage != :loading
   if name_of(design.outline) is none { save(design, name) }
 }
 

@@ -3,17 +3,17 @@ import router
 import ./attempt { Attempt }
 import ./collection
 import ./outline { Outline }
+import ./reading
 import ./session { Session }
 import ./sheets { Sheet, drawn_key, key_of, sheet_of, target_with }
 import ./target { Target }
 import ./vault
 
 // Until the kept sheets have been taken in, each shape's latest change waits here.
-var has_taken_in = false
 var early = Map<Text, Session>()
 
-// It's true once the records have been read or refused, and no save is still waiting for the list.
-pub live is_ready = collection.is_ready and not save_if_listed.running
+// Whether a change that was made meanwhile is still waiting for the list of shapes to be read.
+pub live is_catching_up = collection.is_saving or save_if_listed.running
 
 pub fn resumed(target: Target) -> Session? { (try kept_for(target)).resumed(target) }
 
@@ -21,7 +21,11 @@ fn has_folds(target: Target) -> Bool { kept_for(target)?.fits(target) == true }
 
 fn kept_for(target: Target) -> Sheet? {
   if not can_keep(target) { return none }
-  if @has_taken_in { vault.sheet(key_of(target)) } else { sheet_of(try @early.get(key_of(target))) }
+  if reading.stage == :taken_in {
+    vault.sheet(key_of(target))
+  } else {
+    sheet_of(try @early.get(key_of(target)))
+  }
 }
 
 fn can_keep(target: Target) -> Bool {
@@ -37,7 +41,7 @@ fn can_keep(target: Target) -> Bool {
 // The sheets have been read, so the early changes can be dealt with. Returns whether there are kept
 // folds to take the place of the sheet that's on the mat.
 pub fn take_in(on_mat: Attempt) -> Bool {
-  @has_taken_in = true
+  reading.note_sheets_taken_in()
   had_folds = has_folds(on_mat.target)
   for _, session in replace(edit @early, Map()) { write_early(session) }
 
@@ -71,7 +75,7 @@ pub fn last_on_mat() -> Target? { target_with(try vault.last_sheet_key, collecti
 pub action note_on_mat(target: Target) {
   restart if running
 
-  await until @is_ready and (@has_taken_in or not vault.has_read_sheets)
+  await until reading.stage is :refused | :taken_in and not @is_catching_up
   if kept_for(target) is not none {
     vault.save_last_sheet_key(key_of(target))
   } else if vault.last_sheet_key is not none {
@@ -88,12 +92,12 @@ pub fn save(session: Session) {
 action save_if_listed(session: Session) {
   queue if running
 
-  await until collection.is_ready
+  await until reading.stage != :loading and not collection.is_saving
   if can_keep(session.attempt.target) { put_away(session) }
 }
 
 fn put_away(session: Session) {
-  if @has_taken_in {
+  if reading.stage == :taken_in {
     write(session)
   } else {
     @early[key_of(session.attempt.target)] = session
@@ -104,7 +108,7 @@ fn put_away(session: Session) {
 // Help changes no fold, so it mustn't replace what another tab has done since.
 pub fn note_help(session: Session) {
   sheet = sheet_of(session) else return
-  if not @is_ready or not @has_taken_in {
+  if reading.stage != :taken_in or @is_catching_up {
     save(session)
   } else if kept_for(session.attempt.target)?.creases == sheet.creases {
     write_older(session)

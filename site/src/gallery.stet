@@ -8,6 +8,7 @@ import ./listings { Listing }
 import ./medals
 import ./paths
 import ./projector
+import ./reading
 import ./sharing { CopyLink }
 import ./shelf { Badge }
 import ./studio
@@ -30,7 +31,7 @@ pub view Gallery() {
   if not @is_open { return }
   <dialog.Dialog class="gallery" aria-label="My shapes" on.close={@is_open = false}>
     <h2 tabindex="-1" autofocus>"My shapes"</h2>
-    if vault.is_loading {
+    if reading.stage == :loading {
       <p class="muted">"Reading your shapes…"</p>
     } else if collection.all.is_empty() {
       <p class="muted">"There are none yet. Draw your own, or keep one that a friend sends you."</p>

@@ -9,6 +9,7 @@ import ./ink
 import ./medals { Medal, Medals, medal_for, shortfalls_of }
 import ./progress
 import ./projector
+import ./reading
 import ./session { Session }
 import ./snapping
 import ./studio
@@ -70,11 +71,11 @@ fn first_to_do() -> Target { :supplied(progress.earned.first_to_do() else :kite)
 // The medals and the sheets are read a moment after the page opens. A player who has settled on a
 // shape by then stays, and gets any folds that were kept for it.
 task catch_up {
-  await until drawer.is_ready
+  await until reading.stage != :loading and not drawer.is_catching_up
 
   // If reading the sheets failed, it may still work later.
-  if not vault.has_read_sheets { show_what_was_read(has_kept_folds: false) }
-  await until vault.has_read_sheets and drawer.is_ready
+  if reading.stage == :refused { show_what_was_read(has_kept_folds: false) }
+  await until reading.stage == :arrived and not drawer.is_catching_up
   show_what_was_read(has_kept_folds: drawer.take_in(@attempt))
 }
 

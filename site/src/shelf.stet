@@ -4,12 +4,12 @@ import ./gallery
 import ./game
 import ./medals { Medal }
 import ./paths
+import ./reading
 import ./shapes { Shape }
 import ./studio
-import ./vault
 
 pub view Shelf() {
-  <nav aria-label="Shapes" aria-busy={vault.is_loading}>
+  <nav aria-label="Shapes" aria-busy={reading.stage == :loading}>
     for shape in Shape.all {
       <button
         class="plain"

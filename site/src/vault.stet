@@ -9,6 +9,7 @@ import ./design { Design }
 import ./listings { Label }
 import ./medals { Medal, Medals }
 import ./outline { Outline }
+import ./reading
 import ./sheets { Sheet }
 
 live medal_records = storage.records<Medal>("one-straight-snip-medals")
@@ -27,11 +28,9 @@ pub live is_list_unavailable = @shape_records.is_unavailable
 pub live last_sheet_key = @mat_records.all.get("last")
 pub live older_medals = @older.value.joined(@set_aside.value)
 
-// It's true for a moment after the page opens, and some records may be missing until then.
-pub live is_loading = @medal_records.is_loading
-  or @shape_records.is_loading
-  or @are_sheets_loading
-  or @mat_records.is_loading
+// It leaves out the sheets. `reading.stage` covers everything.
+pub live is_loading =
+  @medal_records.is_loading or @shape_records.is_loading or @mat_records.is_loading
 
 fn salvage(text: Str) -> Medals? { Medals.salvaged(text) }
 
@@ -62,10 +61,6 @@ data Change {
 var stored = Map<Text, Sheet>()
 var unsaved = Map<Text, Change>()
 var changes_made = 0
-var are_sheets_loading = true
-
-// It stays false while the browser refuses to read them.
-pub var has_read_sheets = false
 
 live other_tabs = storage.watch(sheet_folder, on.outside_change: read_sheets())
 
@@ -148,19 +143,20 @@ fn is_on_disk(key: Str, sheet: Sheet?) -> Bool {
 action read_sheets() {
   restart if running
 
-  if await Storage.files(sheet_folder) is some(files) {
-    var found = Map<Text, Sheet>()
-    for (path, file) in files {
-      if await sheet_in(file) is some(sheet) { found[path[sheet_folder.size..]] = sheet }
-    }
-
-    // A change that failed gives way to what another tab has saved since.
-    earlier = replace(edit @stored, copy found)
-    @unsaved.retain((key, change) => not change.has_failed or found.get(key) == earlier.get(key))
-    @has_read_sheets = true
+  files = await Storage.files(sheet_folder) else {
+    reading.note_sheets_read(false)
+    return
   }
 
-  @are_sheets_loading = false
+  var found = Map<Text, Sheet>()
+  for (path, file) in files {
+    if await sheet_in(file) is some(sheet) { found[path[sheet_folder.size..]] = sheet }
+  }
+
+  // A change that failed gives way to what another tab has saved since.
+  earlier = replace(edit @stored, copy found)
+  @unsaved.retain((key, change) => not change.has_failed or found.get(key) == earlier.get(key))
+  reading.note_sheets_read(true)
 }
 
 fn sheet_in(file: File) -> Sheet? { json.try_decode<Sheet>(try await Files.read_text(file)) }
