@@ -4,5 +4,7 @@ stet 56 sha384:658c0ceddce032c2ec93ad0d6c2df790ca35b82e3f3ce2910de0543e517042ed5
 limits site
   may connect to self
   only site/src/vault may use Storage
+  only site/src/sheet_files may use site/src/vault.read_sheets, site/src/vault.is_on_disk
+  only site/src/sheet_files may use site/src/vault.write_sheet, site/src/vault.in_turn
 
 ui site/

@@ -22,6 +22,7 @@ import ./progress
 import ./projector
 import ./reading
 import ./session { Session }
+import ./sheet_files
 import ./shelf { Shelf }
 import ./solver
 import ./studio
@@ -41,9 +42,9 @@ claim never uses vault.save_medal except [progress.award]
 claim never uses vault.delete_shape except [collection.delete]
 
 // A sheet is only saved as it's changed, and only dropped then, or with its shape's listing.
-claim never uses vault.save_sheet except [drawer.write]
-claim never uses vault.save_older_sheet except [drawer.write_older]
-claim never uses vault.drop_sheet except [drawer.write, collection.save, collection.delete]
+claim never uses sheet_files.save except [drawer.write]
+claim never uses sheet_files.save_unless_changed except [drawer.write_unless_changed]
+claim never uses sheet_files.drop except [drawer.write, collection.save, collection.delete]
 
 // Only `put_away` passes a change on, and it holds back any that's made before the sheets are read.
 claim never uses drawer.write except [drawer.put_away]

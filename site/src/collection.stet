@@ -6,6 +6,7 @@ import ./listings { label_for, listings_of }
 import ./names { Name }
 import ./outline { Outline }
 import ./reading
+import ./sheet_files
 import ./sheets
 import ./vault
 
@@ -24,7 +25,7 @@ pub action save(design: Design, name: Name) {
 
   // A sheet can outlast its shape, if another tab folded it just as that was deleted.
   if name_of(design.outline) is none and not vault.is_list_unavailable {
-    vault.drop_sheet(sheets.drawn_key(design.outline))
+    sheet_files.drop(sheets.drawn_key(design.outline))
   }
 
   vault.save_shape(design, label_for(design.outline, name, vault.shapes))

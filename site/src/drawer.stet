@@ -5,6 +5,7 @@ import ./collection
 import ./outline { Outline }
 import ./reading
 import ./session { Session }
+import ./sheet_files
 import ./sheets { Sheet, drawn_key, key_of, sheet_of, target_with }
 import ./target { Target }
 import ./vault
@@ -22,7 +23,7 @@ fn has_folds(target: Target) -> Bool { kept_for(target)?.fits(target) == true }
 fn kept_for(target: Target) -> Sheet? {
   if not can_keep(target) { return none }
   if reading.stage == :taken_in {
-    vault.sheet(key_of(target))
+    sheet_files.sheet(key_of(target))
   } else {
     sheet_of(try @early.get(key_of(target)))
   }
@@ -34,7 +35,7 @@ fn can_keep(target: Target) -> Bool {
 
     // If the list couldn't be read, a sheet shows that its shape is on it.
     :drawn(design, _) => collection.name_of(design.outline) is not none
-      or (vault.is_list_unavailable and vault.sheet(key_of(target)) is not none)
+      or (vault.is_list_unavailable and sheet_files.sheet(key_of(target)) is not none)
   }
 }
 
@@ -51,13 +52,13 @@ pub fn take_in(on_mat: Attempt) -> Bool {
 
 fn write_early(session: Session) {
   // Only a shape with no kept folds gets these ones.
-  claim before write_older(_) { has_folds(session.attempt.target) returned false }
+  claim before write_unless_changed(_) { has_folds(session.attempt.target) returned false }
 
-  if not has_folds(session.attempt.target) { write_older(session) }
+  if not has_folds(session.attempt.target) { write_unless_changed(session) }
 }
 
 task ask_before_leaving {
-  run while vault.has_unsaved_sheets or not @early.is_empty()
+  run while sheet_files.has_unsaved or not @early.is_empty()
 
   await router.ask_before_leaving("Your folds haven't been saved. Leave anyway?")
 }
@@ -65,7 +66,7 @@ task ask_before_leaving {
 // The shape has been deleted.
 pub fn forget(outline: Outline) {
   _ = @early.swap_remove(drawn_key(outline))
-  vault.drop_sheet(drawn_key(outline))
+  sheet_files.drop(drawn_key(outline))
 }
 
 // The shape that was last on the mat, in any tab.
@@ -101,7 +102,7 @@ fn put_away(session: Session) {
     write(session)
   } else {
     @early[key_of(session.attempt.target)] = session
-    vault.retry_reading_sheets()
+    sheet_files.retry_reading()
   }
 }
 
@@ -111,38 +112,38 @@ pub fn note_help(session: Session) {
   if reading.stage != :taken_in or @is_catching_up {
     save(session)
   } else if kept_for(session.attempt.target)?.creases == sheet.creases {
-    write_older(session)
+    write_unless_changed(session)
     note_on_mat(session.attempt.target)
   }
 }
 
-fn write_older(session: Session) {
+fn write_unless_changed(session: Session) {
   // Only this shape's record is touched, and it gets just these folds.
-  claim before vault.save_older_sheet(saved_key, saved) {
+  claim before sheet_files.save_unless_changed(saved_key, saved) {
     saved_key == key_of(session.attempt.target) and saved.is_of(session)
   }
 
   sheet = sheet_of(session) else return
-  vault.save_older_sheet(key_of(session.attempt.target), sheet)
+  sheet_files.save_unless_changed(key_of(session.attempt.target), sheet)
 }
 
 fn write(session: Session) {
   // Only this shape's record is touched, and it gets just these folds.
-  claim before vault.save_sheet(saved_key, saved) {
+  claim before sheet_files.save(saved_key, saved) {
     saved_key == key_of(session.attempt.target) and saved.is_of(session)
   }
 
-  claim before vault.drop_sheet(dropped_key) { dropped_key == key_of(session.attempt.target) }
+  claim before sheet_files.drop(dropped_key) { dropped_key == key_of(session.attempt.target) }
   claim if sheet_of(session) is none {
-    vault.drop_sheet called
+    sheet_files.drop called
   } else {
-    vault.drop_sheet never called and vault.save_sheet called
+    sheet_files.drop never called and sheet_files.save called
   }
 
   key = key_of(session.attempt.target)
   if sheet_of(session) is some(sheet) {
-    vault.save_sheet(key, sheet)
+    sheet_files.save(key, sheet)
   } else {
-    vault.drop_sheet(key)
+    sheet_files.drop(key)
   }
 }

@@ -3,7 +3,7 @@ import ./medals { Medal, Medals, key_of, medal_for }
 import ./session { Session }
 import ./vault
 
-pub live earned = Medals.recorded(vault.medals).joined(vault.older_medals)
+pub live earned = Medals.recorded(vault.medals).joined(vault.legacy_medals)
 
 pub fn award(session: Session, medal: Medal) {
   // Every caller has to prove that this is just what the session's cut earned.
