@@ -7,13 +7,13 @@ import ./card { Card }
 import ./coach
 import ./collection
 import ./design { Design }
-import ./drawer
 import ./easel { DrawingCard, Easel }
 import ./film
 import ./gallery { Gallery }
 import ./game
 import ./hand
 import ./help
+import ./kept_sheets
 import ./keys
 import ./lessons { HowToPlay }
 import ./mat { Mat }
@@ -42,12 +42,13 @@ claim never uses vault.save_medal except [progress.award]
 claim never uses vault.delete_shape except [collection.delete]
 
 // A sheet is only saved as it's changed, and only dropped then, or with its shape's listing.
-claim never uses sheet_files.save except [drawer.write]
-claim never uses sheet_files.save_unless_changed except [drawer.write_unless_changed]
-claim never uses sheet_files.drop except [drawer.write, collection.save, collection.delete]
+claim never uses sheet_files.save except [kept_sheets.write]
+claim never uses sheet_files.save_unless_changed except [kept_sheets.write_unless_changed]
+claim never uses sheet_files.drop except [kept_sheets.write, collection.save, collection.delete]
 
-// Only `put_away` passes a change on, and it holds back any that's made before the sheets are read.
-claim never uses drawer.write except [drawer.put_away]
+// No change is written without being put to `fate_of`.
+claim never uses kept_sheets.write except [kept_sheets.deal_with]
+claim never uses kept_sheets.write_unless_changed except [kept_sheets.deal_with]
 
 // Only files are saved, as records are. A crash or another tab's save can undo a slot's text.
 // To a claim, the lock that `in_turn` takes could be any use of storage.

@@ -1,13 +1,11 @@
 // My shapes, which are kept in the browser.
 import widgets/dialog
 import ./design { Design }
-import ./drawer
+import ./kept_sheets
 import ./listings { label_for, listings_of }
 import ./names { Name }
 import ./outline { Outline }
 import ./reading
-import ./sheet_files
-import ./sheets
 import ./vault
 
 pub live all = listings_of(vault.shapes)
@@ -22,12 +20,7 @@ pub action save(design: Design, name: Name) {
   queue if running
 
   await until reading.stage != :loading
-
-  // A sheet can outlast its shape, if another tab folded it just as that was deleted.
-  if name_of(design.outline) is none and not vault.is_list_unavailable {
-    sheet_files.drop(sheets.drawn_key(design.outline))
-  }
-
+  kept_sheets.drop_leftover(design.outline)
   vault.save_shape(design, label_for(design.outline, name, vault.shapes))
 }
 
@@ -50,6 +43,6 @@ pub action delete(outline: Outline, name: Name) {
     is_destructive: true,
   ) {
     vault.delete_shape(outline)
-    drawer.forget(outline)
+    kept_sheets.forget(outline)
   }
 }

@@ -1,11 +1,11 @@
 // The attempt that's on the table, and everything that changes it.
 import ./collection
 import ./drag { Tool }
-import ./drawer
 import ./film
 import ./geometry { Line }
 import ./hand
 import ./ink
+import ./kept_sheets
 import ./medals { Medal, Medals, medal_for, shortfalls_of }
 import ./progress
 import ./projector
@@ -21,9 +21,6 @@ pub var tool = Tool.fold
 
 // Whether the player has chosen a shape, changed a sheet or had help.
 var has_played = false
-
-// Whether this shape's kept folds came after the snip. Leaving its verdict doesn't replace them.
-var are_folds_waiting = false
 
 // What the latest cut earned.
 pub var medal: Medal? = none
@@ -71,22 +68,20 @@ fn first_to_do() -> Target { :supplied(progress.earned.first_to_do() else :kite)
 // The medals and the sheets are read a moment after the page opens. A player who has settled on a
 // shape by then stays, and gets any folds that were kept for it.
 task catch_up {
-  await until reading.stage != :loading and not drawer.is_catching_up
+  await until reading.stage != :loading and not kept_sheets.is_catching_up
 
   // If reading the sheets failed, it may still work later.
   if reading.stage == :refused { show_what_was_read(has_kept_folds: false) }
-  await until reading.stage == :arrived and not drawer.is_catching_up
-  show_what_was_read(has_kept_folds: drawer.take_in(@attempt))
+  await until reading.stage == :arrived and not kept_sheets.is_catching_up
+  show_what_was_read(has_kept_folds: kept_sheets.take_in(@attempt))
 }
 
 fn show_what_was_read(has_kept_folds: Bool = false) {
   is_busy = hand.drag is not none or hand.chosen is not none or studio.is_open
   has_settled = @has_played or is_busy
-  if has_settled and not has_kept_folds { return }
-  if @attempt.is_cut() {
-    @are_folds_waiting = true
-    return
-  }
+
+  // A verdict stays up, and any kept folds wait behind it.
+  if @attempt.is_cut() or (has_settled and not has_kept_folds) { return }
 
   // What was said of a bad link still applies.
   notice = if @is_flat { hand.notice } else { none }
@@ -97,7 +92,7 @@ fn show_what_was_read(has_kept_folds: Bool = false) {
 // The last shape is passed over unless its folds come back.
 pub fn open_as_usual() {
   studio.close()
-  if drawer.last_on_mat() is some(last) {
+  if kept_sheets.last_on_mat() is some(last) {
     lay_out(last)
     if not @is_flat { return }
   }
@@ -109,7 +104,7 @@ pub fn choose(target: Target) {
   @has_played = true
   studio.close()
   lay_out(target)
-  drawer.note_on_mat(target)
+  kept_sheets.note_on_mat(target)
 }
 
 // Puts the shape's kept sheet on the mat, or else a flat one.
@@ -117,7 +112,7 @@ fn lay_out(target: Target) {
   // Whatever a record holds, reading it changes nothing that's saved.
   claim never uses Storage.set
 
-  @current = drawer.resumed(target) else Session(target)
+  @current = kept_sheets.take_out(target) else Session(target)
   settle()
   if not @is_flat { hand.remark("Your folds are as you left them.") }
 }
@@ -157,7 +152,7 @@ pub fn redo_fold() {
 pub fn note_help() {
   @has_played = true
   @current.note_help()
-  drawer.note_help(@current)
+  kept_sheets.note_help(@current)
 }
 
 // Adds a drawn shape to My shapes, with the folds that it has so far.
@@ -210,12 +205,11 @@ fn save_and_settle() {
 
 fn save() {
   @has_played = true
-  if not @are_folds_waiting { drawer.save(@current) }
+  kept_sheets.save(@current)
 }
 
 // The paper has changed, so whatever was aimed at it no longer applies.
 fn settle() {
-  @are_folds_waiting = false
   hand.let_go()
   projector.stop()
   @tool = if @attempt.folds_left() == 0 or @prospect is :wins(_) { :snip } else { :fold }

@@ -65,12 +65,8 @@ pub fn Sheet.resumed(self, target: Target) -> Session? {
     @creases.size <= target.puzzle().limit and every crease in @creases { is_sound(crease) }
   }
 
-  if @creases.is_empty() { return none }
   var session = Session(target)
-  for crease in @creases {
-    if not is_sound(crease) or not session.fold(crease) { return none }
-  }
-
+  if not @replay(crease => session.fold(crease)) { return none }
   if @was_helped { session.note_help() }
   session
 }
@@ -78,8 +74,13 @@ pub fn Sheet.resumed(self, target: Target) -> Session? {
 // Whether it would come back. Only laying a sheet out may make a session, so this makes none.
 pub fn Sheet.fits(self, target: Target) -> Bool {
   var attempt = Attempt(target)
+  @replay(crease => attempt.fold(crease))
+}
+
+// Hands each crease to `fold` in turn. Returns whether there were any, and all could be made.
+fn Sheet.replay(self, fold: fn(Line) -> Bool) -> Bool {
   for crease in @creases {
-    if not is_sound(crease) or not attempt.fold(crease) { return false }
+    if not is_sound(crease) or not fold(crease) { return false }
   }
 
   not @creases.is_empty()
