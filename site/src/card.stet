@@ -48,7 +48,7 @@ view Drawn(design: Design, name: Name) {
   <hgroup>
     <h2>{@title}</h2>
     <p id="best">
-      if game.shown_drawn_medal is some(medal) {
+      if game.shown_medals.of(:drawn(design.outline)) is some(medal) {
         <Badge medal={medal}/>" Cut out, with a {medal.name} medal."
       } else {
         "A player drew this one."

@@ -5,15 +5,14 @@ import ./collection
 import ./design { Design }
 import ./game
 import ./listings { Listing }
-import ./medals
 import ./paths
+import ./progress
 import ./projector
 import ./reading
 import ./sharing { CopyLink }
 import ./shelf { Badge }
 import ./studio
 import ./target { drawn_color }
-import ./vault
 
 var is_open = false
 
@@ -45,7 +44,7 @@ pub view Gallery() {
 
 view Entry(listing: Listing) {
   live drawing = listing.outline.drawing()
-  live medal = medals.recorded_for(listing.outline, vault.medals)
+  live medal = progress.earned.of(:drawn(listing.outline))
 
   <li>
     <svg viewBox="-95 -95 190 190" aria-hidden="true">

@@ -14,7 +14,6 @@ import ./session { Session }
 import ./snapping
 import ./studio
 import ./target { Target }
-import ./vault
 
 var current = first_session()
 pub var tool = Tool.fold
@@ -27,7 +26,6 @@ pub var medal: Medal? = none
 
 // What the player had before that cut.
 var earlier_medals = Medals {}
-var earlier_drawn_medal: Medal? = none
 
 pub live attempt = @current.attempt
 live is_flat = @attempt.paper.folds.is_empty()
@@ -43,14 +41,6 @@ pub live verdict = if projector.shot is none { @attempt.verdict() } else { none 
 // So is its medal, though that's saved at the snip.
 pub live is_unfolding = @attempt.is_cut() and @verdict is none
 pub live shown_medals = if @is_unfolding { @earlier_medals } else { progress.earned }
-pub live shown_drawn_medal = if @is_unfolding { @earlier_drawn_medal } else { @drawn_medal }
-
-// A drawn shape isn't on the shelf, so its medal goes on the card.
-live drawn_medal = if @attempt.target is :drawn(design, _) {
-  medals.recorded_for(design.outline, vault.medals)
-} else {
-  none
-}
 
 pub live can_undo = @current.can_undo()
 pub live can_redo = @current.can_redo()
@@ -187,7 +177,6 @@ fn snip(blade: Line) {
   whole = copy @attempt.paper
   if not @current.cut(blade) { return }
   @earlier_medals = progress.earned
-  @earlier_drawn_medal = @drawn_medal
   @medal = medal_for(@current.attempt, @current.was_helped)
   if @medal is some(medal) {
     progress.award(@current, medal)

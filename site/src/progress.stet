@@ -3,7 +3,7 @@ import ./medals { Medal, Medals, key_of, medal_for }
 import ./session { Session }
 import ./vault
 
-pub live earned = Medals.recorded(vault.medals).joined(vault.legacy_medals)
+pub live earned = Medals { records: vault.medals, legacy: vault.legacy_medals }
 
 pub fn award(session: Session, medal: Medal) {
   // Every caller has to prove that this is just what the session's cut earned.
@@ -12,8 +12,8 @@ pub fn award(session: Session, medal: Medal) {
   // That medal is saved, in that shape's own record, and no other is.
   claim vault.save_medal called
   claim before vault.save_medal(key, saved) {
-    key == key_of(session.attempt.target, medal) and saved == medal
+    key == key_of(session.attempt.target.id(), medal) and saved == medal
   }
 
-  vault.save_medal(key_of(session.attempt.target, medal), medal)
+  vault.save_medal(key_of(session.attempt.target.id(), medal), medal)
 }

@@ -5,11 +5,10 @@ import ./attempt { Attempt }
 import ./design { Design }
 import ./geometry { Line }
 import ./listings { Listing }
-import ./medals { is_same_shape }
 import ./outline { Outline, codes_differ }
 import ./session { Session }
 import ./shapes { Shape }
-import ./target { Target }
+import ./target { Target, is_same_shape }
 
 // Help is kept too, or a reload would turn silver into gold.
 pub data Sheet { creases: List<Line>, was_helped: Bool }

@@ -14,7 +14,7 @@ pub view Shelf() {
       <button
         class="plain"
         aria-label={shape.title}
-        aria-description={game.shown_medals.of(shape)
+        aria-description={game.shown_medals.of(:supplied(shape))
           .map(medal => "Cut out, with a {medal.name} medal")}
         aria-current={if is_on_table(shape) and not studio.is_open { "true" } else { "false" }}
         data-tip={shape.title}
@@ -23,7 +23,7 @@ pub view Shelf() {
         <svg viewBox="-90 -90 180 180" aria-hidden="true">
           <path fill={shape.color} d={paths.of_polygons(shape.puzzle().drawing)}/>
         </svg>
-        if game.shown_medals.of(shape) is some(medal) { <Badge medal={medal}/> }
+        if game.shown_medals.of(:supplied(shape)) is some(medal) { <Badge medal={medal}/> }
       </button>
     }
     <button

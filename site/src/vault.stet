@@ -7,8 +7,9 @@ import browser
 import json
 import storage
 import ./design { Design }
+import ./legacy { LegacyMedals }
 import ./listings { Label }
-import ./medals { Medal, Medals }
+import ./medals { Medal }
 import ./outline { Outline }
 import ./sheets { Sheet }
 
@@ -19,20 +20,20 @@ live shape_records = storage.records<Label>("one-straight-snip-shapes")
 live mat_records = storage.records<Text>("one-straight-snip-mat", shows_notice: false)
 
 // Earlier pages kept all the medals in one text, and put it aside if they couldn't read it.
-live legacy = storage.slot("one-straight-snip", Medals {}, from_text: salvage)
-live set_aside = storage.slot("one-straight-snip.unread", Medals {}, from_text: salvage)
+live legacy_slot = storage.slot("one-straight-snip", LegacyMedals {}, from_text: salvage)
+live unread_slot = storage.slot("one-straight-snip.unread", LegacyMedals {}, from_text: salvage)
 
 pub live medals = @medal_records.all
 pub live shapes = @shape_records.all
 pub live is_list_unavailable = @shape_records.is_unavailable
 pub live last_sheet_key = @mat_records.all.get("last")
-pub live legacy_medals = @legacy.value.joined(@set_aside.value)
+pub live legacy_medals = @legacy_slot.value.joined(@unread_slot.value)
 
 // It leaves out the sheets. `reading.stage` covers everything.
 pub live is_loading =
   @medal_records.is_loading or @shape_records.is_loading or @mat_records.is_loading
 
-fn salvage(text: Str) -> Medals? { Medals.salvaged(text) }
+fn salvage(text: Str) -> LegacyMedals? { LegacyMedals.salvaged(text) }
 
 pub fn save_medal(key: Str, medal: Medal) { @medal_records.set(key, medal) }
 
