@@ -24,31 +24,15 @@ fn choose_words() -> Text {
 }
 
 fn about_verdict(verdict: Verdict) -> Text {
-  if verdict.is_success() {
-    "One straight snip, and it's free!"
-  } else if verdict.is_shape_free {
-    "The shape came free, but the scissors strayed into the rest of the sheet."
-  } else if verdict.uncut.is_empty() {
-    "Every edge was cut, but {about_damage(verdict)}."
-  } else if verdict.edges_cut == 0 {
-    "That cut followed none of the edges from end to end."
-  } else {
-    "Not quite. The scissors missed {(verdict.edge_count - verdict.edges_cut).with_noun("edge", "edges")}."
-  }
-}
-
-// Why the piece isn't the shape, though the scissors went all the way round it.
-fn about_damage(verdict: Verdict) -> Str {
-  if verdict.is_cut_into {
-    "the scissors strayed into the shape"
-  } else if verdict.freed.reaches_rim() and verdict.strays.is_empty() {
-    "the shape still hangs on the sheet"
-  } else if verdict.freed.reaches_rim()
-      or verdict.has_waste
-      or not verdict.freed.share_of(verdict.strays).is_empty() {
-    "some waste still hangs on the shape"
-  } else {
-    "a double cut shaved a sliver off the shape"
+  loss = verdict.loss else return "One straight snip, and it's free!"
+  match loss {
+    :cut_waste => "The shape came free, but the scissors strayed into the rest of the sheet."
+    :missed_every_edge => "That cut followed none of the edges from end to end."
+    :missed_edges(count) => "Not quite. The scissors missed {count.with_noun("edge", "edges")}."
+    :cut_into_shape => "Every edge was cut, but the scissors strayed into the shape."
+    :hangs_on_sheet => "Every edge was cut, but the shape still hangs on the sheet."
+    :holds_waste => "Every edge was cut, but some waste still hangs on the shape."
+    :shaved => "Every edge was cut, but a double cut shaved a sliver off the shape."
   }
 }
 

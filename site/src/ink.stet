@@ -3,7 +3,7 @@ import ./geometry { Line, Segment, uncovered }
 import ./paper { Paper }
 import ./pieces { pieces_of }
 import ./polygon { Polygon }
-import ./verdict { clear_of_outline, judge, tolerance }
+import ./verdict { clear_of_outline, judge, judge_cut, tolerance }
 
 // Ink that's this close together counts as one line. It's well inside what the judge allows.
 pub const blur = tolerance / 2.0
@@ -84,15 +84,14 @@ pub fn prospect_of(paper: Paper, drawing: [Polygon]) -> Prospect {
   claim (result is :loses(_)) == (all.size == 1 and result is not :wins(_))
 
   tracks = tracks_of(paper)
-  if tracks is [only] {
-    verdict = judge(pieces_of(paper.cut(only.line)), drawing)
-    if verdict.is_success() { return :wins(only) }
-    return :loses(merged(verdict.strays.map(stray => refolded(stray, paper.folds)), only.line))
-  }
-
+  is_one_line = tracks.size == 1
   for track in tracks {
-    if not has_all_ink_near(paper, track.line) { continue }
-    if judge(pieces_of((copy paper).cut(track.line)), drawing).is_success() { return :wins(track) }
+    if not is_one_line and not has_all_ink_near(paper, track.line) { continue }
+    verdict = judge_cut(copy paper, track.line, drawing)
+    if verdict.is_success() { return :wins(track) }
+    if is_one_line {
+      return :loses(merged(verdict.strays.map(stray => refolded(stray, paper.folds)), track.line))
+    }
   }
 
   :too_soon

@@ -25,13 +25,13 @@ pub fn Puzzle.of(take drawing: List<Polygon>, limit: Size) -> Puzzle? {
   Puzzle.along(creases, drawing, limit)
 }
 
-// The search proposes a solution, and the same judge that the player faces decides.
+// The search proposes the creases, and `prospect_of` asks the same judge that the player faces.
 pub fn Puzzle.along(take creases: List<Line>, take drawing: List<Polygon>, limit: Size) -> Puzzle? {
   claim if result is some(puzzle) { identical(puzzle.drawing, drawing) and puzzle.limit == limit }
 
   :wins(track) = prospect_of(Paper.along(creases, drawing), drawing) else return none
   solution = Solution { creases, blade: track.line }
-  if solution.creases.size > limit or not works(solution, drawing) { return none }
+  if solution.creases.size > limit { return none }
   Puzzle { drawing, limit, solution }
 }
 
@@ -39,8 +39,3 @@ pub fn Puzzle.along(take creases: List<Line>, take drawing: List<Polygon>, limit
 pub fn Puzzle.par(self) -> Size { @solution.creases.size }
 
 pub fn Puzzle.with_one_fold_to_spare(take self) -> Puzzle { Puzzle { ..self, limit: @par() + 1 } }
-
-fn works(solution: Solution, drawing: [Polygon]) -> Bool {
-  paper = Paper.along(solution.creases, drawing).cut(solution.blade)
-  judge(pieces_of(paper), drawing).is_success()
-}

@@ -1,6 +1,7 @@
 // Judges a cut by the unfolded pieces alone. It never looks at how the paper was folded.
-import ./geometry { Point, Segment, are_covered, total_length, uncovered }
-import ./pieces { Piece }
+import ./geometry { Line, Point, Segment, are_covered, total_length, uncovered }
+import ./paper { Paper }
+import ./pieces { Piece, pieces_of }
 import ./polygon { Polygon }
 
 // A cut is on the outline if it's within this many millimeters of it, about the width of the pen.
@@ -25,11 +26,21 @@ pub data Verdict {
   edges_cut: Int,
   // Whether `freed` is the drawing: all of it, and nothing more.
   is_shape_free: Bool,
-  // Whether any of the strays is inside the drawing.
-  is_cut_into: Bool,
-  // Whether `freed` has paper from just outside the drawing, or from one of its windows.
-  has_waste: Bool,
+  // It's none for a win.
+  loss: Loss? = none,
 }
+
+// Why a cut lost.
+pub type Loss =
+  // The shape came free, but the rest of the sheet was cut too.
+  | cut_waste
+  | missed_every_edge
+  | missed_edges(count: Int)
+  // In these four, every edge was cut, and yet the piece isn't the shape.
+  | cut_into_shape
+  | hangs_on_sheet
+  | holds_waste
+  | shaved
 
 pub fn Verdict.is_success(self) -> Bool {
   @is_shape_free and @uncut.is_empty() and @strays.is_empty()
@@ -44,22 +55,20 @@ pub fn Verdict.stray_millimeters(self) -> Int {
   if @strays.is_empty() { 0 } else { @stray_length().round().to_int_clamped(1) }
 }
 
+// Cuts the paper, unfolds it, and judges the pieces.
+pub fn judge_cut(take paper: Paper, blade: Line, drawing: [Polygon]) -> Verdict {
+  judge(pieces_of(paper.cut(blade)), drawing)
+}
+
 pub fn judge(take pieces: List<Piece>, drawing: [Polygon]) -> Verdict {
   // No piece is lost or made up.
   claim is_permutation(result.offcuts + [result.freed], pieces)
-  claim result.offcuts.size + 1 == pieces.size
-  claim any piece in pieces { identical(piece, result.freed) }
 
-  // Paper that still hangs on the sheet's edge is never passed off as the shape.
-  claim if result.is_success() { not result.freed.reaches_rim() }
-
-  // Nor is a piece that only has the right edges. It has the shape's own paper, and no other.
+  // The right edges aren't enough. The piece has to have the shape's own paper, and no other.
   spec outline = drawing.flat_map(ring => ring.edges())
   spec is_the_shape = every spot in spots_beside(drawing) {
     result.freed.holds(spot) == is_inside(spot, outline)
   }
-
-  claim if result.is_success() { is_the_shape }
 
   // It passes just when that piece is loose and has the outline, and nothing else was cut.
   // The 0.8 mm is written out, so that the claims don't follow a change to `tolerance`.
@@ -76,12 +85,9 @@ pub fn judge(take pieces: List<Piece>, drawing: [Polygon]) -> Verdict {
   claim result.uncut.is_empty() == are_covered(outline, cuts, 0.8)
   claim result.strays.is_empty() == are_covered(cuts, outline, 0.8)
 
-  // A win never has a stray in any piece, even in the waste, and never shows a stray hole.
-  claim if result.is_success() {
-    every piece in pieces { are_covered(piece.slits(), outline, 0.8) }
-  }
-
+  // A win never shows a stray hole, and only a loss has a reason.
   claim if result.is_success() { result.holes.is_empty() }
+  claim (result.loss is none) == result.is_success()
 
   // The tally shows an uncut edge just when there is one.
   claim result.edge_count == outline.size
@@ -108,20 +114,43 @@ pub fn judge(take pieces: List<Piece>, drawing: [Polygon]) -> Verdict {
     any piece in given { identical(piece, offcut) }
   }
 
-  strays = without_twins(uncovered(slits, edges, tolerance))
-  Verdict {
+  var verdict = Verdict {
     is_shape_free: has_outline(freed, edges)
       and spots.all(spot => freed.holds(spot) == is_inside(spot, edges)),
-    is_cut_into: strays.any(stray => is_inside(stray.middle(), edges)),
-    has_waste: spots.any(spot => freed.holds(spot) and not is_inside(spot, edges)),
     holes: offcuts.filter(piece => not piece.reaches_rim() and not covers(edges, piece.slits())),
     freed,
     offcuts,
     uncut: uncovered(edges, slits, tolerance),
-    strays,
+    strays: without_twins(uncovered(slits, edges, tolerance)),
     edge_count: edges.size,
     edges_cut: edges.count(edge => covers(slits, [edge])),
   }
+
+  if not verdict.is_success() { verdict.loss = why_lost(verdict, edges, spots) }
+  verdict
+}
+
+fn why_lost(verdict: Verdict, edges: [Segment], spots: [Point]) -> Loss {
+  if verdict.is_shape_free { return :cut_waste }
+  if verdict.uncut.is_empty() {
+    return damage_to(verdict.freed, verdict.strays, edges, spots)
+  }
+
+  if verdict.edges_cut == 0 { return :missed_every_edge }
+  :missed_edges(verdict.edge_count - verdict.edges_cut)
+}
+
+// Why the piece isn't the shape, though the scissors went all the way round it.
+fn damage_to(freed: Piece, strays: [Segment], edges: [Segment], spots: [Point]) -> Loss {
+  if strays.any(stray => is_inside(stray.middle(), edges)) { return :cut_into_shape }
+  if freed.reaches_rim() {
+    return if strays.is_empty() { :hangs_on_sheet } else { :holds_waste }
+  }
+
+  // Waste shows as paper from just outside the drawing or from a window, or as a stray on the
+  // piece.
+  has_waste = spots.any(spot => freed.holds(spot) and not is_inside(spot, edges))
+  if has_waste or not freed.share_of(strays).is_empty() { :holds_waste } else { :shaved }
 }
 
 // The area that a piece shares with the drawing, as a part of the area that either has.

@@ -88,7 +88,7 @@ test "a window that hangs on by a thread hasn't been opened" {
   paper = Paper.along([diagonal(45), diagonal(-45), slip, right_of(-25)], frame)
   verdict = judge(pieces_of(paper.cut(right_of(-40))), frame)
   expect verdict.uncut.is_empty() and verdict.strays.is_empty() and verdict.freed.area() > 6300.0
-  expect not verdict.is_success() and verdict.has_waste
+  expect not verdict.is_success() and verdict.loss == :holds_waste
 }
 
 // Points that are too far from the outline for any forgiven cut to reach, each with whether it's
