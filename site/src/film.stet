@@ -64,10 +64,14 @@ fn path_of_scissors(paper: Paper, blade: Line) -> Segment {
   ends = paper.layers.filter_map(layer => layer.slit).flat_map(slit => [slit.from, slit.to])
   middle = blade.normal * blade.offset
   Segment {
-    from: ends.max_by(end => end.y * 1.01 - end.x) else middle,
-    to: ends.min_by(end => end.y * 1.01 - end.x) else middle,
+    from: ends.max_by(toward_bottom_left) else middle,
+    to: ends.min_by(toward_bottom_left) else middle,
   }
 }
+
+// Without the 1.01, all the points of a blade at 45 degrees could tie, and many blades are at that
+// angle.
+fn toward_bottom_left(spot: Point) -> F64 { spot.y * 1.01 - spot.x }
 
 // Starts and ends gently.
 pub fn eased(share: F64) -> F64 { (1.0 - (pi * share).cos()) / 2.0 }

@@ -90,7 +90,7 @@ pub fn prospect_of(paper: Paper, drawing: [Polygon]) -> Prospect {
     verdict = judge_cut(copy paper, track.line, drawing)
     if verdict.is_success() { return :wins(track) }
     if is_one_line {
-      return :loses(merged(verdict.strays.map(stray => refolded(stray, paper.folds)), track.line))
+      return :loses(merged(verdict.strays.map(stray => place_in_pile(stray, paper.folds)), track.line))
     }
   }
 
@@ -130,7 +130,7 @@ pub fn Prospect.warnings_on(self, paper: Paper) -> List<Segment> {
 }
 
 // Where a slit in the flat sheet lies in the pile. It's all in one layer, so no crease crosses it.
-fn refolded(slit: Segment, folds: [Line]) -> Segment {
+fn place_in_pile(slit: Segment, folds: [Line]) -> Segment {
   var moved = slit
   for crease in folds {
     if crease.side(moved.middle()) > 0.0 { moved = moved.mirrored(crease) }

@@ -20,23 +20,23 @@ pub const commands: List<Command<Deed>> = [
   Command { id: Deed.cancel, label: "Let go, or skip ahead", keys: "escape" },
 ]
 
-pub type Stroke = step(Int, Int) | nudge(Int, Int) | next | remove | undo | redo | cancel
+pub type DrawingDeed = step(Int, Int) | nudge(Int, Int) | next | remove | undo | redo | cancel
 
-pub const drawing_commands: List<Command<Stroke>> = [
-  Command { id: Stroke.step(-1, 0), label: "Point to the left", keys: "left" },
-  Command { id: Stroke.step(1, 0), label: "Point to the right", keys: "right" },
-  Command { id: Stroke.step(0, -1), label: "Point higher", keys: "up" },
-  Command { id: Stroke.step(0, 1), label: "Point lower", keys: "down" },
-  Command { id: Stroke.next, label: "Point at the next corner", keys: "n" },
-  Command { id: Stroke.nudge(-1, 0), label: "Move that corner left", keys: "shift+left" },
-  Command { id: Stroke.nudge(1, 0), label: "Move it right", keys: "shift+right" },
-  Command { id: Stroke.nudge(0, -1), label: "Move it up", keys: "shift+up" },
-  Command { id: Stroke.nudge(0, 1), label: "Move it down", keys: "shift+down" },
-  Command { id: Stroke.remove, label: "Remove it", keys: "delete" },
-  Command { id: Stroke.remove, label: "Remove it", keys: "backspace" },
-  Command { id: Stroke.undo, label: "Undo a change", keys: "mod+z" },
-  Command { id: Stroke.redo, label: "Redo a change", keys: "mod+shift+z" },
-  Command { id: Stroke.cancel, label: "Let go", keys: "escape" },
+pub const drawing_commands: List<Command<DrawingDeed>> = [
+  Command { id: DrawingDeed.step(-1, 0), label: "Point to the left", keys: "left" },
+  Command { id: DrawingDeed.step(1, 0), label: "Point to the right", keys: "right" },
+  Command { id: DrawingDeed.step(0, -1), label: "Point higher", keys: "up" },
+  Command { id: DrawingDeed.step(0, 1), label: "Point lower", keys: "down" },
+  Command { id: DrawingDeed.next, label: "Point at the next corner", keys: "n" },
+  Command { id: DrawingDeed.nudge(-1, 0), label: "Move that corner left", keys: "shift+left" },
+  Command { id: DrawingDeed.nudge(1, 0), label: "Move it right", keys: "shift+right" },
+  Command { id: DrawingDeed.nudge(0, -1), label: "Move it up", keys: "shift+up" },
+  Command { id: DrawingDeed.nudge(0, 1), label: "Move it down", keys: "shift+down" },
+  Command { id: DrawingDeed.remove, label: "Remove it", keys: "delete" },
+  Command { id: DrawingDeed.remove, label: "Remove it", keys: "backspace" },
+  Command { id: DrawingDeed.undo, label: "Undo a change", keys: "mod+z" },
+  Command { id: DrawingDeed.redo, label: "Redo a change", keys: "mod+shift+z" },
+  Command { id: DrawingDeed.cancel, label: "Let go", keys: "escape" },
 ]
 
 var listener = shortcuts.Listener()
@@ -46,8 +46,8 @@ pub fn press(event: KeyEvent) {
 }
 
 fn press_while_drawing(event: KeyEvent) {
-  stroke = @listener.press(event, drawing_commands) else return
-  match stroke {
+  deed = @listener.press(event, drawing_commands) else return
+  match deed {
     :step(across, down) => pencil.step(across, down)
     :nudge(across, down) => pencil.nudge_selected(across, down)
     :next => pencil.select_next()

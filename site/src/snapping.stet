@@ -3,6 +3,10 @@ import ./geometry { Line, Point, Segment, total_length, uncovered }
 import ./ink { Track, blur, tracks_of }
 import ./paper { Paper }
 
+// A crease often lays a scrap of outline by chance, as where two ends just meet. Up to twice what
+// the judge forgives isn't worth snapping to.
+const most_laid_by_chance = 4.0 * blur
+
 // A crease that lays some of the outline on some more of it.
 pub data Guide {
   crease: Line,
@@ -22,11 +26,13 @@ pub fn guides_of(paper: Paper) -> List<Guide> {
   for crease in bisectors(tracks) + halvings {
     if guides.any(guide => guide.crease.coincides(crease)) { continue }
     guide = weighed(crease, strokes)
-    if guide.laid > 4.0 * blur {
+    if guide.laid > most_laid_by_chance {
       guides.push(Guide { ..guide, crease: toward_smaller_part(paper, crease) })
     }
   }
 
+  // Guides that lay the same length differ in their last digits. Rounding makes them tie, so they
+  // stay in the order that they were found, which the arrows and the hints follow.
   guides.sorted_by(guide => -guide.laid.round())
 }
 

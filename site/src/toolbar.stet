@@ -128,6 +128,7 @@ view Afterward(is_won: Bool) {
 view WayOn(children: view(), on.choose, ...button) {
   <button
     on.click={
+      // Enter and Space click a button too, but with a count of 0, and at no place to cover.
       if event.click_count > 0 { shield(event) }
       on.choose()
     }

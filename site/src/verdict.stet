@@ -103,6 +103,8 @@ pub fn judge(take pieces: List<Piece>, drawing: [Polygon]) -> Verdict {
   spots = spots_beside(drawing)
   spec given = pieces
   var offcuts = pieces
+
+  // No likeness is below 0, so -1 ranks a sliver behind even a piece that has none of the drawing.
   offcuts.sort_by(piece => if is_sliver(piece, edges, spots) {
     -1.0
   } else {
