@@ -85,7 +85,9 @@ pub fn prospect_of(paper: Paper, drawing: [Polygon]) -> Prospect {
 
   tracks = tracks_of(paper)
   is_one_line = tracks.size == 1
-  for track in tracks {
+  for tried, track in tracks {
+    invariant if is_one_line { tried == 0 }
+
     if not is_one_line and not has_all_ink_near(paper, track.line) { continue }
     verdict = judge_cut(copy paper, track.line, drawing)
     if verdict.is_success() { return :wins(track) }

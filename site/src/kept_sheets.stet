@@ -52,6 +52,12 @@ fn fate_of(session: Session, occasion: Occasion) -> Fate {
 }
 
 fn deal_with(session: Session, occasion: Occasion) -> ignorable Fate {
+  // A change that was held for the sheets only goes to a shape with no kept folds, and gives way.
+  claim before write(_) { occasion != :sheets_came }
+  claim before write_unless_changed(_) {
+    occasion != :sheets_came or has_folds(session.attempt.target) returned false
+  }
+
   fate = fate_of(session, occasion)
   match fate {
     :written => write(session)
@@ -91,10 +97,6 @@ fn hold_for_sheets(session: Session) {
 // Deals with the changes that were held for the sheets, now that those have arrived. Returns
 // whether there are kept folds to take the place of the sheet that's on the mat.
 pub fn take_in(on_mat: Attempt) -> Bool {
-  // Only a shape with no kept folds gets the ones that were held.
-  claim write never called
-  claim before write_unless_changed(early) { has_folds(early.attempt.target) returned false }
-
   reading.note_sheets_taken_in()
   had_folds = has_folds(on_mat.target)
   for _, session in replace(edit @held, Map()) { deal_with(session, :sheets_came) }
