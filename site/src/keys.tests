@@ -1,6 +1,6 @@
 import test_tabs { BrowserTab, css, open_tab, wait }
 import ./drawings { diamond }
-import ./player { advance, coaching, corners, counts, hold, snip_now }
+import ./player { advance, card, coaching, corners, counts, hold, snip_now, tally }
 
 with test_tabs
 
@@ -11,6 +11,29 @@ test "the kite can be cut out with keys alone" {
   expect coaching(tab) == "One straight snip, and it's free!"
   tab.press("enter")
   expect counts(tab) == ["0 of 4", "5"]
+}
+
+test "the first game in README.md runs as it's shown there" {
+  tab = open_tab("/")
+  tab.set_frame_rate(10)
+  expect card(tab) == ["Kite", "0 of 3", "4"]
+  expect coaching(tab)
+    == "Pull the paper over to lay one line on another, or draw a crease in from the mat."
+  for (key, words) in [
+    ("right", "Line on line: that leaves 2 lines to cut."),
+    ("enter", "There are 2 lines to cut. Fold them into one."),
+    ("right", "Line on line: that leaves 1 line to cut."),
+    ("enter", "Every edge is on one line. Drag the scissors along it!"),
+    ("right", "Right on the line."),
+  ] {
+    tab.press(key)
+    expect coaching(tab) == words
+  }
+
+  tab.press("enter")
+  wait(5s)
+  expect coaching(tab) == "One straight snip, and it's free!" and tab.is_visible("Next: House")
+  expect tab.texts(css(".award")) == ["Gold"] and tally(tab) == ["0 of 4", "0", "0 mm", "2"]
 }
 
 test "the arrows go round the lines, both ways" {
