@@ -83,8 +83,9 @@ The *judge* is the code that calls a cut a win or a loss.
 - Help stays with the folds, through Refold or a reload. A new sheet forgets it, so you can still earn
   gold after seeing the solution.
 - A win within par and with no help earns gold. Any other earns silver, and the page gives the reasons.
-- A medal is saved at the snip. Until the verdict, or until you leave that sheet, the shelf and the card
-  don't give the result away, even if another tab wins meanwhile. Opening My shapes skips to the verdict.
+- A medal is saved at the snip. Until the verdict, or until you leave that sheet, the page doesn't give
+  the result away, and the medals on show stay as they were, even if another tab wins meanwhile. Opening
+  My shapes skips to the verdict.
 - Each medal is saved by itself, so one that can't be read counts as none, and costs no other. Medals
   that earlier versions saved are still read, and never written to.
 

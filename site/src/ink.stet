@@ -92,7 +92,9 @@ pub fn prospect_of(paper: Paper, drawing: [Polygon]) -> Prospect {
     verdict = judge_cut(copy paper, track.line, drawing)
     if verdict.is_success() { return :wins(track) }
     if is_one_line {
-      return :loses(merged(verdict.strays.map(stray => place_in_pile(stray, paper.folds)), track.line))
+      return :loses(
+        merged(verdict.strays.map(stray => place_in_pile(stray, paper.folds)), track.line)
+      )
     }
   }
 

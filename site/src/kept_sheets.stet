@@ -29,8 +29,7 @@ type Fate = written | written_unless_changed | held_for_list | held_for_sheets |
 fn fate_of(session: Session, occasion: Occasion) -> Fate {
   target = session.attempt.target
   match occasion {
-    // Leaving that verdict by New sheet or Refold doesn't replace folds that the player hasn't
-    // seen.
+    // New sheet and Refold don't replace kept folds that are waiting, unseen, behind the verdict.
     :play if @are_folds_waiting => :dropped
 
     // Help changes no fold, so it mustn't replace what another tab has done since.
@@ -40,7 +39,7 @@ fn fate_of(session: Session, occasion: Occasion) -> Fate {
       if has_same_folds { :written_unless_changed } else { :dropped }
     }
 
-    // A drawn shape only keeps a sheet if it's listed.
+    // A drawn shape only keeps a sheet if it's listed. Once the list is there, this takes no time.
     :play | :help if target is :drawn(_, _) => :held_for_list
     :list_came if not can_keep(target) => :dropped
 
